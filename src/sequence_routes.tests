@@ -1,0 +1,36 @@
+import server/scenarios { anonymous, kill, start, stored_rows }
+import ./scenes { sign_up, with_server }
+
+with scenarios
+
+const reset = `{"name":"reset","steps":[{"role":"source","command":"*RST"}]}`
+
+test "an upload is saved once for each idempotency key, and survives a crash" {
+  with_server(() => {
+    ann = sign_up("ann").with_header("idempotency-key", "k")
+    for _ in 0..2 {
+      expect ann.post("/sequences", reset).int_at("step_count") == 1
+    }
+
+    expect anonymous().post("/sequences", reset).status() == 401
+
+    kill()
+    start([])
+    expect stored_rows("sequences").size == 1
+  })
+}
+
+test "a bad sequence is refused" {
+  with_server(() => {
+    ann = sign_up("ann")
+    for body in [
+      `{"name":"empty","steps":[]}`,
+      reset.replace("reset", `two\nlines`),
+      reset.replace("source", "The Source"),
+      reset.replace(`"*RST"`, `"*RST","timeout_seconds":0`),
+      reset.replace(`"*RST"`, `"*RST","timeout_seconds":604801`),
+    ] {
+      expect ann.post("/sequences", body).status() == 400
+    }
+  })
+}
