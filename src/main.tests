@@ -1,7 +1,8 @@
 // Tests that find every route by themselves, including any that's added later.
 import server/access_test { Customer }
 import server/request_search
-import server/scenarios
+import server/scenarios { anonymous }
+import server/two_worlds
 import ./scenes { log_in, sign_up, with_server }
 
 with scenarios
@@ -21,4 +22,15 @@ test "each route keeps engineers apart" {
 
 test "no series of requests breaks a rule" (seed: request_search.Seed) {
   request_search.run(with_server, seed, set_up_engineer)
+}
+
+test "nobody else can tell that Ann has a sequence" {
+  two_worlds.run(with_server, worlds => {
+    (ann, bo) = (set_up_engineer("ann").people[0], set_up_engineer("bo").people[0])
+    _ = worlds.secretly(
+      owner: ann,
+      outsiders: [bo, anonymous()],
+      () => ann.post("/sequences", reset),
+    )
+  })
 }

@@ -1,7 +1,9 @@
 // The routes for an engineer's sequences.
+import error
 import json { Json }
 import server/http { Created, Reply, Request, Response, SignedIn }
 import server/verbs { Verbs }
+import ./paging
 import ./sequence { Name, Sequence, Steps }
 import ./state { database }
 
@@ -10,6 +12,10 @@ pub fn add_routes(edit router: http.Router<Text>) {
   router.with(http.Options { max_body: 4 << 20, cpu: 2s }, group => {
     group.write("POST /sequences", upload)
   })
+
+  router.read("GET /sequences", list)
+  router.read("GET /sequences/:id", show)
+  router.write("DELETE /sequences/:id", delete)
 }
 
 data Summary is Json { id: Text, name: Text, step_count: Int }
@@ -26,5 +32,32 @@ fn upload(caller: SignedIn<Text>, request: Request, sent: Upload) -> Response {
     id = tx.new_id()
     state.sequences.insert((tx.user_id, id), sequence)
     Created(summary(id, sequence)).respond()
+  })
+}
+
+data Listing is Json { sequences: List<Summary>, next: Text? }
+
+fn list(caller: SignedIn<Text>, request: Request, wanted: paging.Wanted) -> Listing {
+  database.read(request, state => {
+    newest_first = state.sequences.all().under(caller.id).reversed()
+    page = newest_first.page(wanted.from, wanted.limit, ((_, id), found) => summary(id, found))
+    Listing { sequences: page.items, next: page.next }
+  })
+}
+
+data Detail is Json { id: Text, name: Text, steps: Steps }
+
+fn show(caller: SignedIn<Text>, request: Request, id: Str) -> Detail {
+  database.read(request, state => {
+    found = error.found(state.sequences.get((caller.id, id)))
+    Detail { id, name: found.name, steps: found.steps }
+  })
+}
+
+fn delete(caller: SignedIn<Text>, request: Request, id: Str) -> Response {
+  database.write(request, caller, (state, tx) => {
+    if not state.sequences.has((tx.user_id, id)) { fail error.not_found() }
+    state.sequences.remove((tx.user_id, id))
+    http.empty(204)
   })
 }

@@ -34,3 +34,22 @@ test "a bad sequence is refused" {
     }
   })
 }
+
+test "sequences are listed newest first, shown and deleted" {
+  with_server(() => {
+    ann = sign_up("ann")
+    older = ann.post("/sequences", reset).text_at("id")
+    newer = ann.post("/sequences", reset).text_at("id")
+
+    first_page = ann.get("/sequences?limit=1")
+    expect first_page.text_at("sequences.0.id") == newer
+    expect ann.get("/sequences?from={first_page.text_at("next")}").text_at("sequences.0.id")
+      == older
+    expect ann.get("/sequences/{older}").text_at("steps.0.command") == "*RST"
+
+    expect ann.delete("/sequences/{older}").status() == 204
+    expect ann.delete("/sequences/{older}").status() == 404
+    expect ann.get("/sequences/{older}").status() == 404
+    expect ann.get("/sequences").int_at("sequences.size") == 1
+  })
+}
