@@ -1,10 +1,8 @@
 // A test sequence, as an engineer uploads it.
 import json { Json }
+import ./command { Command, Seconds }
 
 pub const max_steps = 10_000
-
-// A length of time, from a millisecond to a week.
-pub type Seconds = Decimal(3) where 0.001 <= it <= 604_800
 
 const role_characters = ascii_set_where(c => c is 'a'..='z' | '0'..='9' | '-' | '_')
 
@@ -18,7 +16,7 @@ pub type Name = Text
   where 1 <= it.char_count() <= 100 and not it.chars.any(c => c < ' ' or c.is_unsafe_to_print()),
     "must be one line of 1 to 100 characters"
 
-pub data Step is Json { role: Role, command: Text, timeout_seconds: Seconds = 3_600 }
+pub data Step is Json { role: Role, command: Command, timeout_seconds: Seconds = 3_600 }
 
 pub type Steps = List<Step> where 1 <= it.size <= max_steps, "must have 1 to 10,000 steps"
 

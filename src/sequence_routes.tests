@@ -53,3 +53,11 @@ test "sequences are listed newest first, shown and deleted" {
     expect ann.get("/sequences").int_at("sequences.size") == 1
   })
 }
+
+test "an unknown command is refused at the upload, and not in the night" {
+  with_server(() => {
+    refusal = sign_up("ann").post("/sequences", reset.replace("*RST", "*RESET"))
+    expect refusal.status() == 400
+    expect refusal.contains("steps[0].command") and refusal.contains("SWEEP seconds")
+  })
+}

@@ -10,7 +10,7 @@ fn is_allowed(before: State, user_id: Str, make_edit: fn(edit State)) -> Bool {
 }
 
 fn add_sequences(edit state: State, owner: Str, count: Int) {
-  sequence = Sequence { name: "reset", steps: [Step { role: "source", command: "*RST" }] }
+  sequence = Sequence { name: "reset", steps: [Step { role: "source", command: :reset }] }
   for i in 0..count { state.sequences.put((owner, "{i}"), sequence) }
 }
 
