@@ -1,0 +1,66 @@
+// Takes a run through its steps, one at a time and in order. It never waits: the caller asks when
+// it's due, and advances it then.
+import server/store
+import ./channel { AbortCause, Channel, Phase, StepResult, Timing }
+import ./instrument { Address }
+import ./sequence { Step }
+
+pub type Controller {
+  channels: Map<Address, Channel> = Map(),
+  pub readonly next_step: Size = 0,
+
+  // The latest time that it has seen. If the machine's clock is set back, this one stands still, so
+  // a step is never sent before the one ahead of it ended.
+  pub readonly clock: Moment,
+}
+
+pub Controller is store.Row
+
+pub fn Controller.new(now: Moment) -> Controller { Controller { clock: now } }
+
+// What one call of `advance` did. A step that takes no time is both sent and ended in one turn.
+pub data Turn { was_sent: Bool = false, ended: StepResult? = none }
+
+spec fn Controller.phase_of(self, address: Address) -> Phase {
+  @channels.get(address)?.phase else :ready
+}
+
+// Does what can be done by now for `step`, which is the one numbered `next_step`.
+pub fn Controller.advance(edit self, step: Step, address: Address, now: Moment) -> Turn {
+  claim result.was_sent == ((old self).phase_of(address) is :ready)
+  claim @next_step == old @next_step + if result.ended is none { 0 } else { 1 }
+  claim (result.ended is none) == (@phase_of(address) is :waiting(_))
+  claim @clock == max(old @clock, now)
+
+  // A timeout drops the instrument for good, and every later step on it is aborted.
+  claim if result.ended?.outcome == :timed_out { @phase_of(address) is :dropped }
+  claim if (old self).phase_of(address) is :dropped {
+    @phase_of(address) is :dropped and result.ended?.outcome == :aborted(:earlier_timeout)
+  }
+
+  // The other instruments are left alone.
+  claim every other: Address {
+    if other != address { @channels.get(other) == (old @channels).get(other) }
+  }
+
+  @clock = max(@clock, now)
+  edit channel = @channels.get_or_insert(address, Channel(address))
+  was_sent = channel.phase is :ready
+  if was_sent {
+    channel.send(step.command, instrument.duration(step.timeout_seconds), @clock)
+  }
+
+  ended = if channel.phase is :dropped {
+    some(StepResult { outcome: :aborted(:earlier_timeout) })
+  } else {
+    channel.poll(@clock)
+  }
+
+  if ended is not none { @next_step += 1 }
+  Turn { was_sent, ended }
+}
+
+// When the step that's under way will end, or none if the next can be sent at once.
+pub fn Controller.due_at(self) -> Moment? {
+  @channels.filter_map((_, channel) => channel.due_at()).min()
+}
