@@ -3,15 +3,13 @@ import server/access_test { Customer }
 import server/request_search
 import server/scenarios { anonymous }
 import server/two_worlds
-import ./scenes { log_in, sign_up, with_server }
+import ./scenes { log_in, queue_run, sign_up, upload, with_server }
 
 with scenarios
 
-const reset = `{"name":"reset","steps":[{"role":"source","command":"*RST"}]}`
-
 fn set_up_engineer(name: Str) -> Customer {
   (owner, spare) = (sign_up(name), log_in(name))
-  _ = owner.post("/sequences", reset.replace("reset", name))
+  _ = queue_run(owner, upload(owner, ["source *IDN?"], name), `{"source":1}`)
   Customer { people: [owner], leavers: [(spare, spare.new_request("POST", "/logout", ""))] }
 }
 
@@ -30,7 +28,7 @@ test "nobody else can tell that Ann has a sequence" {
     _ = worlds.secretly(
       owner: ann,
       outsiders: [bo, anonymous()],
-      () => ann.post("/sequences", reset),
+      () => ann.post("/sequences", `{"name":"new","steps":[{"role":"a","command":"*RST"}]}`),
     )
   })
 }

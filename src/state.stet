@@ -1,13 +1,22 @@
 // The stored data, and the rules that every change to it follows.
 import server/saved_state { Tx }
 import server/store
+import ./run { Run, RunStep }
 import ./sequence { Sequence }
 
 // An engineer's id, and then the id of one of their rows. Routes build every key from the caller's
 // id, which is what keeps engineers apart.
 pub type Key = (Text, Text)
 
-pub type State { pub sequences: store.Table<Key, Sequence> = store.Table() }
+// A run's key, and then the step's index, which counts from 0.
+pub type StepKey = (Text, Text, Int)
+
+pub type State {
+  pub sequences: store.Table<Key, Sequence> = store.Table(),
+  pub runs: store.Table<Key, Run> = store.Table(),
+  pub steps: store.Table<StepKey, RunStep> = store.Table(),
+}
+
 pub State is store.Tables
 
 pub const database = saved_state.Database<State>.new()
@@ -17,7 +26,7 @@ pub State is saved_state.Stored {
 
   fn rules(before: State, after: State, edit tx: Tx) {
     // A new table won't compile until it's listed here.
-    State { sequences } = after
+    State { sequences, runs, steps } = after
 
     only_own = sequences.all_changes(before.sequences, ((owner, _), _, _) => owner == tx.user_id)
     tx.guard_rule("an engineer can change only their own sequences", only_own)
@@ -26,6 +35,12 @@ pub State is saved_state.Stored {
       "an engineer has at most 200 sequences",
       sequences.count_under(tx.user_id) <= 200,
       message: "You can keep 200 sequences. Delete one first.",
+    )
+
+    tx.guard_rule(
+      "an engineer has at most 1,000 runs, of 250,000 steps in all",
+      runs.count_under(tx.user_id) <= 1_000 and steps.count_under(tx.user_id) <= 250_000,
+      message: "You can keep 1,000 runs, of 250,000 steps in all. Delete an old run first.",
     )
   }
 }

@@ -26,3 +26,33 @@ test "an engineer has at most 200 sequences" {
   expect is_allowed(State {}, "ann", state => add_sequences(edit state, "ann", 200))
   expect not is_allowed(State {}, "ann", state => add_sequences(edit state, "ann", 201))
 }
+
+fn add_runs(edit state: State, count: Int, steps_each: Size = 1) {
+  run = Run {
+    name: "reset",
+    instruments: Map.of_pairs([("source", 1)]),
+    step_count: steps_each,
+    queued_at: Moment.epoch(),
+  }
+
+  for i in 0..count {
+    state.runs.put(("ann", "{i}"), run)
+    for index in 0..steps_each {
+      step = Step { role: "source", command: :reset }
+      state.steps.put(("ann", "{i}", index), RunStep { step, address: 1 })
+    }
+  }
+}
+
+test "an engineer has at most 1,000 runs" {
+  expect is_allowed(State {}, "ann", state => add_runs(edit state, 1_000))
+  expect not is_allowed(State {}, "ann", state => add_runs(edit state, 1_001))
+}
+
+test "an engineer's runs have at most 250,000 steps in all" {
+  set_time_limit(120s)
+  var before = State {}
+  add_runs(edit before, 25, steps_each: 10_000)
+  expect is_allowed(before, "ann", _ => {})
+  expect not is_allowed(before, "ann", state => add_runs(edit state, 26))
+}

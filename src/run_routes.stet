@@ -1,0 +1,50 @@
+// The routes for an engineer's runs.
+import error
+import json { Json }
+import server/http { Accepted, Reply, Request, Response, SignedIn }
+import server/verbs { Verbs }
+import ./instrument { Address }
+import ./paging
+import ./run_views { RunView }
+import ./runs
+import ./sequence { Role }
+import ./state { database }
+
+pub fn add_routes(edit router: http.Router<Text>) {
+  // These may go through every step of the longest sequence.
+  router.with(http.Options { cpu: 2s }, group => {
+    group.write("POST /runs", enqueue)
+    group.read("GET /runs/:id", show)
+  })
+
+  router.read("GET /runs", list)
+}
+
+data NewRun is Json { sequence_id: Text, instruments: Map<Role, Address> }
+
+fn enqueue(caller: SignedIn<Text>, request: Request, new: NewRun) -> Response {
+  database.write(request, caller, (state, tx) => {
+    sequence = error.found(state.sequences.get((tx.user_id, new.sequence_id)))
+    id = tx.new_id()
+    queued = runs.enqueue(edit state, (tx.user_id, id), sequence, new.instruments, tx.now)
+    Accepted(run_views.summary(id, queued)).respond()
+  })
+}
+
+data Listing is Json { runs: List<RunView>, next: Text? }
+
+fn list(caller: SignedIn<Text>, request: Request, wanted: paging.Wanted) -> Listing {
+  database.read(request, state => {
+    newest_first = state.runs.all().under(caller.id).reversed()
+    page =
+      newest_first.page(wanted.from, wanted.limit, ((_, id), run) => run_views.summary(id, run))
+    Listing { runs: page.items, next: page.next }
+  })
+}
+
+fn show(caller: SignedIn<Text>, request: Request, id: Str) -> RunView {
+  database.read(request, state => {
+    run = error.found(state.runs.get((caller.id, id)))
+    run_views.detail(id, run, runs.steps_of(state, (caller.id, id)))
+  })
+}

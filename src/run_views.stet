@@ -1,0 +1,51 @@
+// What the API shows of a run.
+import json { Json }
+import ./command { Command, Seconds }
+import ./instrument { Address }
+import ./run { Run, RunStep }
+import ./sequence { Role }
+
+pub data RunView is Json {
+  id: Text,
+  name: Text,
+  instruments: Map<Role, Address>,
+  status: Text,
+  step_count: Int,
+  queued_at: Moment,
+  steps: List<StepView>? = none,
+}
+
+pub data StepView is Json {
+  number: Int,
+  role: Text,
+  instrument: Int,
+  command: Command,
+  timeout_seconds: Seconds,
+  result: Text = "pending",
+}
+
+// A run without its steps, as in a list.
+pub fn summary(id: Str, run: Run) -> RunView {
+  RunView {
+    id,
+    name: run.name,
+    instruments: run.instruments,
+    status: run.status(),
+    step_count: run.step_count,
+    queued_at: run.queued_at,
+  }
+}
+
+pub fn detail(id: Str, run: Run, steps: [RunStep]) -> RunView {
+  RunView { ..summary(id, run), steps: List.filled_by(steps.size, i => step_view(i + 1, steps[i])) }
+}
+
+fn step_view(number: Int, row: RunStep) -> StepView {
+  StepView {
+    number,
+    role: row.step.role,
+    instrument: row.address,
+    command: row.step.command,
+    timeout_seconds: row.step.timeout_seconds,
+  }
+}
