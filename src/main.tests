@@ -9,7 +9,8 @@ with scenarios
 
 fn set_up_engineer(name: Str) -> Customer {
   (owner, spare) = (sign_up(name), log_in(name))
-  _ = queue_run(owner, upload(owner, ["source *IDN?"], name), `{"source":1}`)
+  sequence = upload(owner, ["source *IDN?", "scope SWEEP 5"], name)
+  _ = queue_run(owner, sequence, `{"source":1,"scope":2}`)
   Customer { people: [owner], leavers: [(spare, spare.new_request("POST", "/logout", ""))] }
 }
 

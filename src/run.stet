@@ -1,10 +1,15 @@
 // A run: one sequence, on the instruments that an engineer chose for it.
 import error
-import ./channel { StepResult }
+import ./channel { Outcome, StepResult }
+import ./controller { Controller }
 import ./instrument { Address }
 import ./sequence { Name, Role, Sequence, Step }
 
-pub type Phase = queued
+pub type Verdict = passed | failed | timed_out | aborted
+
+pub data Ending { at: Moment, verdict: Verdict }
+
+pub type Phase = queued | running(Controller) | ended(Ending)
 
 // Its steps are in a table of their own, so that a step doesn't rewrite all of the others.
 pub data Run {
@@ -12,6 +17,7 @@ pub data Run {
   instruments: Map<Role, Address>,
   step_count: Size,
   queued_at: Moment,
+  started_at: Moment? = none,
   phase: Phase = :queued,
 }
 
@@ -21,7 +27,29 @@ pub data RunStep { step: Step, address: Address, result: StepResult? = none }
 pub fn Run.status(self) -> Text {
   match @phase {
     :queued => "queued"
+    :running(_) => "running"
+    :ended(ending) => ending.verdict.name
   }
+}
+
+pub fn Run.ending(self) -> Ending? {
+  :ended(ending) = @phase else return none
+  ending
+}
+
+// When the run can next be advanced, or none if there's nothing to wait for.
+pub fn Run.due_at(self) -> Moment? {
+  :running(controller) = @phase else return none
+  controller.due_at()
+}
+
+// A run's verdict is the worst thing that happened in it.
+pub fn verdict(outcomes: [Outcome]) -> Verdict {
+  claim (result is :passed) == every outcome in outcomes { outcome is :passed(_) }
+
+  if outcomes.any(it => it is :aborted(:engineer | :server_fault)) { return :aborted }
+  if outcomes.any(it => it is :timed_out) { return :timed_out }
+  if outcomes.all(it => it is :passed(_)) { :passed } else { :failed }
 }
 
 // Gives each step its instrument. Fails unless each role has one to itself.

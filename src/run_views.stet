@@ -12,6 +12,8 @@ pub data RunView is Json {
   status: Text,
   step_count: Int,
   queued_at: Moment,
+  started_at: Moment?,
+  ended_at: Moment?,
   steps: List<StepView>? = none,
 }
 
@@ -33,6 +35,8 @@ pub fn summary(id: Str, run: Run) -> RunView {
     status: run.status(),
     step_count: run.step_count,
     queued_at: run.queued_at,
+    started_at: run.started_at,
+    ended_at: run.ending()?.at,
   }
 }
 

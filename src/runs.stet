@@ -1,6 +1,8 @@
 // The changes that take a stored run from the queue to its end.
+import ./command { Command }
+import ./controller { Controller, Turn }
 import ./instrument { Address }
-import ./run { Run, RunStep }
+import ./run { Ending, Run, RunStep }
 import ./sequence { Role, Sequence }
 import ./state { Key, State }
 
@@ -21,3 +23,56 @@ pub fn enqueue(
 
 // A run's steps, in order.
 pub fn steps_of(state: State, key: Key) -> List<RunStep> { state.steps.all().under(key).values() }
+
+// The runs that are first in line for each of their instruments, including those that have started.
+// Every line is in the same order, so the oldest run is always ready, and none waits forever.
+pub fn ready(state: State) -> List<Key> {
+  var found = List<Key>()
+  for address in 1..=instrument.last_address {
+    (key, first) = first_in_line(state, address) else continue
+    if first.instruments.all((_, other) => first_in_line(state, other)?.0 == key) {
+      found.push_unique(key)
+    }
+  }
+
+  found.sorted_by(key => key.1)
+}
+
+fn first_in_line(state: State, address: Int) -> (Key, Run)? {
+  state.runs.all_by(it => it.line).under(address).limit(1).to_list().pop()
+}
+
+// What a turn did with one step, for the log.
+pub data Exchange { step_number: Int, address: Address, command: Command, turn: Turn }
+
+// Takes one turn of a run that's ready, which may start it or end it. Returns none if it had ended.
+pub fn advance(edit state: State, key: Key, now: Moment) -> Exchange? {
+  var current = try state.runs.get(key)
+  var controller = match current.phase {
+    :queued => Controller(now)
+    :running(controller) => controller
+    :ended(_) => return none
+  }
+
+  index = controller.next_step
+  row = state.steps.get((key.0, key.1, index)) else panic("a run that hasn't ended has a next step")
+  turn = controller.advance(row.step, row.address, now)
+  if turn.ended is some(result) {
+    state.steps.put((key.0, key.1, index), RunStep { ..row, result })
+  }
+
+  current.started_at = current.started_at else now
+  current.phase = if controller.next_step < current.step_count {
+    :running(controller)
+  } else {
+    :ended(ending(state, key, controller.clock))
+  }
+
+  state.runs.put(key, current)
+  Exchange { step_number: index + 1, address: row.address, command: row.step.command, turn }
+}
+
+fn ending(state: State, key: Key, at: Moment) -> Ending {
+  outcomes = steps_of(state, key).map(row => row.result?.outcome else panic("every step has ended"))
+  Ending { at, verdict: run.verdict(outcomes) }
+}

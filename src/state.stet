@@ -11,9 +11,22 @@ pub type Key = (Text, Text)
 // A run's key, and then the step's index, which counts from 0.
 pub type StepKey = (Text, Text, Int)
 
+// `line` has the runs that haven't ended, for each instrument, oldest first. `in_use` makes the
+// store refuse a change that would leave two runs on one instrument.
+pub data RunIndexes { line: store.Index<(Int, Text)>, in_use: store.Index<Int> }
+
+pub RunIndexes is store.Indexes<Key, Run> {
+  fn add_keys(edit self, key: Key, run: Run) {
+    for _, address in run.instruments {
+      if run.phase is not :ended(_) { @line.add((address, key.1)) }
+      if run.phase is :running(_) { @in_use.add_unique(address) }
+    }
+  }
+}
+
 pub type State {
   pub sequences: store.Table<Key, Sequence> = store.Table(),
-  pub runs: store.Table<Key, Run> = store.Table(),
+  pub runs: store.Table<Key, Run, store.InMemory, RunIndexes> = store.Table(),
   pub steps: store.Table<StepKey, RunStep> = store.Table(),
 }
 
@@ -30,6 +43,18 @@ pub State is saved_state.Stored {
 
     only_own = sequences.all_changes(before.sequences, ((owner, _), _, _) => owner == tx.user_id)
     tx.guard_rule("an engineer can change only their own sequences", only_own)
+
+    results_are_final = steps.all_changes(before.steps, (_, was, now) => {
+      was?.result is none or now is none or now == was
+    })
+
+    tx.guard_rule("a step's result never changes", results_are_final)
+
+    endings_are_final = runs.all_changes(before.runs, (_, was, now) => {
+      was?.ending() is none or now is none or now == was
+    })
+
+    tx.guard_rule("a run that has ended stays as it ended", endings_are_final)
 
     tx.guard_rule(
       "an engineer has at most 200 sequences",

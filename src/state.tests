@@ -1,5 +1,8 @@
 // These tests break each rule in `State.rules` on purpose. The routes never do, so nothing else
 // would notice if a rule were weakened or removed.
+import ./channel { Outcome, StepResult }
+import ./controller { Controller }
+import ./run { Ending, Phase, Verdict }
 import ./sequence { Step }
 
 fn is_allowed(before: State, user_id: Str, make_edit: fn(edit State)) -> Bool {
@@ -55,4 +58,39 @@ test "an engineer's runs have at most 250,000 steps in all" {
   add_runs(edit before, 25, steps_each: 10_000)
   expect is_allowed(before, "ann", _ => {})
   expect not is_allowed(before, "ann", state => add_runs(edit state, 26))
+}
+
+fn set_outcome(edit state: State, outcome: Outcome) {
+  _ = state.steps.update(("ann", "0", 0), row => { row.result = StepResult { outcome } })
+}
+
+test "a step's result never changes" {
+  var before = State {}
+  add_runs(edit before, 1)
+  expect is_allowed(before, "", state => set_outcome(edit state, :timed_out))
+  set_outcome(edit before, :timed_out)
+  expect not is_allowed(before, "", state => set_outcome(edit state, :passed(none)))
+}
+
+fn set_phase(edit state: State, phase: Phase, id: Str = "0") {
+  _ = state.runs.update(("ann", id), run => { run.phase = phase })
+}
+
+fn ended(verdict: Verdict) -> Phase { :ended(Ending { at: Moment.epoch(), verdict }) }
+
+test "a run that has ended stays as it ended" {
+  var before = State {}
+  add_runs(edit before, 1)
+  expect is_allowed(before, "", state => set_phase(edit state, ended(:timed_out)))
+  set_phase(edit before, ended(:timed_out))
+  expect not is_allowed(before, "", state => set_phase(edit state, ended(:passed)))
+  expect not is_allowed(before, "", state => set_phase(edit state, :queued))
+}
+
+test "two runs can't be running on one instrument" {
+  var state = State {}
+  add_runs(edit state, 2)
+  set_phase(edit state, :running(Controller(Moment.epoch())))
+  running = state.runs.get(("ann", "0")) else panic("it was added")
+  expect state.runs.has_conflict(("ann", "1"), running)
 }
