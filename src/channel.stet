@@ -8,6 +8,13 @@ pub type AbortCause = earlier_timeout | engineer | server_fault
 
 pub type Outcome = passed(reply: Text?) | failed(error: Text) | timed_out | aborted(AbortCause)
 
+pub table Outcome.word(self) -> Str {
+  :passed(_)  => "passed"
+  :failed(_)  => "failed"
+  :timed_out  => "timed_out"
+  :aborted(_) => "aborted"
+}
+
 pub data Timing { sent_at: Moment, ended_at: Moment }
 
 // A step that was aborted before it was sent has no timing.

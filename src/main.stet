@@ -9,15 +9,18 @@ import server/http
 import server/members
 import server/saved_state
 import ./accounts
+import ./instrument
 import ./run_routes
 import ./sequence_routes
 import ./state { database }
+import ./workers
 
-fn add_routes(edit router: http.Router<Text>) {
+fn add_routes(edit router: http.Router<Text>, worker_count: Int) {
   accounts.add_routes(edit router)
   sequence_routes.add_routes(edit router)
   run_routes.add_routes(edit router)
   router.health("/healthz", () => true)
+  router.background(() => workers.serve(worker_count))
 }
 
 fn sign_in(request: http.SignInRequest) -> auth.SignIn<Text> {
@@ -28,6 +31,7 @@ fn main() {
   system.private_file_modes()  // so that this machine's other users can't read what it saves
   host = settings.host("HOST") else "127.0.0.1"
   port = settings.port("PORT") else 8080
+  worker_count = settings.int("WORKERS", 1, instrument.last_address) else 8
   http_config = http.Config { max_body: 65_536, logged_params: ["id"] }
 
   // Check the settings first, since opening the data may upgrade it, and that can't be undone.
@@ -40,7 +44,7 @@ fn main() {
         http_config,
         sign_in,
         http.coded_errors,
-        add_routes,
+        router => add_routes(edit router, worker_count),
         store: database.upkeep(),
       )
     })

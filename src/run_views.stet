@@ -1,5 +1,6 @@
 // What the API shows of a run.
 import json { Json }
+import ./channel { AbortCause }
 import ./command { Command, Seconds }
 import ./instrument { Address }
 import ./run { Run, RunStep }
@@ -23,7 +24,12 @@ pub data StepView is Json {
   instrument: Int,
   command: Command,
   timeout_seconds: Seconds,
-  result: Text = "pending",
+  result: Text,
+  reply: Text?,
+  error: Text?,
+  aborted_by: AbortCause?,
+  sent_at: Moment?,
+  ended_at: Moment?,
 }
 
 // A run without its steps, as in a list.
@@ -45,11 +51,18 @@ pub fn detail(id: Str, run: Run, steps: [RunStep]) -> RunView {
 }
 
 fn step_view(number: Int, row: RunStep) -> StepView {
+  outcome = row.result?.outcome
   StepView {
     number,
     role: row.step.role,
     instrument: row.address,
     command: row.step.command,
     timeout_seconds: row.step.timeout_seconds,
+    result: outcome?.word() else "pending",
+    reply: if outcome is some(:passed(reply)) { reply } else { none },
+    error: if outcome is some(:failed(error)) { error } else { none },
+    aborted_by: if outcome is some(:aborted(cause)) { cause } else { none },
+    sent_at: row.result?.timing?.sent_at,
+    ended_at: row.result?.timing?.ended_at,
   }
 }

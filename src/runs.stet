@@ -35,7 +35,8 @@ pub fn ready(state: State) -> List<Key> {
     }
   }
 
-  found.sorted_by(key => key.1)
+  // After a restart, the runs that had started get their workers back first.
+  found.sorted_by(key => (state.runs.get(key)?.started_at is none, key.1))
 }
 
 fn first_in_line(state: State, address: Int) -> (Key, Run)? {
@@ -75,4 +76,9 @@ pub fn advance(edit state: State, key: Key, now: Moment) -> Exchange? {
 fn ending(state: State, key: Key, at: Moment) -> Ending {
   outcomes = steps_of(state, key).map(row => row.result?.outcome else panic("every step has ended"))
   Ending { at, verdict: run.verdict(outcomes) }
+}
+
+// Whether a run has ended, and perhaps been deleted since.
+pub fn is_over(state: State, key: Key) -> Bool {
+  (state.runs.get(key) else return true).phase is :ended(_)
 }

@@ -1,8 +1,11 @@
 // Helpers for the tests that run the real server on a simulated network, disk and clock.
+import time
 import server/scenarios { Reply, TestClient, anonymous, as_user }
 import ./main
 
-pub fn with_server(scene: fn()) { scenarios.run(main.main, scene) }
+pub fn with_server(settings: [Text] = [], scene: fn()) {
+  scenarios.run(main.main, settings: settings, scene)
+}
 
 pub fn sign_up(name: Str) -> TestClient {
   as_user(name).with_login(anonymous().post("/join", "name={name}&password={name}+password", :form))
@@ -28,4 +31,20 @@ pub fn upload(engineer: TestClient, lines: [Str], name: Str = "soak") -> Text {
 
 pub fn queue_run(engineer: TestClient, sequence_id: Str, instruments: Str) -> Reply {
   engineer.post("/runs", "\{\"sequence_id\":\"{sequence_id}\",\"instruments\":{instruments}}")
+}
+
+// Queues a run of these lines, and returns its path.
+pub fn start_run(engineer: TestClient, lines: [Str], instruments: Str = `{"a":1}`) -> Text {
+  "/runs/{queue_run(engineer, upload(engineer, lines), instruments).text_at("id")}"
+}
+
+pub fn status_of(engineer: TestClient, run: Str) -> Text { engineer.get(run).text_at("status") }
+
+pub fn results_of(engineer: TestClient, run: Str) -> List<Text> {
+  shown = engineer.get(run)
+  List.filled_by(shown.int_at("steps.size"), i => shown.text_at("steps.{i}.result"))
+}
+
+pub fn time_at(reply: Reply, path: Str) -> Moment {
+  time.parse(reply.text_at(path)) else panic("that isn't a time")
 }

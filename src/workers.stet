@@ -1,0 +1,76 @@
+// Runs the sequences in the background, on a fixed number of workers.
+//
+// The queue is only in memory. What's left to do is all in the store, so after a restart the
+// dispatcher hands out the same runs again, and each goes on from its last saved turn.
+import logging
+import tasks
+import server/rules
+import server/work_queue
+import ./bus_log
+import ./runs
+import ./state { database, Key }
+
+shared port RunQueue = work_queue.Queue<Key, ()>
+
+// At most one run for each instrument is ready, so the rest is room for runs that ended while they
+// were waiting. If that fills up, `serve` fails and is started again with an empty queue.
+const queue_size = 10_000
+
+// Sleeps go by the steady clock and runs by the date, so a worker checks the date this often.
+const longest_sleep = 1m
+
+const retry_after = 5s
+
+// Runs until the server stops.
+pub fn serve(worker_count: Int) {
+  with RunQueue = work_queue.new<Key, ()>(queue_size) {
+    _ = tasks.all(
+      dispatch,
+      () => tasks.each_index(worker_count, _ => work_queue.worker(RunQueue, execute)),
+    )
+  }
+}
+
+// Queues each run once its instruments are free, so that no worker is held by a run that can't
+// start.
+fn dispatch() {
+  var queued = List<Key>()
+  while not tasks.is_canceled() {
+    ready = runs.ready(database.state())
+    for key in ready {
+      if not queued.has(key) { work_queue.add(RunQueue, key) }
+    }
+
+    queued = ready
+
+    change = database.watch(state => runs.ready(state) != queued)
+    _ = change.key.wait_until(() => change.is_due())
+  }
+}
+
+// Stays with a run until it ends. A turn that couldn't be saved, as on a full disk, is tried again.
+fn execute(key: Key) {
+  while not tasks.is_canceled() and not runs.is_over(database.state(), key) {
+    wait_or_take_turn(key) catch e {
+      if tasks.is_canceled() { return }
+      logging.warn("a run is held up", [("run", "{key.1}"), ("error", "{e}")])
+      _ = tasks.sleep(retry_after)
+    }
+  }
+}
+
+fn wait_or_take_turn(key: Key) {
+  now = Clock.now()
+  if database.state().runs.get(key)?.due_at() is some(due_at) and now < due_at {
+    ending = database.watch(state => runs.is_over(state, key))
+    _ = ending.key.wait_until(min(due_at - now, longest_sleep), () => ending.is_due())
+    return
+  }
+
+  // Each turn is one change, and changes happen one at a time, so all runs take turns on the bus.
+  // A shutdown mustn't come between saving a turn and logging it.
+  tasks.uncanceled(10s, () => {
+    saved = database.change(rules.no_caller(), (state, tx) => runs.advance(edit state, key, tx.now))
+    if saved is some(exchange) { bus_log.write(key.1, exchange) }
+  })
+}

@@ -1,0 +1,102 @@
+import server/scenarios {
+  becomes_true, checkpoint, kill, move_clock, power_loss, send_sigterm, set_disk_fault, start, wait,
+}
+import ./scenes { results_of, sign_up, start_run, status_of, time_at, with_server }
+
+with scenarios
+
+test "a measurement after a wait sees the settled output, and the bus is logged" {
+  with_server(() => {
+    ann = sign_up("ann")
+    since = checkpoint()
+    run = start_run(ann, ["a SETTLE 10,100", "a MEAS?", "a *WAI", "a MEAS?", "a *OPC?"])
+    wait(99s)
+    expect results_of(ann, run) == ["passed", "passed", "pending", "pending", "pending"]
+    wait(2s)
+
+    shown = ann.get(run)
+    expect shown.text_at("status") == "passed"
+    expect shown.text_at("steps.1.reply") == "0.010" and shown.text_at("steps.3.reply") == "10.000"
+    expect time_at(shown, "steps.2.ended_at") - time_at(shown, "steps.0.sent_at") == 100s
+
+    lines = since.log_lines().filter(line => line.contains(" step="))
+    expect lines.size == 8 and lines.all(line => line.contains(shown.text_at("id")))
+    expect lines[6].contains(`command text="*OPC?"`) and lines[6].contains("step=5")
+    expect lines[7].contains(`reply text="1"`) and lines[7].contains("step=5")
+  })
+}
+
+test "a timeout aborts the rest on one instrument, and nothing more is sent to it" {
+  with_server(() => {
+    ann = sign_up("ann")
+    since = checkpoint()
+    lines: List<Str> = ["a SWEEP 60", "a *WAI within 30", "a FETCH?", "b *IDN?", "a *RST"]
+    run = start_run(ann, lines, `{"a":1,"b":2}`)
+    wait(31s)
+    expect results_of(ann, run) == ["passed", "timed_out", "aborted", "passed", "aborted"]
+    expect status_of(ann, run) == "timed_out"
+    expect since.was_logged("*IDN?") and not since.was_logged("FETCH?")
+  })
+}
+
+test "no more runs go at once than there are workers" {
+  with_server(settings: ["WORKERS=2"], () => {
+    ann = sign_up("ann")
+    paths = List.filled_by(3, i => start_run(ann, ["a SWEEP 20", "a *WAI"], "\{\"a\":{i + 1}}"))
+    wait(10s)
+    expect paths.map(run => status_of(ann, run)) == ["running", "running", "queued"]
+    wait(20s)
+    expect paths.map(run => status_of(ann, run)) == ["passed", "passed", "running"]
+  })
+}
+
+test "engineers who want one instrument at the same time get it in turn" {
+  with_server(() => {
+    engineers = [sign_up("ann"), sign_up("bo"), sign_up("cy")]
+    paths = simulate(only: [], () => {
+      queued = tasks.map(engineers, it => start_run(it, ["a SWEEP 1", "a *WAI", "a FETCH?"]))
+      wait(5s)
+      queued
+    })
+
+    shown = List.filled_by(3, i => engineers[i].get(paths[i]))
+    expect shown.all(it => it.text_at("status") == "passed")
+    spans = shown.map(it => (time_at(it, "started_at"), time_at(it, "ended_at"))).sorted()
+    expect spans[0].1 <= spans[1].0 and spans[1].1 <= spans[2].0
+  })
+}
+
+test "a wait still holds after a restart, and nothing is sent twice" {
+  with_server(() => {
+    ann = sign_up("ann")
+    since = checkpoint()
+    run = start_run(ann, ["a SWEEP 60", "a *WAI", "a FETCH?"])
+    wait(10s)
+    match each("kill", "power", "stop") {
+      "kill" => kill()
+      "power" => power_loss()
+      else => send_sigterm()
+    }
+
+    start([])
+    wait(10s)
+    expect results_of(ann, run) == ["passed", "pending", "pending"]
+    wait(45s)
+    expect status_of(ann, run) == "passed"
+    expect since.log_lines().count(line => line.contains("info: command")) == 3
+  })
+}
+
+test "a run goes on once a full disk has room, and follows the date if it jumps" {
+  with_server(() => {
+    ann = sign_up("ann")
+    run = start_run(ann, ["a SWEEP 5", "a *WAI within 6", "a SWEEP 3000", "a *WAI"])
+    wait(1s)
+    set_disk_fault(:full)
+    wait(30s)
+    set_disk_fault(:ok)
+    expect becomes_true(1m, () => results_of(ann, run) == ["passed", "passed", "passed", "pending"])
+    move_clock(1h)
+    expect becomes_true(61s, () => status_of(ann, run) == "passed")
+  })
+}
