@@ -60,6 +60,18 @@ pub fn Controller.advance(edit self, step: Step, address: Address, now: Moment) 
   Turn { was_sent, ended }
 }
 
+// The result of the step numbered `next_step`, if the run is aborted now.
+pub fn Controller.cut_short(self, cause: AbortCause, now: Moment) -> StepResult {
+  for _, channel in @channels {
+    if channel.phase is :waiting(sent) {
+      timing = Timing { sent_at: sent.at, ended_at: max(@clock, now) }
+      return StepResult { outcome: :aborted(cause), timing }
+    }
+  }
+
+  StepResult { outcome: :aborted(cause) }
+}
+
 // When the step that's under way will end, or none if the next can be sent at once.
 pub fn Controller.due_at(self) -> Moment? {
   @channels.filter_map((_, channel) => channel.due_at()).min()

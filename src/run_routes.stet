@@ -8,13 +8,14 @@ import ./paging
 import ./run_views { RunView }
 import ./runs
 import ./sequence { Role }
-import ./state { database }
+import ./state { database, Key }
 
 pub fn add_routes(edit router: http.Router<Text>) {
   // These may go through every step of the longest sequence.
   router.with(http.Options { cpu: 2s }, group => {
     group.write("POST /runs", enqueue)
     group.read("GET /runs/:id", show)
+    group.write("POST /runs/:id/abort", abort)
   })
 
   router.read("GET /runs", list)
@@ -46,5 +47,17 @@ fn show(caller: SignedIn<Text>, request: Request, id: Str) -> RunView {
   database.read(request, state => {
     run = error.found(state.runs.get((caller.id, id)))
     run_views.detail(id, run, runs.steps_of(state, (caller.id, id)))
+  })
+}
+
+fn abort(caller: SignedIn<Text>, request: Request, id: Str) -> Response {
+  database.write(request, caller, (state, tx) => {
+    key: Key = (tx.user_id, id)
+    if error.found(state.runs.get(key)).phase is :ended(_) {
+      fail error.conflict("the run has already ended", code: "ended")
+    }
+
+    runs.abort(edit state, key, :engineer, tx.now)
+    http.json_of(200, run_views.summary(id, error.found(state.runs.get(key))))
   })
 }

@@ -1,5 +1,7 @@
-import server/scenarios
-import ./scenes { queue_run, sign_up, upload, with_server }
+import server/scenarios { checkpoint, wait }
+import ./scenes {
+  queue_run, results_of, sign_up, start_run, status_of, time_at, upload, with_server,
+}
 
 with scenarios
 
@@ -37,5 +39,54 @@ test "each role needs an instrument of its own, from the rack" {
 
     expect queue_run(sign_up("bo"), sequence, `{"source":1,"scope":2}`).status() == 404
     expect ann.get("/runs").int_at("runs.size") == 0
+  })
+}
+
+test "an abort keeps the results so far, and frees the worker and the instrument at once" {
+  with_server(settings: ["WORKERS=1"], () => {
+    (ann, bo) = (sign_up("ann"), sign_up("bo"))
+    run = start_run(ann, ["a SETTLE 9,600", "a *WAI", "a *IDN?"])
+    next = start_run(bo, ["a *OPC? within 0.001", "a MEAS?"])
+    wait(10s)
+    since = checkpoint()
+    expect bo.post("{run}/abort", "").status() == 404
+    expect ann.post("{run}/abort", "").text_at("status") == "aborted"
+    expect ann.post("{run}/abort", "").status() == 409
+    wait(1s)
+
+    shown = ann.get(run)
+    expect results_of(ann, run) == ["passed", "aborted", "aborted"]
+    expect shown.text_at("steps.1.aborted_by") == "engineer"
+    expect time_at(shown, "steps.1.ended_at") == time_at(shown, "ended_at")
+    expect not since.was_logged("*IDN?")
+
+    // Ann's settle isn't left running under Bo's steps.
+    expect status_of(bo, next) == "passed" and bo.get(next).text_at("steps.1.reply") == "0.000"
+  })
+}
+
+test "a run that's aborted in the queue sends nothing" {
+  with_server(settings: ["WORKERS=1"], () => {
+    ann = sign_up("ann")
+    since = checkpoint()
+    _ = start_run(ann, ["a SWEEP 5", "a *WAI"])
+    run = start_run(ann, ["a *IDN?"], each(`{"a":1}`, `{"a":2}`))
+    expect ann.post("{run}/abort", "").status() == 200
+    wait(10s)
+    expect results_of(ann, run) == ["aborted"] and not since.was_logged("*IDN?")
+  })
+}
+
+test "an abort that races a run's last steps either ends it or is refused" {
+  with_server(() => {
+    ann = sign_up("ann")
+    (run, status) = simulate(only: [], () => {
+      queued = start_run(ann, ["a *RST", "a *RST"])
+      (queued, ann.post("{queued}/abort", "").status())
+    })
+
+    wait(1s)
+    expect (status, status_of(ann, run)) is (200, "aborted") | (409, "passed")
+    expect results_of(ann, run)[1] == status_of(ann, run)
   })
 }

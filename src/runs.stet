@@ -1,4 +1,5 @@
 // The changes that take a stored run from the queue to its end.
+import ./channel { AbortCause, StepResult }
 import ./command { Command }
 import ./controller { Controller, Turn }
 import ./instrument { Address }
@@ -58,9 +59,7 @@ pub fn advance(edit state: State, key: Key, now: Moment) -> Exchange? {
   index = controller.next_step
   row = state.steps.get((key.0, key.1, index)) else panic("a run that hasn't ended has a next step")
   turn = controller.advance(row.step, row.address, now)
-  if turn.ended is some(result) {
-    state.steps.put((key.0, key.1, index), RunStep { ..row, result })
-  }
+  if turn.ended is some(result) { record(edit state, key, index, result) }
 
   current.started_at = current.started_at else now
   current.phase = if controller.next_step < current.step_count {
@@ -71,6 +70,36 @@ pub fn advance(edit state: State, key: Key, now: Moment) -> Exchange? {
 
   state.runs.put(key, current)
   Exchange { step_number: index + 1, address: row.address, command: row.step.command, turn }
+}
+
+// Ends a run at once, and aborts every step that hasn't ended. Does nothing if the run had ended.
+pub fn abort(edit state: State, key: Key, cause: AbortCause, now: Moment) {
+  var current = state.runs.get(key) else return
+  controller = match current.phase {
+    :queued => Controller(now)
+    :running(controller) => controller
+    :ended(_) => return
+  }
+
+  for index in controller.next_step..current.step_count {
+    result = if index == controller.next_step {
+      controller.cut_short(cause, now)
+    } else {
+      StepResult { outcome: :aborted(cause) }
+    }
+
+    record(edit state, key, index, result)
+  }
+
+  current.phase = :ended(ending(state, key, max(controller.clock, now)))
+  state.runs.put(key, current)
+}
+
+fn record(edit state: State, key: Key, index: Int, result: StepResult) {
+  var row = state.steps.get((key.0, key.1, index)) else panic("a run has all of its steps")
+  if row.result is not none { panic("a step ends only once") }
+  row.result = result
+  state.steps.put((key.0, key.1, index), row)
 }
 
 fn ending(state: State, key: Key, at: Moment) -> Ending {

@@ -2,6 +2,7 @@
 //
 // The queue is only in memory. What's left to do is all in the store, so after a restart the
 // dispatcher hands out the same runs again, and each goes on from its last saved turn.
+import error
 import logging
 import tasks
 import server/rules
@@ -51,11 +52,23 @@ fn dispatch() {
 // Stays with a run until it ends. A turn that couldn't be saved, as on a full disk, is tried again.
 fn execute(key: Key) {
   while not tasks.is_canceled() and not runs.is_over(database.state(), key) {
-    wait_or_take_turn(key) catch e {
+    advance_or_abort(key) catch e {
       if tasks.is_canceled() { return }
       logging.warn("a run is held up", [("run", "{key.1}"), ("error", "{e}")])
       _ = tasks.sleep(retry_after)
     }
+  }
+}
+
+// A bug that stops one turn would stop it at every try. So the run is aborted, which frees its
+// instruments and tells its engineer.
+fn advance_or_abort(key: Key) {
+  tasks.isolated(() => wait_or_take_turn(key)) catch tasks.StopReport(report) {
+    if report.reason is not :panic { fail error.other("its turn was stopped: {report}") }
+    logging.error("a run is aborted by a fault", [("run", "{key.1}"), ("fault", "{report}")])
+    database.change(rules.no_caller(), (state, tx) => {
+      runs.abort(edit state, key, :server_fault, tx.now)
+    })
   }
 }
 
