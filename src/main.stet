@@ -10,6 +10,7 @@ import server/members
 import server/saved_state
 import ./accounts
 import ./instrument
+import ./rack_routes
 import ./run_routes
 import ./sequence_routes
 import ./state { database }
@@ -18,6 +19,7 @@ import ./workers
 fn add_routes(edit router: http.Router<Text>, worker_count: Int) {
   accounts.add_routes(edit router)
   sequence_routes.add_routes(edit router)
+  rack_routes.add_routes(edit router)
   run_routes.add_routes(edit router)
   router.health("/healthz", () => true)
   router.background(() => workers.serve(worker_count))

@@ -9,14 +9,16 @@ with scenarios
 
 fn set_up_engineer(name: Str) -> Customer {
   (owner, spare) = (sign_up(name), log_in(name))
-  sequence = upload(owner, ["source *IDN?", "scope SWEEP 5"], name)
-  _ = queue_run(owner, sequence, `{"source":1,"scope":2}`)
+  sequence = upload(owner, ["source *IDN?", "scope SWEEP 3000", "scope *WAI"], name)
+  aborted = queue_run(owner, sequence, `{"source":1,"scope":2}`).text_at("id")
+  _ = owner.post("/runs/{aborted}/abort", "")
+  _ = queue_run(owner, sequence, `{"source":3,"scope":4}`)
   Customer { people: [owner], leavers: [(spare, spare.new_request("POST", "/logout", ""))] }
 }
 
 test "each route keeps engineers apart" {
   set_time_limit(5m)
-  access_test.run(with_server, set_up_engineer)
+  access_test.run(with_server, set_up_engineer, [:shared_reply("GET /instruments")])
 }
 
 test "no series of requests breaks a rule" (seed: request_search.Seed) {
