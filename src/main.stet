@@ -1,23 +1,23 @@
 // Runs test sequences on simulated instruments overnight, and emails their reports in the morning.
 // NOTES.md lists the rules that must always hold, and README.md says what checks each of them.
-import cores
 import settings
 import system
 import server/auth
-import server/config
 import server/http
+import server/mail
 import server/members
 import server/saved_state
 import ./accounts
 import ./instrument
+import ./mailer { Mailer }
 import ./rack_routes
 import ./run_routes
 import ./sequence_routes
 import ./state { database }
 import ./workers
 
-fn add_routes(edit router: http.Router<Text>, worker_count: Int) {
-  accounts.add_routes(edit router)
+fn add_routes(edit router: http.Router<Text>, worker_count: Int, sender: Mailer) {
+  accounts.add_routes(edit router, sender)
   sequence_routes.add_routes(edit router)
   rack_routes.add_routes(edit router)
   run_routes.add_routes(edit router)
@@ -34,21 +34,22 @@ fn main() {
   host = settings.host("HOST") else "127.0.0.1"
   port = settings.port("PORT") else 8080
   worker_count = settings.int("WORKERS", 1, instrument.last_address) else 8
+  sender = Mailer.from_settings()
   http_config = http.Config { max_body: 65_536, logged_params: ["id"] }
 
   // Check the settings first, since opening the data may upgrade it, and that can't be undone.
   http_config.validate(host)
-  with saved_state.Store = database.open() {
-    cores.each(config.core_count(port), _ => {
+  with mail.Transport = mailer.relay_from_settings() {
+    with saved_state.Store = database.open(saved_state.Options { members: accounts.options }) {
       http.serve(
         host,
         port,
         http_config,
         sign_in,
         http.coded_errors,
-        router => add_routes(edit router, worker_count),
+        router => add_routes(edit router, worker_count, sender),
         store: database.upkeep(),
       )
-    })
+    }
   }
 }

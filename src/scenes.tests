@@ -1,19 +1,37 @@
 // Helpers for the tests that run the real server on a simulated network, disk and clock.
+import json
 import time
-import server/scenarios { Reply, TestClient, anonymous, as_user }
+import server/scenarios {
+  Reply, TestClient, anonymous, as_user, becomes_true, checkpoint, last_as_reply,
+  mail_relay_address,
+}
 import ./main
 
 pub fn with_server(settings: [Text] = [], scene: fn()) {
-  scenarios.run(main.main, settings: settings, scene)
+  mail: List<Text> = ["SMTP={mail_relay_address("smtp")}", "MAIL_FROM=rack@example.com"]
+  scenarios.run(main.main, settings: mail + settings, scene)
+}
+
+pub fn mailed_code(name: Str) -> Text {
+  since = checkpoint()
+  _ = anonymous().post("/join-code", json.object().put("email", "{name}@example.com").finish())
+  mails = "MAIL {name}@example.com"
+  expect becomes_true(20s, () => not since.outgoing_calls(mails).is_empty())
+  last_as_reply(since.outgoing_calls(mails)).body.words().last() else panic("the mail is empty")
+}
+
+pub fn join_with_code(name: Str, code: Str) -> Reply {
+  body = json.object().put("email", "{name}@example.com").put("password", "{name} password")
+  anonymous().post("/join", body.put("code", code).finish())
 }
 
 pub fn sign_up(name: Str) -> TestClient {
-  as_user(name).with_login(anonymous().post("/join", "name={name}&password={name}+password", :form))
+  as_user(name).with_login(join_with_code(name, mailed_code(name)))
 }
 
 pub fn log_in(name: Str) -> TestClient {
-  as_user(name)
-    .with_login(anonymous().post("/login", "name={name}&password={name}+password", :form))
+  body = json.object().put("email", "{name}@example.com").put("password", "{name} password")
+  as_user(name).with_login(anonymous().post("/login", body.finish()))
 }
 
 // Uploads a sequence and returns its id. Each line is a role and a command, and may end with a
