@@ -10,6 +10,7 @@ import server/saved_state
 import ./accounts
 import ./instrument
 import ./mailer { Mailer }
+import ./morning { Morning }
 import ./rack_routes
 import ./run_routes
 import ./sequence_routes
@@ -35,11 +36,12 @@ fn main() {
   port = settings.port("PORT") else 8080
   worker_count = settings.int("WORKERS", 1, instrument.last_address) else 8
   sender = Mailer.from_settings()
+  lab_morning = Morning.from_settings()
   http_config = http.Config { max_body: 65_536, logged_params: ["id"] }
 
   // Check the settings first, since opening the data may upgrade it, and that can't be undone.
   http_config.validate(host)
-  with mail.Transport = mailer.relay_from_settings() {
+  with mail.Transport = mailer.relay_from_settings(), settings.Given = settings.give(lab_morning) {
     with saved_state.Store = database.open(saved_state.Options { members: accounts.options }) {
       http.serve(
         host,

@@ -24,6 +24,9 @@ pub data Run {
 // A run has its own copy of each step, so it outlives its sequence.
 pub data RunStep { step: Step, address: Address, result: StepResult? = none }
 
+// This is for the steps of a run that has ended.
+pub fn RunStep.outcome(self) -> Outcome { @result?.outcome else panic("the step has ended") }
+
 pub fn Run.status(self) -> Text {
   match @phase {
     :queued => "queued"

@@ -1,10 +1,13 @@
 // The routes for an engineer's runs.
 import error
 import json { Json }
+import settings
 import server/http { Accepted, Reply, Request, Response, SignedIn }
 import server/verbs { Verbs }
 import ./instrument { Address }
+import ./morning { Morning }
 import ./paging
+import ./report
 import ./run_views { RunView }
 import ./runs
 import ./sequence { Role }
@@ -15,6 +18,7 @@ pub fn add_routes(edit router: http.Router<Text>) {
   router.with(http.Options { cpu: 2s }, group => {
     group.write("POST /runs", enqueue)
     group.read("GET /runs/:id", show)
+    group.read("GET /runs/:id/report", show_report)
     group.write("POST /runs/:id/abort", abort)
   })
 
@@ -60,4 +64,15 @@ fn abort(caller: SignedIn<Text>, request: Request, id: Str) -> Response {
     runs.abort(edit state, key, :engineer, tx.now)
     http.json_of(200, run_views.summary(id, error.found(state.runs.get(key))))
   })
+}
+
+fn show_report(caller: SignedIn<Text>, request: Request, id: Str) -> Response {
+  morning = settings.Given<Morning>.get()
+  text = database.read(request, state => {
+    run = error.found(state.runs.get((caller.id, id)))
+    ending = run.ending() else fail error.conflict("the run hasn't ended", code: "not_ended")
+    report.write(id, run, ending, runs.steps_of(state, (caller.id, id)), morning.zone).text
+  })
+
+  http.text(200, text)
 }

@@ -90,3 +90,13 @@ test "an abort that races a run's last steps either ends it or is refused" {
     expect results_of(ann, run)[1] == status_of(ann, run)
   })
 }
+
+test "a run's report can be read once it has ended, in the lab's time" {
+  with_server(settings: ["TIME_ZONE=Asia/Tokyo"], () => {
+    ann = sign_up("ann")
+    run = start_run(ann, ["a SWEEP 5", "a *OPC?"])
+    expect ann.get("{run}/report").status() == 409
+    wait(6s)
+    expect ann.get("{run}/report").contains("| *OPC? | passed, reply 1 | sent 2027-03-01 18:00:")
+  })
+}

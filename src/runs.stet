@@ -103,8 +103,7 @@ fn record(edit state: State, key: Key, index: Int, result: StepResult) {
 }
 
 fn ending(state: State, key: Key, at: Moment) -> Ending {
-  outcomes = steps_of(state, key).map(row => row.result?.outcome else panic("every step has ended"))
-  Ending { at, verdict: run.verdict(outcomes) }
+  Ending { at, verdict: run.verdict(steps_of(state, key).map(row => row.outcome())) }
 }
 
 // Whether a run has ended, and perhaps been deleted since.

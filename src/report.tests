@@ -1,0 +1,71 @@
+import ./channel { StepResult, Timing }
+import ./command { Command }
+import ./sequence { Step }
+
+const start = Moment.from_seconds(1_803_938_400)  // 2027-03-01 22:00 UTC
+
+fn report_of(steps: [RunStep]) -> Report {
+  soak = Run {
+    name: "soak",
+    instruments: Map.of_pairs([("source", 5)]),
+    step_count: steps.size,
+    queued_at: start,
+    started_at: start,
+  }
+
+  ending = Ending { at: start + 1h, verdict: run.verdict(steps.map(it => it.outcome())) }
+  write("42", soak, ending, steps, Zone.new_utc())
+}
+
+fn ended(command: Command, outcome: Outcome, took: Duration?) -> RunStep {
+  timing = took.map(it => Timing { sent_at: start, ended_at: start + it })
+  RunStep {
+    step: Step { role: "source", command },
+    address: 5,
+    result: StepResult { outcome, timing },
+  }
+}
+
+test "a report gives each step's result and timing" {
+  report = report_of([
+    ended(:sweep(7_200), :passed(none), 0s),
+    ended(:measure, :passed("1.500"), 100ms),
+    ended(:fetch, :failed("-230"), 0s),
+    ended(:wait_to_continue, :timed_out, 1h),
+    ended(:fetch, :aborted(:earlier_timeout), none),
+  ])
+
+  expect report.subject == "Run timed out: soak"
+  expect report.text == """
+    Sequence: soak
+    Run: 42
+    Result: timed out
+    Totals: 2 passed, 1 failed, 1 timed out, 1 aborted
+    Instruments: source at address 5
+    Started: 2027-03-01 22:00:00 UTC
+    Ended: 2027-03-01 23:00:00 UTC
+
+    Step 1 | source | SWEEP 7200 | passed | sent 2027-03-01 22:00:00 UTC, took 0s
+    Step 2 | source | MEAS? | passed, reply 1.500 | sent 2027-03-01 22:00:00 UTC, took 100ms
+    Step 3 | source | FETCH? | FAILED, error -230 | sent 2027-03-01 22:00:00 UTC, took 0s
+    Step 4 | source | *WAI | TIMED OUT | sent 2027-03-01 22:00:00 UTC, took 3600s
+    Step 5 | source | FETCH? | ABORTED after a timeout on this instrument | not sent
+
+    """
+}
+
+test "every step is listed once, and only one that passed is said to have" (
+  kinds: [(Command, u8)],
+) {
+  outcomes: List<Outcome> = [:passed(none), :failed("-230"), :timed_out, :aborted(:engineer)]
+  report = report_of(kinds.map(((command, n)) => ended(command, outcomes[n % 4], 1s)))
+
+  lines = report.text.lines().filter(line => line.starts_with("Step "))
+  expect lines.size == kinds.size
+  for i, (command, n) in kinds {
+    expect lines[i].starts_with("Step {i + 1} | source | {command} | ")
+    expect lines[i].contains("passed") == (n % 4 == 0)
+  }
+
+  expect report.subject.contains("passed") == kinds.all(((_, n)) => n % 4 == 0)
+}
