@@ -12,6 +12,7 @@ import ./instrument
 import ./mailer { Mailer }
 import ./morning { Morning }
 import ./rack_routes
+import ./report_mail
 import ./run_routes
 import ./sequence_routes
 import ./state { database }
@@ -24,6 +25,7 @@ fn add_routes(edit router: http.Router<Text>, worker_count: Int, sender: Mailer)
   run_routes.add_routes(edit router)
   router.health("/healthz", () => true)
   router.background(() => workers.serve(worker_count))
+  report_mail.add_background_work(edit router, sender)
 }
 
 fn sign_in(request: http.SignInRequest) -> auth.SignIn<Text> {

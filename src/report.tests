@@ -13,7 +13,8 @@ fn report_of(steps: [RunStep]) -> Report {
     started_at: start,
   }
 
-  ending = Ending { at: start + 1h, verdict: run.verdict(steps.map(it => it.outcome())) }
+  verdict = run.verdict(steps.map(it => it.outcome()))
+  ending = Ending { at: start + 1h, verdict, report_due_at: start + 9h }
   write("42", soak, ending, steps, Zone.new_utc())
 }
 

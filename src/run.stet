@@ -7,7 +7,15 @@ import ./sequence { Name, Role, Sequence, Step }
 
 pub type Verdict = passed | failed | timed_out | aborted
 
-pub data Ending { at: Moment, verdict: Verdict }
+// Where a run's email has got to. It only moves from left to right, and `undelivered` is final too.
+pub type Delivery = scheduled | sending | sent | undelivered
+
+pub data Ending {
+  at: Moment,
+  verdict: Verdict,
+  report_due_at: Moment,
+  delivery: Delivery = :scheduled,
+}
 
 pub type Phase = queued | running(Controller) | ended(Ending)
 

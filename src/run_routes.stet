@@ -55,13 +55,14 @@ fn show(caller: SignedIn<Text>, request: Request, id: Str) -> RunView {
 }
 
 fn abort(caller: SignedIn<Text>, request: Request, id: Str) -> Response {
+  morning = settings.Given<Morning>.get()
   database.write(request, caller, (state, tx) => {
     key: Key = (tx.user_id, id)
     if error.found(state.runs.get(key)).phase is :ended(_) {
       fail error.conflict("the run has already ended", code: "ended")
     }
 
-    runs.abort(edit state, key, :engineer, tx.now)
+    runs.abort(edit state, key, :engineer, tx.now, morning)
     http.json_of(200, run_views.summary(id, error.found(state.runs.get(key))))
   })
 }

@@ -3,7 +3,7 @@ import json { Json }
 import ./channel { AbortCause }
 import ./command { Command, Seconds }
 import ./instrument { Address }
-import ./run { Run, RunStep }
+import ./run { Delivery, Run, RunStep }
 import ./sequence { Role }
 
 pub data RunView is Json {
@@ -15,8 +15,11 @@ pub data RunView is Json {
   queued_at: Moment,
   started_at: Moment?,
   ended_at: Moment?,
+  report: ReportView?,
   steps: List<StepView>? = none,
 }
+
+pub data ReportView { status: Delivery, due_at: Moment }
 
 pub data StepView is Json {
   number: Int,
@@ -43,6 +46,7 @@ pub fn summary(id: Str, run: Run) -> RunView {
     queued_at: run.queued_at,
     started_at: run.started_at,
     ended_at: run.ending()?.at,
+    report: run.ending().map(it => ReportView { status: it.delivery, due_at: it.report_due_at }),
   }
 }
 

@@ -3,6 +3,7 @@ import ./channel { AbortCause, StepResult }
 import ./command { Command }
 import ./controller { Controller, Turn }
 import ./instrument { Address }
+import ./morning { Morning }
 import ./run { Ending, Run, RunStep }
 import ./sequence { Role, Sequence }
 import ./state { Key, State }
@@ -48,7 +49,7 @@ fn first_in_line(state: State, address: Int) -> (Key, Run)? {
 pub data Exchange { step_number: Int, address: Address, command: Command, turn: Turn }
 
 // Takes one turn of a run that's ready, which may start it or end it. Returns none if it had ended.
-pub fn advance(edit state: State, key: Key, now: Moment) -> Exchange? {
+pub fn advance(edit state: State, key: Key, now: Moment, morning: Morning) -> Exchange? {
   var current = try state.runs.get(key)
   var controller = match current.phase {
     :queued => Controller(now)
@@ -65,7 +66,7 @@ pub fn advance(edit state: State, key: Key, now: Moment) -> Exchange? {
   current.phase = if controller.next_step < current.step_count {
     :running(controller)
   } else {
-    :ended(ending(state, key, controller.clock))
+    :ended(ending(state, key, controller.clock, morning))
   }
 
   state.runs.put(key, current)
@@ -73,7 +74,7 @@ pub fn advance(edit state: State, key: Key, now: Moment) -> Exchange? {
 }
 
 // Ends a run at once, and aborts every step that hasn't ended. Does nothing if the run had ended.
-pub fn abort(edit state: State, key: Key, cause: AbortCause, now: Moment) {
+pub fn abort(edit state: State, key: Key, cause: AbortCause, now: Moment, morning: Morning) {
   var current = state.runs.get(key) else return
   controller = match current.phase {
     :queued => Controller(now)
@@ -91,7 +92,7 @@ pub fn abort(edit state: State, key: Key, cause: AbortCause, now: Moment) {
     record(edit state, key, index, result)
   }
 
-  current.phase = :ended(ending(state, key, max(controller.clock, now)))
+  current.phase = :ended(ending(state, key, max(controller.clock, now), morning))
   state.runs.put(key, current)
 }
 
@@ -102,8 +103,9 @@ fn record(edit state: State, key: Key, index: Int, result: StepResult) {
   state.steps.put((key.0, key.1, index), row)
 }
 
-fn ending(state: State, key: Key, at: Moment) -> Ending {
-  Ending { at, verdict: run.verdict(steps_of(state, key).map(row => row.outcome())) }
+fn ending(state: State, key: Key, at: Moment, morning: Morning) -> Ending {
+  verdict = run.verdict(steps_of(state, key).map(row => row.outcome()))
+  Ending { at, verdict, report_due_at: morning.report_time(at) }
 }
 
 // Whether a run has ended, and perhaps been deleted since.

@@ -17,7 +17,9 @@ fn run_of(state: State, key: Key) -> Run { state.runs.get(key) else panic("it wa
 
 fn finish(edit state: State, key: Key) {
   var now = start
-  while advance(edit state, key, now) is not none { now = run_of(state, key).due_at() else now }
+  while advance(edit state, key, now, Morning {}) is not none {
+    now = run_of(state, key).due_at() else now
+  }
 }
 
 test "a run's status is the worst of its steps'" {
@@ -31,7 +33,7 @@ test "a run's status is the worst of its steps'" {
   key: Key = ("ann", "1")
   add_run(edit state, key, [1], commands)
   expect run_of(state, key).status() == "queued"
-  _ = advance(edit state, key, start)
+  _ = advance(edit state, key, start, Morning {})
   expect run_of(state, key).status() == "running"
   finish(edit state, key)
   expect run_of(state, key).status() == status

@@ -1,7 +1,7 @@
 // The stored data, and the rules that every change to it follows.
 import server/saved_state { Tx }
 import server/store
-import ./run { Run, RunStep }
+import ./run { Delivery, Ending, Run, RunStep }
 import ./sequence { Sequence }
 
 // An engineer's id, and then the id of one of their rows. Routes build every key from the caller's
@@ -13,13 +13,21 @@ pub type StepKey = (Text, Text, Int)
 
 // `line` has the runs that haven't ended, for each instrument, oldest first. `in_use` makes the
 // store refuse a change that would leave two runs on one instrument.
-pub data RunIndexes { line: store.Index<(Int, Text)>, in_use: store.Index<Int> }
+pub data RunIndexes {
+  line: store.Index<(Int, Text)>,
+  in_use: store.Index<Int>,
+  report_due: store.Due,
+}
 
 pub RunIndexes is store.Indexes<Key, Run> {
   fn add_keys(edit self, key: Key, run: Run) {
     for _, address in run.instruments {
       if run.phase is not :ended(_) { @line.add((address, key.1)) }
       if run.phase is :running(_) { @in_use.add_unique(address) }
+    }
+
+    if run.phase is :ended(ending) and ending.delivery is :scheduled {
+      @report_due.add(ending.report_due_at)
     }
   }
 }
@@ -52,10 +60,18 @@ pub State is saved_state.Stored {
     tx.guard_rule("a step's result never changes", results_are_final)
 
     endings_are_final = runs.all_changes(before.runs, (_, was, now) => {
-      was?.ending() is none or now is none or now == was
+      first = was?.ending() else return true
+      last = (now else return true).ending() else return false
+      Ending { ..last, delivery: first.delivery } == first
     })
 
     tx.guard_rule("a run that has ended stays as it ended", endings_are_final)
+
+    reported_once = runs.all_changes(before.runs, (_, was, now) => {
+      now is none or may_follow(was?.ending()?.delivery, now?.ending()?.delivery)
+    })
+
+    tx.guard_rule("a report is queued once, after its run has ended", reported_once)
 
     tx.guard_rule(
       "an engineer has at most 200 sequences",
@@ -69,4 +85,12 @@ pub State is saved_state.Stored {
       message: "You can keep 1,000 runs, of 250,000 steps in all. Delete an old run first.",
     )
   }
+}
+
+// None is for a run that hasn't ended.
+fn may_follow(was: Delivery?, now: Delivery?) -> Bool {
+  was == now
+    or (was, now) is (none, some(:scheduled))
+      | (some(:scheduled), some(:sending))
+      | (some(:sending), some(:sent | :undelivered))
 }

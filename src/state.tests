@@ -2,7 +2,7 @@
 // would notice if a rule were weakened or removed.
 import ./channel { Outcome, StepResult }
 import ./controller { Controller }
-import ./run { Ending, Phase, Verdict }
+import ./run { Phase, Verdict }
 import ./sequence { Step }
 
 fn is_allowed(before: State, user_id: Str, make_edit: fn(edit State)) -> Bool {
@@ -76,7 +76,9 @@ fn set_phase(edit state: State, phase: Phase, id: Str = "0") {
   _ = state.runs.update(("ann", id), run => { run.phase = phase })
 }
 
-fn ended(verdict: Verdict) -> Phase { :ended(Ending { at: Moment.epoch(), verdict }) }
+fn ended(verdict: Verdict, delivery: Delivery = :scheduled) -> Phase {
+  :ended(Ending { at: Moment.epoch(), verdict, report_due_at: Moment.epoch(), delivery })
+}
 
 test "a run that has ended stays as it ended" {
   var before = State {}
@@ -93,4 +95,20 @@ test "two runs can't be running on one instrument" {
   set_phase(edit state, :running(Controller(Moment.epoch())))
   running = state.runs.get(("ann", "0")) else panic("it was added")
   expect state.runs.has_conflict(("ann", "1"), running)
+}
+
+test "a report is queued once, after its run has ended" {
+  var before = State {}
+  add_runs(edit before, 1)
+  expect not is_allowed(before, "", state => set_phase(edit state, ended(:passed, :sending)))
+
+  (was, now) = (each(Delivery.all), each(Delivery.all))
+  set_phase(edit before, ended(:passed, was))
+  forward: List<(Delivery, Delivery)> = [
+    (:scheduled, :sending),
+    (:sending, :sent),
+    (:sending, :undelivered),
+  ]
+  expect is_allowed(before, "", state => set_phase(edit state, ended(:passed, now)))
+    == (was == now or forward.has((was, now)))
 }

@@ -4,10 +4,12 @@
 // dispatcher hands out the same runs again, and each goes on from its last saved turn.
 import error
 import logging
+import settings
 import tasks
 import server/rules
 import server/work_queue
 import ./bus_log
+import ./morning { Morning }
 import ./runs
 import ./state { database, Key }
 
@@ -66,8 +68,9 @@ fn advance_or_abort(key: Key) {
   tasks.isolated(() => wait_or_take_turn(key)) catch tasks.StopReport(report) {
     if report.reason is not :panic { fail error.other("its turn was stopped: {report}") }
     logging.error("a run is aborted by a fault", [("run", "{key.1}"), ("fault", "{report}")])
+    morning = settings.Given<Morning>.get()
     database.change(rules.no_caller(), (state, tx) => {
-      runs.abort(edit state, key, :server_fault, tx.now)
+      runs.abort(edit state, key, :server_fault, tx.now, morning)
     })
   }
 }
@@ -80,10 +83,15 @@ fn wait_or_take_turn(key: Key) {
     return
   }
 
+  morning = settings.Given<Morning>.get()
+
   // Each turn is one change, and changes happen one at a time, so all runs take turns on the bus.
   // A shutdown mustn't come between saving a turn and logging it.
   tasks.uncanceled(10s, () => {
-    saved = database.change(rules.no_caller(), (state, tx) => runs.advance(edit state, key, tx.now))
+    saved = database.change(rules.no_caller(), (state, tx) => {
+      runs.advance(edit state, key, tx.now, morning)
+    })
+
     if saved is some(exchange) { bus_log.write(key.1, exchange) }
   })
 }

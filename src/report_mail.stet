@@ -1,0 +1,79 @@
+// Emails each run's report once its morning has come.
+import json { Json }
+import logging
+import settings
+import smtp
+import server/http
+import server/jobs
+import server/saved_state { Tx }
+import ./mailer { Mailer }
+import ./morning { Morning }
+import ./report
+import ./run { Delivery }
+import ./runs
+import ./state { database, Key, State }
+
+data ReportJob { owner: Text, run_id: Text }
+ReportJob is Json { is_saved = true }
+
+data Reports {}
+
+Reports is jobs.Queue {
+  name = "reports"
+  Value = ReportJob
+}
+
+// This outlasts a relay that's down through a lab's holiday.
+const retries = jobs.Options { give_up: :after(720h) }
+
+pub fn add_background_work(edit router: http.Router<Text>, mailer: Mailer) {
+  router.background(() => jobs.when_due(database, s => s.runs.times(it => it.report_due), queue))
+  router.background(() => {
+    Reports {}.run(database, :one_peer, job => send(job, mailer), save, options: retries)
+  })
+}
+
+// The job is added in the change that takes the report off the schedule, so there's just one.
+fn queue(edit state: State, edit tx: Tx, key: Key) {
+  if move_delivery(edit state, key, :scheduled, :sending) {
+    Reports {}.add(edit tx, key.0, ReportJob { owner: key.0, run_id: key.1 })
+  }
+}
+
+fn send(job: jobs.Job<ReportJob>, mailer: Mailer) -> Delivery {
+  ReportJob { owner, run_id } = job.value
+  engineer = database.members().get(owner) else panic("no engineer is ever removed")
+  address = smtp.Address.parse_international(engineer.name) else panic("a code was mailed to it")
+  email = report_of(database.state(), (owner, run_id), settings.Given<Morning>.get())
+
+  // A run that has ended doesn't change, so every try sends the same mail under the same id.
+  verdict = mailer.try_send(address, email.subject, email.text, key: job.idempotency_key)
+  jobs.require_sent(verdict) catch e {
+    if verdict is not :give_up(_, _) and not job.is_last_try { fail e }
+    logging.error("a report can't be delivered", [("run", "{run_id}"), ("error", "{e}")])
+    return :undelivered
+  }
+
+  :sent
+}
+
+fn report_of(state: State, key: Key, morning: Morning) -> report.Report {
+  reported = state.runs.get(key) else panic("a run is kept until it has been reported")
+  ending = reported.ending() else panic("only a run that has ended has a report")
+  report.write(key.1, reported, ending, runs.steps_of(state, key), morning.zone)
+}
+
+fn save(edit state: State, edit _tx: Tx, job: ReportJob, delivery: Delivery) {
+  _ = move_delivery(edit state, (job.owner, job.run_id), :sending, delivery)
+}
+
+fn move_delivery(edit state: State, key: Key, from: Delivery, to: Delivery) -> Bool {
+  var reported = state.runs.get(key) else return false
+  var ending = reported.ending() else return false
+  if ending.delivery != from { return false }
+
+  ending.delivery = to
+  reported.phase = :ended(ending)
+  state.runs.put(key, reported)
+  true
+}
