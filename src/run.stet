@@ -48,6 +48,9 @@ pub fn Run.ending(self) -> Ending? {
   ending
 }
 
+// Whether the server is through with the run, and with its email.
+pub fn Run.is_reported(self) -> Bool { @ending()?.delivery is some(:sent | :undelivered) }
+
 // When the run can next be advanced, or none if there's nothing to wait for.
 pub fn Run.due_at(self) -> Moment? {
   :running(controller) = @phase else return none

@@ -20,6 +20,7 @@ pub fn add_routes(edit router: http.Router<Text>) {
     group.read("GET /runs/:id", show)
     group.read("GET /runs/:id/report", show_report)
     group.write("POST /runs/:id/abort", abort)
+    group.write("DELETE /runs/:id", delete)
   })
 
   router.read("GET /runs", list)
@@ -76,4 +77,17 @@ fn show_report(caller: SignedIn<Text>, request: Request, id: Str) -> Response {
   })
 
   http.text(200, text)
+}
+
+fn delete(caller: SignedIn<Text>, request: Request, id: Str) -> Response {
+  database.write(request, caller, (state, tx) => {
+    key: Key = (tx.user_id, id)
+    if not error.found(state.runs.get(key)).is_reported() {
+      fail error.conflict("a run is kept until its report has gone", code: "not_reported")
+    }
+
+    state.runs.remove(key)
+    _ = state.steps.remove_range(:under(key))
+    http.empty(204)
+  })
 }

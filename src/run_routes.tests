@@ -1,4 +1,4 @@
-import server/scenarios { checkpoint, wait }
+import server/scenarios { checkpoint, stored_rows, wait }
 import ./scenes {
   queue_run, results_of, sign_up, start_run, status_of, time_at, upload, with_server,
 }
@@ -98,5 +98,19 @@ test "a run's report can be read once it has ended, in the lab's time" {
     expect ann.get("{run}/report").status() == 409
     wait(6s)
     expect ann.get("{run}/report").contains("| *OPC? | passed, reply 1 | sent 2027-03-01 18:00:")
+  })
+}
+
+test "a run can be deleted, with its steps, only once its report has gone" {
+  with_server(settings: ["MORNING_HOUR=10"], () => {
+    ann = sign_up("ann")
+    run = start_run(ann, ["a SWEEP 5", "a *WAI"])
+    _ = start_run(ann, ["a *RST"])
+    expect ann.delete(run).status() == 409
+    wait(10s)
+    expect status_of(ann, run) == "passed" and ann.delete(run).status() == 409
+    wait(1h)
+    expect ann.delete(run).status() == 204 and ann.get(run).status() == 404
+    expect stored_rows("steps").size == 1
   })
 }

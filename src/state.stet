@@ -73,6 +73,12 @@ pub State is saved_state.Stored {
 
     tx.guard_rule("a report is queued once, after its run has ended", reported_once)
 
+    kept_until_reported = runs.all_changes(before.runs, ((owner, _), was, now) => {
+      now is not none or (was?.is_reported() == true and owner == tx.user_id)
+    })
+
+    tx.guard_rule("only its engineer removes a run, once it's reported", kept_until_reported)
+
     tx.guard_rule(
       "an engineer has at most 200 sequences",
       sequences.count_under(tx.user_id) <= 200,

@@ -112,3 +112,15 @@ test "a report is queued once, after its run has ended" {
   expect is_allowed(before, "", state => set_phase(edit state, ended(:passed, now)))
     == (was == now or forward.has((was, now)))
 }
+
+test "only its engineer removes a run, once it's reported" {
+  var before = State {}
+  add_runs(edit before, 1)
+  expect not is_allowed(before, "ann", state => state.runs.remove(("ann", "0")))
+
+  delivery = each(Delivery.all)
+  set_phase(edit before, ended(:passed, delivery))
+  expect is_allowed(before, "ann", state => state.runs.remove(("ann", "0")))
+    == (delivery is :sent | :undelivered)
+  expect not is_allowed(before, each("bo", ""), state => state.runs.remove(("ann", "0")))
+}
