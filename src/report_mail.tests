@@ -1,8 +1,11 @@
+import tasks
 import server/scenarios {
   Checkpoint, OutgoingCall, becomes_true, checkpoint, day, kill, last_as_reply, move_clock,
   power_loss, set_disk_fault, set_peer, start, wait,
 }
-import ./scenes { log_in, sign_up, start_run, status_of, with_server }
+import ./scenes {
+  log_in, queue_run, results_of, sign_up, start_run, status_of, time_at, upload, with_server,
+}
 
 with scenarios
 
@@ -111,5 +114,52 @@ test "so is one that couldn't be sent for 30 days" {
     run = start_run(ann, ["a *IDN?"])
     wait(day * 32)
     expect log_in("ann").get(run).text_at("report.status") == "undelivered"
+  })
+}
+
+// Each run of this test has a different fault: a crash, a power loss, a bad disk, or a lost or late
+// message to or from the relay. The mail can come twice only if the relay's answer was never saved.
+test "whatever fails, a run keeps its waits and timeouts, and has one report" {
+  set_time_limit(5m)
+  with_server(() => {
+    ann = sign_up("ann")
+    lines: List<Str> = ["a SWEEP 1", "a *WAI", "a FETCH?", "a MEAS? within 0.05", "a *RST"]
+    sequence = upload(ann, lines)
+    retrying = ann.with_header("idempotency-key", "k")
+    since = checkpoint()
+    simulate(() => {
+      _ = queue_run(retrying, sequence, `{"a":1}`)
+      wait(2s)
+    })
+
+    // A client that got no reply can't tell if its run was queued, so it asks again.
+    run = "/runs/{queue_run(retrying, sequence, `{"a":1}`).text_at("id")}"
+    expect ann.get("/runs").int_at("runs.size") == 1
+    expect becomes_true(30m, () => ann.get(run).contains(`"status":"sent"`))
+    expect results_of(ann, run) == ["passed", "passed", "passed", "timed_out", "aborted"]
+    shown = ann.get(run)
+    expect time_at(shown, "steps.2.sent_at") >= time_at(shown, "steps.0.sent_at") + 1s
+
+    copies = mails(since).map(it => (it.header("message-id"), it.body))
+    expect copies.first() is some(first) and copies.all(it => it == first)
+  })
+}
+
+test "runs that end together get exactly one email each" {
+  with_server(() => {
+    engineers = [sign_up("ann"), sign_up("bo")]
+    since = checkpoint()
+    simulate(only: [], () => {
+      tasks.each_index(4, i => {
+        _ = start_run(engineers[i % 2], ["a *RST"], "\{\"a\":{i + 1}}")
+      })
+
+      wait(1m)
+    })
+
+    for name in ["ann", "bo"] {
+      received = since.outgoing_calls("MAIL {name}@example.com")
+      expect received.size == 2 and received[0].body != received[1].body
+    }
   })
 }
