@@ -15,6 +15,8 @@ pub table Outcome.word(self) -> Str {
   :aborted(_) => "aborted"
 }
 
+claim every outcome: Outcome { (outcome.word() == "passed") == (outcome is :passed(_)) }
+
 pub data Timing { sent_at: Moment, ended_at: Moment }
 
 // A step that was aborted before it was sent has no timing.

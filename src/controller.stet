@@ -34,6 +34,10 @@ pub fn Controller.advance(edit self, step: Step, address: Address, now: Moment) 
 
   // A timeout drops the instrument for good, and every later step on it is aborted.
   claim if result.ended?.outcome == :timed_out { @phase_of(address) is :dropped }
+  claim if @phase_of(address) is :dropped {
+    result.ended?.outcome is some(:timed_out | :aborted(_))
+  }
+
   claim if (old self).phase_of(address) is :dropped {
     @phase_of(address) is :dropped and result.ended?.outcome == :aborted(:earlier_timeout)
   }

@@ -8,6 +8,7 @@ import server/mail
 import server/members
 import server/saved_state
 import ./accounts
+import ./channel
 import ./instrument
 import ./mailer { Mailer }
 import ./morning { Morning }
@@ -17,6 +18,9 @@ import ./run_routes
 import ./sequence_routes
 import ./state { database }
 import ./workers
+
+// Nothing gets round a channel's waits and timeouts.
+claim never uses instrument.Instrument.execute except [channel.Channel.poll]
 
 fn add_routes(edit router: http.Router<Text>, worker_count: Int, sender: Mailer) {
   accounts.add_routes(edit router, sender)

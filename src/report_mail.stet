@@ -40,7 +40,8 @@ fn queue(edit state: State, edit tx: Tx, key: Key) {
   }
 }
 
-fn send(job: jobs.Job<ReportJob>, mailer: Mailer) -> Delivery {
+// Returns true if the relay took the mail, and false if it never will. Fails to be tried again.
+fn send(job: jobs.Job<ReportJob>, mailer: Mailer) -> Bool {
   ReportJob { owner, run_id } = job.value
   engineer = database.members().get(owner) else panic("no engineer is ever removed")
   address = smtp.Address.parse_international(engineer.name) else panic("a code was mailed to it")
@@ -51,10 +52,10 @@ fn send(job: jobs.Job<ReportJob>, mailer: Mailer) -> Delivery {
   jobs.require_sent(verdict) catch e {
     if verdict is not :give_up(_, _) and not job.is_last_try { fail e }
     logging.error("a report can't be delivered", [("run", "{run_id}"), ("error", "{e}")])
-    return :undelivered
+    return false
   }
 
-  :sent
+  true
 }
 
 fn report_of(state: State, key: Key, morning: Morning) -> report.Report {
@@ -63,7 +64,8 @@ fn report_of(state: State, key: Key, morning: Morning) -> report.Report {
   report.write(key.1, reported, ending, runs.steps_of(state, key), morning.zone)
 }
 
-fn save(edit state: State, edit _tx: Tx, job: ReportJob, delivery: Delivery) {
+fn save(edit state: State, edit _tx: Tx, job: ReportJob, was_sent: Bool) {
+  delivery: Delivery = if was_sent { :sent } else { :undelivered }
   _ = move_delivery(edit state, (job.owner, job.run_id), :sending, delivery)
 }
 

@@ -50,34 +50,42 @@ pub State is saved_state.Stored {
     // A new table won't compile until it's listed here.
     State { sequences, runs, steps } = after
 
-    only_own = sequences.all_changes(before.sequences, ((owner, _), _, _) => owner == tx.user_id)
-    tx.guard_rule("an engineer can change only their own sequences", only_own)
+    only_own_sequences = tx.keeps_rule(
+      "an engineer can change only their own sequences",
+      sequences.all_changes(before.sequences, ((owner, _), _, _) => owner == tx.user_id),
+    )
+    proved require only_own_sequences
 
-    results_are_final = steps.all_changes(before.steps, (_, was, now) => {
-      was?.result is none or now is none or now == was
-    })
+    results_are_final = tx.keeps_rule(
+      "a step's result never changes",
+      steps.all_changes(
+        before.steps,
+        (_, was, now) => was?.result is none or now is none or now == was,
+      ),
+    )
+    proved require results_are_final
 
-    tx.guard_rule("a step's result never changes", results_are_final)
+    endings_are_final = tx.keeps_rule(
+      "a run that has ended stays as it ended",
+      runs.all_changes(before.runs, (_, was, now) => keeps_its_ending(was, now)),
+    )
+    proved require endings_are_final
 
-    endings_are_final = runs.all_changes(before.runs, (_, was, now) => {
-      first = was?.ending() else return true
-      last = (now else return true).ending() else return false
-      Ending { ..last, delivery: first.delivery } == first
-    })
+    reported_once = tx.keeps_rule(
+      "a report is queued once, after its run has ended",
+      runs.all_changes(before.runs, (_, was, now) => {
+        now is none or may_follow(was?.ending()?.delivery, now?.ending()?.delivery)
+      }),
+    )
+    proved require reported_once
 
-    tx.guard_rule("a run that has ended stays as it ended", endings_are_final)
-
-    reported_once = runs.all_changes(before.runs, (_, was, now) => {
-      now is none or may_follow(was?.ending()?.delivery, now?.ending()?.delivery)
-    })
-
-    tx.guard_rule("a report is queued once, after its run has ended", reported_once)
-
-    kept_until_reported = runs.all_changes(before.runs, ((owner, _), was, now) => {
-      now is not none or (was?.is_reported() == true and owner == tx.user_id)
-    })
-
-    tx.guard_rule("only its engineer removes a run, once it's reported", kept_until_reported)
+    kept_until_reported = tx.keeps_rule(
+      "only its engineer removes a run, once it's reported",
+      runs.all_changes(before.runs, ((owner, _), was, now) => {
+        now is not none or (was?.is_reported() == true and owner == tx.user_id)
+      }),
+    )
+    proved require kept_until_reported
 
     tx.guard_rule(
       "an engineer has at most 200 sequences",
@@ -93,10 +101,16 @@ pub State is saved_state.Stored {
   }
 }
 
+fn keeps_its_ending(was: Run?, now: Run?) -> Bool {
+  first = was?.ending() else return true
+  if now is none { return true }
+  now?.ending() is some(last) and Ending { ..last, delivery: first.delivery } == first
+}
+
 // None is for a run that hasn't ended.
-fn may_follow(was: Delivery?, now: Delivery?) -> Bool {
-  was == now
-    or (was, now) is (none, some(:scheduled))
-      | (some(:scheduled), some(:sending))
-      | (some(:sending), some(:sent | :undelivered))
+table may_follow(was: Delivery?, now: Delivery?) -> Bool {
+  none             | some(:scheduled)                  => true
+  some(:scheduled) | some(:sending)                    => true
+  some(:sending)   | some(:sent) or some(:undelivered) => true
+  _                | _                                 => was == now
 }
