@@ -29,20 +29,19 @@ pub fn steps_of(state: State, key: Key) -> List<RunStep> { state.steps.all().und
 // The runs that are first in line for each of their instruments, including those that have started.
 // Every line is in the same order, so the oldest run is always ready, and none waits forever.
 pub fn ready(state: State) -> List<Key> {
-  var found = List<Key>()
+  // This runs after every turn of every run, so it looks at each line only once.
+  var lines_led = Map<Key, Int>()
   for address in 1..=instrument.last_address {
-    (key, first) = first_in_line(state, address) else continue
-    if first.instruments.all((_, other) => first_in_line(state, other)?.0 == key) {
-      found.push_unique(key)
+    for row in state.runs.all_by(it => it.line).under(address).limit(1) {
+      lines_led.increment(row.key())
     }
   }
 
-  // After a restart, the runs that had started get their workers back first.
-  found.sorted_by(key => (state.runs.get(key)?.started_at is none, key.1))
-}
+  leaders = state.runs.get_all(lines_led.keys())
+  found = leaders.filter(((key, leader)) => lines_led.get(key) == leader.instruments.size)
 
-fn first_in_line(state: State, address: Int) -> (Key, Run)? {
-  state.runs.all_by(it => it.line).under(address).limit(1).to_list().pop()
+  // After a restart, the runs that had started get their workers back first.
+  found.sorted_by(((key, leader)) => (leader.started_at is none, key.1)).map(((key, _)) => key)
 }
 
 // What a turn did with one step, for the log.

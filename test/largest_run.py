@@ -1,0 +1,103 @@
+#!/usr/bin/env python3
+"""Takes the longest sequence, on the whole rack, through the built server to its email.
+
+The server is killed in the middle of a wait. It's found by PROGRAM, and listens at URL.
+"""
+import json
+import os
+import re
+import subprocess
+import time
+import urllib.request
+
+STEPS, INSTRUMENTS = 10_000, 30
+token = ""
+
+
+def start():
+    # Choose a zone in which it's about 06:00 now, so that the report goes out at once.
+    hours_ahead = (6 - time.gmtime().tm_hour + 11) % 24 - 11
+    settings = {
+        "SMTP": "log",
+        "MAIL_FROM": "rack@example.com",
+        "TIME_ZONE": f"Etc/GMT{-hours_ahead:+d}",
+        "MORNING_HOUR": "0",
+    }
+    with open("server.log", "a") as log_file:
+        server = subprocess.Popen(
+            [os.environ["PROGRAM"]], env=os.environ | settings, stdout=subprocess.PIPE, stderr=log_file
+        )
+    assert server.stdout.readline().startswith(b"ready"), log()
+    return server
+
+
+def log():
+    with open("server.log") as log_file:
+        return log_file.read()
+
+
+def call(method, path, body=None):
+    data = None if body is None else json.dumps(body, indent=4).encode()
+    request = urllib.request.Request(os.environ["URL"] + path, data, method=method)
+    request.add_header("Content-Type", "application/json")
+    if token:
+        request.add_header("Authorization", f"Bearer {token}")
+    with urllib.request.urlopen(request, timeout=60) as reply:
+        text = reply.read().decode()
+        return json.loads(text) if "json" in reply.headers.get("Content-Type", "") else text
+
+
+def wait_for(find):
+    deadline = time.monotonic() + 300
+    while not (found := find()):
+        assert time.monotonic() < deadline, log()[-2000:]
+        time.sleep(0.2)
+    return found
+
+
+def role(index):
+    return f"instrument-with-a-long-name-{index % INSTRUMENTS:04}"
+
+
+server = start()
+try:
+    call("POST", "/join-code", {"email": "ann@example.com"})
+    code = wait_for(lambda: re.search(r"within an hour: ([\w-]{14})", log()))[1]
+    joining = {"email": "ann@example.com", "password": "a long password", "code": code}
+    token = call("POST", "/join", joining)["token"]
+
+    steps = [{"role": role(0), "command": command} for command in ["SWEEP 3", "*WAI", "FETCH?"]]
+    steps += [
+        {"role": role(i), "command": "*OPC?", "timeout_seconds": 604800} for i in range(3, STEPS)
+    ]
+    sequence = call("POST", "/sequences", {"name": "n" * 100, "steps": steps})["id"]
+    assert len(call("GET", f"/sequences/{sequence}")["steps"]) == STEPS
+
+    order = {"sequence_id": sequence, "instruments": {role(i): i + 1 for i in range(INSTRUMENTS)}}
+    run = call("POST", "/runs", order)["id"]
+    aborted = call("POST", "/runs", order)["id"]
+    assert call("POST", f"/runs/{aborted}/abort")["status"] == "aborted"
+
+    wait_for(lambda: "*WAI" in log())
+    server.kill()
+    server.wait()
+    server = start()
+
+    def all_reported():
+        return all(each.get("report", {}).get("status") == "sent" for each in call("GET", "/runs")["runs"])
+
+    wait_for(all_reported)
+    shown = call("GET", f"/runs/{run}")
+    assert shown["status"] == "passed", shown["status"]
+    assert [step["result"] for step in shown["steps"]] == ["passed"] * STEPS
+
+    every_step = [str(number) for number in range(1, STEPS + 1)]
+    assert re.findall(r"^Step (\d+) ", call("GET", f"/runs/{run}/report"), re.M) == every_step
+    assert re.findall(rf'command text=".*" run="{run}" step=(\d+)', log()) == every_step
+    assert log().count("Run passed: ") == 1
+
+    call("DELETE", f"/runs/{run}")
+    server.terminate()
+    assert server.wait(30) == 0
+finally:
+    server.kill()
