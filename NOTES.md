@@ -17,3 +17,22 @@
 5. That email lists every step once.
 6. Nobody else's run uses my instruments while mine is running.
 7. Only I can see or change my sequences and runs.
+
+## Other rules
+
+- A run starts when it's the oldest that wants each of its instruments, and a worker is free. It keeps all of them until it ends, and two of its roles can't share one.
+- Every run finds its instruments reset. An operation that's still going when a run ends is stopped, and doesn't change the verdict, so end a sequence with a wait if it matters.
+- The bus carries one message at a time, and takes no time to do so. An instrument that's holding a wait doesn't block it for other runs.
+- An unknown command, or several joined by `;`, is refused at the upload. Case doesn't matter.
+- An instrument's error fails that step, and the sequence goes on. A second settle or sweep, while the first of its kind is running, is such an error.
+- A step that's done exactly at its deadline passes.
+- After a timeout, the steps for the run's other instruments go on.
+- A run's verdict is the first of these that applies: `aborted` by its engineer or by a fault in the server, `timed_out`, `failed`, `passed`.
+- Operations go on while the server is down, and a wait is judged by when they finished. The next step is sent once the server is back.
+- If the machine's clock is set back, a run's next step that takes time waits until the clock has caught up.
+- A log line is written just after its step is saved, so a crash can lose one. The run's saved steps still have that command and reply.
+- A report that missed its morning, because the server or the relay was down, is sent as soon as it can be. It's marked `undelivered`, and logged as an error, if the relay refuses it for good or can't be reached for 30 days.
+- A sequence has up to 10,000 steps. Times are from 1 ms to a week, and voltages are within 1,000 V of zero, both to three places.
+- An engineer can keep 200 sequences, and 1,000 runs of 250,000 steps in all. Nothing is deleted automatically.
+- A sequence can't be edited, and deleting it doesn't affect its runs.
+- An account can't be deleted, and its address and password can't be changed.

@@ -22,6 +22,7 @@ test "each route keeps engineers apart" {
 }
 
 test "no series of requests breaks a rule" (seed: request_search.Seed) {
+  set_time_limit(5m)
   request_search.run(with_server, seed, set_up_engineer)
 }
 
