@@ -29,7 +29,7 @@
 - After a timeout, the steps for the run's other instruments go on.
 - A run's verdict is the first of these that applies: `aborted` by its engineer or by a fault in the server, `timed_out`, `failed`, `passed`.
 - Operations go on while the server is down, and a wait is judged by when they finished. The next step is sent once the server is back.
-- If the machine's clock is set back, a run's next step that takes time waits until the clock has caught up.
+- Simulated time is the machine's clock. If that's set forward, operations end sooner. If it's set back, a run's next step that takes time waits until the clock has caught up.
 - A log line is written just after its step is saved, so a crash can lose one. The run's saved steps still have that command and reply.
 - A report that missed its morning, because the server or the relay was down, is sent as soon as it can be. It's marked `undelivered`, and logged as an error, if the relay refuses it for good or can't be reached for 30 days.
 - A sequence has up to 10,000 steps. Times are from 1 ms to a week, and voltages are within 1,000 V of zero, both to three places.

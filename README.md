@@ -63,7 +63,7 @@ An overlapped step passes as soon as it has started its operation, so put the ti
 ## What's proved, and what's tested
 
 Proved:
-- Once an instrument has been sent a wait, it's sent nothing more until each of its operations has had its full time.
+- A wait passes only once each of its instrument's operations has had its full time, and the instrument is sent nothing more until then.
 - `*OPC?` is answered only at a time when the instrument has nothing pending, and the answer is 1.
 - A step times out just when its instrument isn't done by the deadline. Every later step of the run on that instrument is then aborted without being sent.
 - A run's verdict is "passed" only if every outcome that it's given is, and only a step that passed gets that word in the API or begins its result with it in the report.
@@ -73,7 +73,7 @@ Proved:
 Checked on every change: two runs are never running on one instrument, and the quotas hold.
 
 Only tested:
-- Handing the stored steps to that proved code in order, saving its results, and putting the report together from them.
+- Handing the stored steps to that proved code in order and with their timeouts, saving its results, and putting the report together from them.
 - That the email goes out, in the morning, and once. It can come twice, with the same Message-ID, if a crash or a broken connection loses the relay's answer (see NOTES.md).
 - That runs go on after a crash, a power failure or a full disk, and take their turns for workers and instruments.
 - The log, the instruments' readings, and that engineers can't see or change each other's sequences and runs.

@@ -2,7 +2,7 @@
 // it's due, and advances it then.
 import server/store
 import ./channel { AbortCause, Channel, Phase, StepResult, Timing }
-import ./instrument { Address }
+import ./instrument { Address, is_a_wait }
 import ./sequence { Step }
 
 pub type Controller {
@@ -31,6 +31,13 @@ pub fn Controller.advance(edit self, step: Step, address: Address, now: Moment) 
   claim @next_step == old @next_step + if result.ended is none { 0 } else { 1 }
   claim (result.ended is none) == (@phase_of(address) is :waiting(_))
   claim @clock == max(old @clock, now)
+
+  // A wait passes only if its instrument has finished everything.
+  claim if (old @channels).get(address) is some(before)
+      and result.ended?.outcome is some(:passed(_)) {
+    command = if before.phase is :waiting(sent) { sent.command } else { step.command }
+    not (is_a_wait(command) and before.instrument.is_busy_at(@clock))
+  }
 
   // A timeout drops the instrument for good, and every later step on it is aborted.
   claim if result.ended?.outcome == :timed_out { @phase_of(address) is :dropped }

@@ -70,6 +70,13 @@ pub fn Instrument.execute(edit self, command: Command, at: Moment) -> Answer {
   claim if is_a_wait(command) { @is_idle() }
   claim if command is :ask_if_complete { result == :reply("1") }
 
+  // An operation that's accepted is pending for the time that was asked for.
+  claim if command is :settle(_, time) and result is :done {
+    @settle?.ends == at + 1ms * time.units
+  }
+
+  claim if command is :sweep(time) and result is :done { @sweep?.ends == at + 1ms * time.units }
+
   // Only a reset ends an operation before its time.
   claim if command is not :reset and old @settle is some(settle) and at < settle.ends {
     @settle == some(settle)
