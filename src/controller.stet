@@ -2,7 +2,7 @@
 // it's due, and advances it then.
 import server/store
 import ./channel { AbortCause, Channel, Phase, StepResult, Timing }
-import ./instrument { Address, is_a_wait }
+import ./instrument { Address, Instrument, is_a_wait }
 import ./sequence { Step }
 
 pub type Controller {
@@ -21,8 +21,26 @@ pub fn Controller.new(now: Moment) -> Controller { Controller { clock: now } }
 // What one call of `advance` did. A step that takes no time is both sent and ended in one turn.
 pub data Turn { was_sent: Bool = false, ended: StepResult? = none }
 
+// An instrument that the run hasn't used yet is found reset.
+spec fn Controller.instrument_at(self, address: Address) -> Instrument {
+  @channels.get(address)?.instrument else Instrument(address)
+}
+
 spec fn Controller.phase_of(self, address: Address) -> Phase {
   @channels.get(address)?.phase else :ready
+}
+
+spec fn Controller.is_between_steps(self) -> Bool {
+  every address: Address { @phase_of(address) is not :waiting(_) }
+}
+
+// Whether the only command that's out, if any is, is this step's, with this step's deadline.
+spec fn Controller.is_at(self, step: Step, address: Address) -> Bool {
+  every other: Address {
+    if @phase_of(other) is :waiting(sent) {
+      other == address and sent.command == step.command and sent.deadline == step.deadline(sent.at)
+    }
+  }
 }
 
 // Does what can be done by now for `step`, which is the one numbered `next_step`.
@@ -31,6 +49,27 @@ pub fn Controller.advance(edit self, step: Step, address: Address, now: Moment) 
   claim @next_step == old @next_step + if result.ended is none { 0 } else { 1 }
   claim (result.ended is none) == (@phase_of(address) is :waiting(_))
   claim @clock == max(old @clock, now)
+
+  // The instrument is given the step's own command, and the next step finds nothing still out.
+  claim before Instrument.execute(_, command, _) {
+    if (old self).is_at(step, address) { command == step.command }
+  }
+
+  claim if (old self).is_at(step, address) {
+    if result.ended is none { @is_at(step, address) } else { @is_between_steps() }
+  }
+
+  // A step times out just when its instrument isn't done within the step's own timeout.
+  claim if (old self).is_at(step, address)
+      and result.ended is some(ended)
+      and ended.outcome is not :aborted(_) {
+    ended.timing is some(timing) and {
+      done_at = (old self).instrument_at(address).done_at(step.command, timing.sent_at)
+      deadline = step.deadline(timing.sent_at)
+      (ended.outcome is :timed_out) == (done_at > deadline)
+        and timing.ended_at == min(done_at, deadline)
+    }
+  }
 
   // A wait passes only if its instrument has finished everything.
   claim if (old @channels).get(address) is some(before)
@@ -73,6 +112,8 @@ pub fn Controller.advance(edit self, step: Step, address: Address, now: Moment) 
 
 // The result of the step numbered `next_step`, if the run is aborted now.
 pub fn Controller.cut_short(self, cause: AbortCause, now: Moment) -> StepResult {
+  claim result.outcome == :aborted(cause)
+
   for _, channel in @channels {
     if channel.phase is :waiting(sent) {
       timing = Timing { sent_at: sent.at, ended_at: max(@clock, now) }

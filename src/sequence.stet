@@ -18,6 +18,11 @@ pub type Name = Text
 
 pub data Step is Json { role: Role, command: Command, timeout_seconds: Seconds = 3_600 }
 
+// A Seconds counts milliseconds.
+pub spec fn Step.deadline(self, sent_at: Moment) -> Moment {
+  sent_at + 1ms * @timeout_seconds.units
+}
+
 pub type Steps = List<Step> where 1 <= it.size <= max_steps, "must have 1 to 10,000 steps"
 
 pub data Sequence { name: Name, steps: Steps }
