@@ -16,7 +16,11 @@ pub fn enqueue(
   now: Moment,
 ) -> Run {
   steps = run.assign_instruments(sequence, instruments)
-  for index, step in steps { state.steps.insert((key.0, key.1, index), step) }
+  for index, step in steps {
+    invariant every i in 0..index { state.steps.row((key.0, key.1, i)) == some(steps[i]) }
+
+    state.steps.insert((key.0, key.1, index), step)
+  }
 
   queued = Run { name: sequence.name, instruments, step_count: steps.size, queued_at: now }
   state.runs.insert(key, queued)
@@ -24,7 +28,15 @@ pub fn enqueue(
 }
 
 // A run's steps, in order.
-pub fn steps_of(state: State, key: Key) -> List<RunStep> { state.steps.all().under(key).values() }
+pub fn steps_of(state: State, key: Key) -> List<RunStep> {
+  claim state.runs.row(key) is some(found) and result.size == found.step_count
+  claim every index, row in result { state.steps.row((key.0, key.1, index)) == some(row) }
+
+  count = state.runs.get(key)?.step_count else panic("the run is there")
+  List.filled_by(count, index => {
+    state.steps.get((key.0, key.1, index)) else panic("a run has all of its steps")
+  })
+}
 
 // The runs that are first in line for each of their instruments, including those that have started.
 // Every line is in the same order, so the oldest run is always ready, and none waits forever.

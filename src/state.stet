@@ -56,6 +56,44 @@ pub State is saved_state.Stored {
     )
     proved require only_own_sequences
 
+    steps_stay_with_run = tx.keeps_rule(
+      "a step comes and goes with its run, and only its result is filled in",
+      steps.all_changes(before.steps, ((owner, id, index), was, now) => {
+        match (was, now) {
+          (some(first), some(last)) => last.step == first.step and last.address == first.address
+          (none, _) => {
+            not before.runs.has((owner, id))
+              and 0 <= index < (runs.get((owner, id))?.step_count else 0)
+          }
+          (some(_), none) => not runs.has((owner, id))
+        }
+      }),
+    )
+    proved require steps_stay_with_run
+
+    runs_keep_steps = tx.keeps_rule(
+      "a run comes and goes with all of its steps, and stays as it was queued",
+      runs.all_changes(before.runs, (key, was, now) => {
+        match (was, now) {
+          (some(first), some(last)) => is_as_queued(first, last)
+          (none, some(run)) => after.all_steps(key, run, _ => true)
+          (_, none) => steps.count_under(key) == 0
+        }
+      }),
+    )
+    proved require runs_keep_steps
+
+    ends_with_results = tx.keeps_rule(
+      "a run ends with a result for every step",
+      runs.all_changes(before.runs, (key, was, now) => {
+        run = now else return true
+        was?.ending() is not none
+          or run.ending() is none
+          or after.all_steps(key, run, row => row.result is not none)
+      }),
+    )
+    proved require ends_with_results
+
     results_are_final = tx.keeps_rule(
       "a step's result never changes",
       steps.all_changes(
@@ -99,6 +137,17 @@ pub State is saved_state.Stored {
       message: "You can keep 1,000 runs, of 250,000 steps in all. Delete an old run first.",
     )
   }
+}
+
+// Whether each of the run's steps is there, and passes the test.
+fn State.all_steps(self, key: Key, run: Run, is_fine: fn(RunStep) -> Bool) -> Bool {
+  every index in 0..run.step_count {
+    @steps.get((key.0, key.1, index)) is some(row) and is_fine(row)
+  }
+}
+
+fn is_as_queued(was: Run, now: Run) -> Bool {
+  now.name == was.name and now.instruments == was.instruments and now.step_count == was.step_count
 }
 
 fn keeps_its_ending(was: Run?, now: Run?) -> Bool {

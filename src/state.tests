@@ -30,6 +30,8 @@ test "an engineer has at most 200 sequences" {
   expect not is_allowed(State {}, "ann", state => add_sequences(edit state, "ann", 201))
 }
 
+const reset_step = RunStep { step: Step { role: "source", command: :reset }, address: 1 }
+
 fn add_runs(edit state: State, count: Int, steps_each: Size = 1) {
   run = Run {
     name: "reset",
@@ -40,10 +42,7 @@ fn add_runs(edit state: State, count: Int, steps_each: Size = 1) {
 
   for i in 0..count {
     state.runs.put(("ann", "{i}"), run)
-    for index in 0..steps_each {
-      step = Step { role: "source", command: :reset }
-      state.steps.put(("ann", "{i}", index), RunStep { step, address: 1 })
-    }
+    for index in 0..steps_each { state.steps.put(("ann", "{i}", index), reset_step) }
   }
 }
 
@@ -60,8 +59,90 @@ test "an engineer's runs have at most 250,000 steps in all" {
   expect not is_allowed(before, "ann", state => add_runs(edit state, 26))
 }
 
-fn set_outcome(edit state: State, outcome: Outcome) {
-  _ = state.steps.update(("ann", "0", 0), row => { row.result = StepResult { outcome } })
+fn set_outcome(edit state: State, outcome: Outcome, index: Int = 0) {
+  _ = state.steps.update(("ann", "0", index), row => { row.result = StepResult { outcome } })
+}
+
+// Ends the first run, with results that suit its verdict.
+fn end_run(edit state: State, verdict: Verdict, delivery: Delivery = :scheduled) {
+  outcome: Outcome = match verdict {
+    :passed => :passed(none)
+    :failed => :failed("-230")
+    :timed_out => :timed_out
+    :aborted => :aborted(:server_fault)
+  }
+
+  for index in 0..state.steps.count_under(("ann", "0")) { set_outcome(edit state, outcome, index) }
+  set_phase(edit state, ended(verdict, delivery))
+}
+
+fn remove_run(edit state: State) {
+  state.runs.remove(("ann", "0"))
+  _ = state.steps.remove_range(:under(("ann", "0")))
+}
+
+test "a step is never added to a run, taken from it or rewritten" {
+  var before = State {}
+  add_runs(edit before, 1, steps_each: 2)
+  if each(false, true) { end_run(edit before, :passed, :sent) }
+
+  user_id = each("ann", "")
+  last: StepKey = ("ann", "0", 1)
+  expect not is_allowed(before, user_id, state => state.steps.remove(last))
+  expect not is_allowed(before, user_id, state => state.steps.put(("ann", "0", 2), reset_step))
+  expect not is_allowed(before, user_id, state => state.steps.put(("ann", "9", 0), reset_step))
+  expect not is_allowed(before, user_id, state => {
+    _ = state.steps.update(last, row => { row.step.timeout_seconds = 1 })
+  })
+
+  expect not is_allowed(before, user_id, state => {
+    _ = state.steps.update(last, row => { row.address = 2 })
+  })
+}
+
+test "a run is queued with just its steps" {
+  expect is_allowed(State {}, "ann", state => add_runs(edit state, 1, steps_each: 2))
+  expect not is_allowed(State {}, "ann", state => {
+    add_runs(edit state, 1, steps_each: 2)
+    match each(-1, 0, 1, 2) {
+      0 => state.steps.remove(("ann", "0", 0))
+      1 => state.steps.remove(("ann", "0", 1))
+      outside => state.steps.put(("ann", "0", outside), reset_step)
+    }
+  })
+}
+
+test "a run stays as it was queued" {
+  var before = State {}
+  add_runs(edit before, 1, steps_each: 2)
+  expect not is_allowed(before, each("ann", ""), state => {
+    _ = state.runs.update(("ann", "0"), run => match each("count", "name", "instrument") {
+      "count" => run.step_count = 1
+      "name" => run.name = "other"
+      else => run.instruments["source"] = 2
+    })
+  })
+}
+
+test "a run is removed with all of its steps" {
+  var before = State {}
+  add_runs(edit before, 1, steps_each: 2)
+  end_run(edit before, :passed, :sent)
+  expect is_allowed(before, "ann", state => remove_run(edit state))
+  expect not is_allowed(before, "ann", state => {
+    state.runs.remove(("ann", "0"))
+    state.steps.remove(("ann", "0", each(0, 1)))
+  })
+}
+
+test "a run ends with a result for every step" {
+  var before = State {}
+  add_runs(edit before, 1, steps_each: 2)
+  expect is_allowed(before, "", state => end_run(edit state, :passed))
+  expect not is_allowed(before, "", state => {
+    set_outcome(edit state, :timed_out, index: each(0, 1))
+    set_phase(edit state, ended(:timed_out))
+  })
 }
 
 test "a step's result never changes" {
@@ -83,8 +164,8 @@ fn ended(verdict: Verdict, delivery: Delivery = :scheduled) -> Phase {
 test "a run that has ended stays as it ended" {
   var before = State {}
   add_runs(edit before, 1)
-  expect is_allowed(before, "", state => set_phase(edit state, ended(:timed_out)))
-  set_phase(edit before, ended(:timed_out))
+  expect is_allowed(before, "", state => end_run(edit state, :timed_out))
+  end_run(edit before, :timed_out)
   expect not is_allowed(before, "", state => set_phase(edit state, ended(:passed)))
   expect not is_allowed(before, "", state => set_phase(edit state, :queued))
 }
@@ -100,10 +181,10 @@ test "two runs can't be running on one instrument" {
 test "a report is queued once, after its run has ended" {
   var before = State {}
   add_runs(edit before, 1)
-  expect not is_allowed(before, "", state => set_phase(edit state, ended(:passed, :sending)))
+  expect not is_allowed(before, "", state => end_run(edit state, :passed, :sending))
 
   (was, now) = (each(Delivery.all), each(Delivery.all))
-  set_phase(edit before, ended(:passed, was))
+  end_run(edit before, :passed, was)
   forward: List<(Delivery, Delivery)> = [
     (:scheduled, :sending),
     (:sending, :sent),
@@ -116,11 +197,11 @@ test "a report is queued once, after its run has ended" {
 test "only its engineer removes a run, once it's reported" {
   var before = State {}
   add_runs(edit before, 1)
-  expect not is_allowed(before, "ann", state => state.runs.remove(("ann", "0")))
+  expect not is_allowed(before, "ann", state => remove_run(edit state))
 
   delivery = each(Delivery.all)
-  set_phase(edit before, ended(:passed, delivery))
-  expect is_allowed(before, "ann", state => state.runs.remove(("ann", "0")))
+  end_run(edit before, :passed, delivery)
+  expect is_allowed(before, "ann", state => remove_run(edit state))
     == (delivery is :sent | :undelivered)
-  expect not is_allowed(before, each("bo", ""), state => state.runs.remove(("ann", "0")))
+  expect not is_allowed(before, each("bo", ""), state => remove_run(edit state))
 }
