@@ -3,6 +3,8 @@
 import server/store
 import ./channel { AbortCause, Channel, Phase, StepResult, Timing }
 import ./instrument { Address, Instrument, is_a_wait }
+import ./history
+import ./run { RunStep }
 import ./sequence { Step }
 
 pub type Controller {
@@ -26,19 +28,34 @@ spec fn Controller.instrument_at(self, address: Address) -> Instrument {
   @channels.get(address)?.instrument else Instrument(address)
 }
 
-spec fn Controller.phase_of(self, address: Address) -> Phase {
+pub spec fn Controller.phase_of(self, address: Address) -> Phase {
   @channels.get(address)?.phase else :ready
 }
 
-spec fn Controller.is_between_steps(self) -> Bool {
+// When the instrument was sent the command that's out. If none is, it's the earliest that one can
+// be.
+pub spec fn Controller.time_at(self, address: Address) -> Moment {
+  if @phase_of(address) is :waiting(sent) { sent.at } else { @clock }
+}
+
+// The first moment from that time on at which the instrument has nothing pending.
+pub spec fn Controller.idle_from(self, address: Address) -> Moment {
+  (since, it) = (@time_at(address), @instrument_at(address))
+  max(since, max(it.settle?.ends else since, it.sweep?.ends else since))
+}
+
+pub spec fn Controller.is_between_steps(self) -> Bool {
   every address: Address { @phase_of(address) is not :waiting(_) }
 }
 
 // Whether the only command that's out, if any is, is this step's, with this step's deadline.
-spec fn Controller.is_at(self, step: Step, address: Address) -> Bool {
+pub spec fn Controller.is_at(self, step: Step, address: Address) -> Bool {
   every other: Address {
     if @phase_of(other) is :waiting(sent) {
-      other == address and sent.command == step.command and sent.deadline == step.deadline(sent.at)
+      other == address
+        and sent.command == step.command
+        and sent.deadline == step.deadline(sent.at)
+        and sent.at <= @clock
     }
   }
 }
@@ -88,6 +105,14 @@ pub fn Controller.advance(edit self, step: Step, address: Address, now: Moment) 
     @phase_of(address) is :dropped and result.ended?.outcome == :aborted(:earlier_timeout)
   }
 
+  // What's saved of this turn fits what was saved of the steps before it.
+  claim every done: List<RunStep> {
+    row = RunStep { step, address }
+    if history.is_after(old self, done, row) {
+      history.is_sound_turn(self, done, row, result.ended)
+    }
+  }
+
   // The other instruments are left alone.
   claim every other: Address {
     if other != address { @channels.get(other) == (old @channels).get(other) }
@@ -113,6 +138,11 @@ pub fn Controller.advance(edit self, step: Step, address: Address, now: Moment) 
 // The result of the step numbered `next_step`, if the run is aborted now.
 pub fn Controller.cut_short(self, cause: AbortCause, now: Moment) -> StepResult {
   claim result.outcome == :aborted(cause)
+  claim if result.timing is some(timing) {
+    timing.ended_at >= @clock and any address: Address {
+      @phase_of(address) is :waiting(sent) and sent.at == timing.sent_at
+    }
+  }
 
   for _, channel in @channels {
     if channel.phase is :waiting(sent) {

@@ -6,6 +6,7 @@ import smtp
 import server/http
 import server/jobs
 import server/saved_state { Tx }
+import ./history
 import ./mailer { Mailer }
 import ./morning { Morning }
 import ./report
@@ -70,6 +71,8 @@ fn save(edit state: State, edit _tx: Tx, job: ReportJob, was_sent: Bool) {
 }
 
 fn move_delivery(edit state: State, key: Key, from: Delivery, to: Delivery) -> Bool {
+  claim if history.is_sound(old state) { history.is_sound(state) }
+
   var reported = state.runs.get(key) else return false
   var ending = reported.ending() else return false
   if ending.delivery != from { return false }

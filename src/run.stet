@@ -60,6 +60,11 @@ pub fn Run.due_at(self) -> Moment? {
 // A run's verdict is the worst thing that happened in it.
 pub fn verdict(outcomes: [Outcome]) -> Verdict {
   claim (result is :passed) == every outcome in outcomes { outcome is :passed(_) }
+  claim (result is :aborted)
+    == any outcome in outcomes { outcome is :aborted(:engineer | :server_fault) }
+  claim if result is not :aborted {
+    (result is :timed_out) == any outcome in outcomes { outcome is :timed_out }
+  }
 
   if outcomes.any(it => it is :aborted(:engineer | :server_fault)) { return :aborted }
   if outcomes.any(it => it is :timed_out) { return :timed_out }
@@ -68,6 +73,14 @@ pub fn verdict(outcomes: [Outcome]) -> Verdict {
 
 // Gives each step its instrument. Fails unless each role has one to itself.
 pub fn assign_instruments(sequence: Sequence, instruments: Map<Role, Address>) -> List<RunStep> {
+  claim if succeeds {
+    result.size == sequence.steps.size and every i, row in result {
+      row.step == sequence.steps[i]
+        and instruments.get(row.step.role) == row.address
+        and row.result is none
+    }
+  }
+
   roles = Set.of(sequence.steps.map(step => step.role))
   error.check(
     instruments.size == roles.size and roles.all(role => instruments.has(role)),

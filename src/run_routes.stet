@@ -86,8 +86,7 @@ fn delete(caller: SignedIn<Text>, request: Request, id: Str) -> Response {
       fail error.conflict("a run is kept until its report has gone", code: "not_reported")
     }
 
-    state.runs.remove(key)
-    _ = state.steps.remove_range(:under(key))
+    runs.remove(edit state, key)
     http.empty(204)
   })
 }

@@ -2,6 +2,7 @@
 import ./channel { AbortCause, StepResult }
 import ./command { Command }
 import ./controller { Controller, Turn }
+import ./history { is_sound }
 import ./instrument { Address }
 import ./morning { Morning }
 import ./run { Ending, Run, RunStep }
@@ -15,6 +16,8 @@ pub fn enqueue(
   instruments: Map<Role, Address>,
   now: Moment,
 ) -> Run {
+  claim if succeeds and is_sound(old state) { is_sound(state) }
+
   steps = run.assign_instruments(sequence, instruments)
   for index, step in steps {
     invariant every i in 0..index { state.steps.row((key.0, key.1, i)) == some(steps[i]) }
@@ -24,6 +27,7 @@ pub fn enqueue(
 
   queued = Run { name: sequence.name, instruments, step_count: steps.size, queued_at: now }
   state.runs.insert(key, queued)
+  proof history.stays_sound(old state, state, key)
   queued
 }
 
@@ -61,6 +65,8 @@ pub data Exchange { step_number: Int, address: Address, command: Command, turn: 
 
 // Takes one turn of a run that's ready, which may start it or end it. Returns none if it had ended.
 pub fn advance(edit state: State, key: Key, now: Moment, morning: Morning) -> Exchange? {
+  claim if is_sound(old state) { is_sound(state) }
+
   var current = try state.runs.get(key)
   var controller = match current.phase {
     :queued => Controller(now)
@@ -70,8 +76,14 @@ pub fn advance(edit state: State, key: Key, now: Moment, morning: Morning) -> Ex
 
   index = controller.next_step
   row = state.steps.get((key.0, key.1, index)) else panic("a run that hasn't ended has a next step")
+  proof history.goes_on_from(state, key, controller)
+  spec done = history.steps_in(state, key)[..min(index, current.step_count)]
+  spec next = RunStep { step: row.step, address: row.address }
+  prove if is_sound(state) { history.is_after(controller, done, next) }
   turn = controller.advance(row.step, row.address, now)
+  prove if is_sound(state) { history.is_sound_turn(controller, done, next, turn.ended) }
   if turn.ended is some(result) { record(edit state, key, index, result) }
+  proof history.goes_on_after(old state, state, key, index, controller, turn.ended)
 
   current.started_at = current.started_at else now
   current.phase = if controller.next_step < current.step_count {
@@ -81,11 +93,15 @@ pub fn advance(edit state: State, key: Key, now: Moment, morning: Morning) -> Ex
   }
 
   state.runs.put(key, current)
+  proof history.stays_sound(old state, state, key)
   Exchange { step_number: index + 1, address: row.address, command: row.step.command, turn }
 }
 
 // Ends a run at once, and aborts every step that hasn't ended. Does nothing if the run had ended.
 pub fn abort(edit state: State, key: Key, cause: AbortCause, now: Moment, morning: Morning) {
+  proved require cause is not :earlier_timeout
+  claim if is_sound(old state) { is_sound(state) }
+
   var current = state.runs.get(key) else return
   controller = match current.phase {
     :queued => Controller(now)
@@ -93,7 +109,13 @@ pub fn abort(edit state: State, key: Key, cause: AbortCause, now: Moment, mornin
     :ended(_) => return
   }
 
+  proof history.goes_on_from(state, key, controller)
   for index in controller.next_step..current.step_count {
+    invariant history.differs_only_in(old state, state, key)
+      and identical(state.runs, old state.runs)
+    invariant if is_sound(old state) { history.is_lawful_until(state, key, index) }
+    invariant if index == controller.next_step { identical(state.steps, old state.steps) }
+
     result = if index == controller.next_step {
       controller.cut_short(cause, now)
     } else {
@@ -105,18 +127,32 @@ pub fn abort(edit state: State, key: Key, cause: AbortCause, now: Moment, mornin
 
   current.phase = :ended(ending(state, key, max(controller.clock, now), morning))
   state.runs.put(key, current)
+  proof history.stays_sound(old state, state, key)
 }
 
-fn record(edit state: State, key: Key, index: Int, result: StepResult) {
+fn record(edit state: State, key: Key, index: Int, ended: StepResult) {
+  claim history.has_recorded(old state, state, key, index, ended)
+
   var row = state.steps.get((key.0, key.1, index)) else panic("a run has all of its steps")
   if row.result is not none { panic("a step ends only once") }
-  row.result = result
+  row.result = ended
   state.steps.put((key.0, key.1, index), row)
+  proof history.one_more_has_ended(old state, state, key, index, ended)
 }
 
 fn ending(state: State, key: Key, at: Moment, morning: Morning) -> Ending {
+  claim history.is_verdict_on(history.steps_in(state, key), result.verdict)
+
   verdict = run.verdict(steps_of(state, key).map(row => row.outcome()))
   Ending { at, verdict, report_due_at: morning.report_time(at) }
+}
+
+pub fn remove(edit state: State, key: Key) {
+  claim if is_sound(old state) { is_sound(state) }
+
+  state.runs.remove(key)
+  _ = state.steps.remove_range(:under(key))
+  proof history.stays_sound(old state, state, key)
 }
 
 // Whether a run has ended, and perhaps been deleted since.

@@ -1,6 +1,7 @@
 // The stored data, and the rules that every change to it follows.
 import server/saved_state { Tx }
 import server/store
+import ./history
 import ./run { Delivery, Ending, Run, RunStep }
 import ./sequence { Sequence }
 
@@ -124,6 +125,11 @@ pub State is saved_state.Stored {
       }),
     )
     proved require kept_until_reported
+
+    // This one is about all of a run's steps together, so it's only proved, and never runs.
+    if not tx.skips_proof {
+      proved require if history.is_sound(before) { history.is_sound(after) }
+    }
 
     tx.guard_rule(
       "an engineer has at most 200 sequences",

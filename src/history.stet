@@ -1,0 +1,167 @@
+// What the saved steps of every run look like, in the spec's terms and with no word of channels.
+// None of this runs. `State.rules` has it proved for every route and job.
+part history_lemmas
+
+import server/store
+import ./channel { StepResult }
+import ./controller { Controller }
+import ./instrument { Address, is_a_wait }
+import ./run { Run, RunStep, Verdict }
+import ./sequence { Step }
+import ./state { Key, State, StepKey }
+
+pub spec fn is_sound(state: State) -> Bool {
+  every key: Key {
+    if state.runs.row(key) is some(run) { is_sound_run(run, steps_in(state, key)) }
+  }
+}
+
+pub proof fn a_new_store_is_sound() { claim is_sound(State {}) }
+
+pub spec fn steps_in(state: State, key: Key) -> [RunStep] {
+  saved_steps(state.steps, key, state.runs.row(key)?.step_count else 0)
+}
+
+// `State.rules` has it that no step is missing, so this only gives `saved_steps` a value.
+const missing = RunStep { step: Step { role: "missing", command: :reset }, address: 1 }
+
+spec fn saved_steps(steps: store.Table<StepKey, RunStep>, key: Key, count: Size) -> [RunStep] {
+  opaque
+
+  claim result.size == count
+  claim every i in 0..count { result[i] == (steps.row((key.0, key.1, i)) else missing) }
+
+  range_list(0, count).map(i => steps.row((key.0, key.1, i)) else missing)
+}
+
+spec fn is_sound_run(run: Run, steps: [RunStep]) -> Bool {
+  opaque
+  all_are_lawful(steps) and match run.phase {
+    :queued => steps.size > 0 and have_ended(steps, 0)
+    :running(controller) => {
+      controller.next_step < steps.size
+        and have_ended(steps, controller.next_step)
+        and is_after(controller, steps[..controller.next_step], steps[controller.next_step])
+    }
+    :ended(ending) => have_ended(steps, steps.size) and is_verdict_on(steps, ending.verdict)
+  }
+}
+
+// Whether just the first `count` steps have results.
+spec fn have_ended(steps: [RunStep], count: Int) -> Bool {
+  every i, row in steps { (row.result is not none) == (i < count) }
+}
+
+pub spec fn is_verdict_on(steps: [RunStep], verdict: Verdict) -> Bool {
+  was_aborted = any row in steps {
+    row.result?.outcome is some(:aborted(:engineer | :server_fault))
+  }
+
+  timed_out = any row in steps { row.result?.outcome is some(:timed_out) }
+  all_passed = every row in steps { row.result?.outcome is some(:passed(_)) }
+  (verdict is :aborted) == was_aborted
+    and (verdict is :timed_out) == (timed_out and not was_aborted)
+    and (verdict is :passed) == all_passed
+}
+
+spec fn all_are_lawful(steps: [RunStep]) -> Bool {
+  every i, row in steps {
+    if row.result is not none { is_lawful(steps[..i], row) }
+  }
+}
+
+// Whether a step could have ended as it did, after the steps before it.
+spec fn is_lawful(earlier: [RunStep], row: RunStep) -> Bool {
+  opaque
+  result = row.result else return false
+  timing = result.timing
+    else return result.outcome is :aborted(cause)
+      and (cause is not :earlier_timeout or is_cut_off(earlier, row.address))
+
+  if is_cut_off(earlier, row.address) or not ended_by(earlier, timing.sent_at) { return false }
+  if timing.ended_at < timing.sent_at { return false }
+  if result.outcome is :aborted(cause) { return cause is not :earlier_timeout }
+
+  done_at = done_at_after(earlier, row, timing.sent_at)
+  deadline = row.step.deadline(timing.sent_at)
+  if done_at > deadline {
+    return result.outcome is :timed_out and timing.ended_at == deadline
+  }
+
+  timing.ended_at == done_at and match row.step.command {
+    :wait_to_continue => result.outcome == :passed(none)
+    :ask_if_complete => result.outcome == :passed("1")
+    else => result.outcome is not :timed_out
+  }
+}
+
+// Whether one of these steps timed out on the instrument, or was aborted there.
+spec fn is_cut_off(steps: [RunStep], address: Address) -> Bool {
+  any row in steps {
+    row.address == address and row.result?.outcome is some(:timed_out | :aborted(_))
+  }
+}
+
+spec fn ended_by(steps: [RunStep], at: Moment) -> Bool {
+  every row in steps {
+    if row.result?.timing is some(timing) { timing.ended_at <= at }
+  }
+}
+
+spec fn done_at_after(earlier: [RunStep], row: RunStep, sent_at: Moment) -> Moment {
+  if is_a_wait(row.step.command) {
+    return max(sent_at, busy_until(earlier, row.address) else sent_at)
+  }
+
+  if row.step.command is :measure { sent_at + 100ms } else { sent_at }
+}
+
+// When the last to finish of the operations that these steps started on the instrument does so.
+// It's none if they've started none since it was reset.
+spec fn busy_until(steps: [RunStep], address: Address) -> Moment? {
+  last = steps.last() else return none
+  before = busy_until(steps[..steps.size - 1], address)
+  if last.address != address { return before }
+  if last.step.command is :reset and last.result?.outcome is some(:passed(_)) { return none }
+  if operation_end(last) is some(ends) { max(ends, before else ends) } else { before }
+}
+
+// When the operation that a step started finishes, if it started one.
+spec fn operation_end(row: RunStep) -> Moment? {
+  result = try row.result
+  if result.outcome is not :passed(_) { return none }
+  sent_at = (try result.timing).sent_at
+  match row.step.command {
+    :settle(_, time) | :sweep(time) => sent_at + 1ms * time.units
+    else => none
+  }
+}
+
+// Whether the controller is as these steps left it, and has sent nothing since but `next`.
+pub spec fn is_after(controller: Controller, done: [RunStep], next: RunStep) -> Bool {
+  controller.is_at(next.step, next.address) and is_left_by(controller, done)
+}
+
+// Whether the controller's instruments are as these steps left them.
+spec fn is_left_by(controller: Controller, done: [RunStep]) -> Bool {
+  every address: Address {
+    since = controller.time_at(address)
+    ended_by(done, since)
+      and (controller.phase_of(address) is :dropped) == is_cut_off(done, address)
+      and controller.idle_from(address) == max(since, busy_until(done, address) else since)
+  }
+}
+
+// Whether a turn of `next` that gave `ended` is lawful, and left the controller as it should.
+pub spec fn is_sound_turn(
+  controller: Controller,
+  done: [RunStep],
+  next: RunStep,
+  ended: StepResult?,
+) -> Bool {
+  opaque
+  if ended is none { return is_after(controller, done, next) }
+
+  row = RunStep { ..next, result: ended }
+  is_lawful(done, row) and controller.is_between_steps() and is_left_by(controller, done + [row])
+}

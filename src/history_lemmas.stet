@@ -1,0 +1,111 @@
+// How each change to a run keeps its history sound.
+part of history
+
+pub spec fn differs_only_in(before: State, after: State, key: Key) -> Bool {
+  same_runs = every other: Key {
+    other == key or identical(after.runs.row(other), before.runs.row(other))
+  }
+
+  same_runs and every other: StepKey {
+    (other.0, other.1) == key or identical(after.steps.row(other), before.steps.row(other))
+  }
+}
+
+// A change to one run only has to leave that one sound.
+pub proof fn stays_sound(before: State, after: State, key: Key) {
+  require differs_only_in(before, after, key)
+  require if is_sound(before) and after.runs.row(key) is some(run) {
+    is_sound_run(run, steps_in(after, key))
+  }
+
+  claim if is_sound(before) { is_sound(after) }
+}
+
+// Whether just the run's first `count` steps have results, and those are lawful.
+pub spec fn is_lawful_until(state: State, key: Key, count: Int) -> Bool {
+  all_are_lawful(steps_in(state, key)) and have_ended(steps_in(state, key), count)
+}
+
+// What's known of a run that hasn't ended, and of its controller, which is new if it's queued.
+pub proof fn goes_on_from(state: State, key: Key, controller: Controller) {
+  require state.runs.row(key) is some(run) and match run.phase {
+    :queued => identical(controller, Controller(controller.clock))
+    :running(saved) => identical(controller, saved)
+    :ended(_) => false
+  }
+
+  claim if is_sound(state) {
+    (steps, next) = (steps_in(state, key), controller.next_step)
+    next < steps.size and steps[next].result is none and is_as_far_as(state, key, controller)
+  }
+}
+
+// Whether the run's saved steps have got as far as its controller has, and left it as it is.
+pub spec fn is_as_far_as(state: State, key: Key, controller: Controller) -> Bool {
+  (steps, next) = (steps_in(state, key), controller.next_step)
+  is_lawful_until(state, key, next)
+    and (next >= steps.size or is_after(controller, steps[..next], steps[next]))
+}
+
+// A turn of the step at `index` has given `ended`, and that has been recorded.
+pub proof fn goes_on_after(
+  before: State,
+  after: State,
+  key: Key,
+  index: Size,
+  controller: Controller,
+  ended: StepResult?,
+) {
+  require identical(after.runs, before.runs)
+  require match ended {
+    some(it) => has_recorded(before, after, key, index, it) and controller.next_step == index + 1
+    none => identical(after.steps, before.steps) and controller.next_step == index
+  }
+
+  require if is_sound(before) {
+    steps = steps_in(before, key)
+    index < steps.size
+      and is_lawful_until(before, key, index)
+      and is_sound_turn(controller, steps[..index], steps[index], ended)
+  }
+
+  claim if is_sound(before) { is_as_far_as(after, key, controller) }
+}
+
+// What it means for the history that the step at `index` was given this result.
+pub spec fn has_recorded(
+  before: State,
+  after: State,
+  key: Key,
+  index: Int,
+  ended: StepResult,
+) -> Bool {
+  (was, now) = (steps_in(before, key), steps_in(after, key))
+  if index < 0 or index >= was.size or now.size != was.size { return true }
+
+  row = RunStep { ..was[index], result: ended }
+  now[..index + 1] == was[..index] + [row]
+    and if is_lawful_until(before, key, index) and is_lawful(was[..index], row) {
+      is_lawful_until(after, key, index + 1)
+    }
+}
+
+pub proof fn one_more_has_ended(
+  before: State,
+  after: State,
+  key: Key,
+  index: Int,
+  ended: StepResult,
+) {
+  require identical(after.runs, before.runs)
+  require after.steps.differs_only_at(before.steps, (key.0, key.1, index))
+  require before.steps.row((key.0, key.1, index)) is some(row)
+    and after.steps.row((key.0, key.1, index)) == RunStep { ..row, result: ended }
+  claim has_recorded(before, after, key, index, ended)
+
+  (was, now) = (steps_in(before, key), steps_in(after, key))
+  if 0 <= index < was.size {
+    prove now == was.with_item_at(index, RunStep { ..was[index], result: ended })
+    prove every i in 0..=index { now[..i] == was[..i] }
+  }
+}
