@@ -1,6 +1,6 @@
 // What the saved steps of every run look like, in the spec's terms and with no word of channels.
 // None of this runs. `State.rules` has it proved for every route and job.
-part history_lemmas
+part history_harms, history_lemmas
 
 import server/store
 import ./channel { StepResult }

@@ -7,7 +7,7 @@ import ./instrument { Address }
 import ./morning { Morning }
 import ./run { Ending, Run, RunStep }
 import ./sequence { Role, Sequence }
-import ./state { Key, State }
+import ./state { Key, State, StepKey }
 
 pub fn enqueue(
   edit state: State,
@@ -17,6 +17,16 @@ pub fn enqueue(
   now: Moment,
 ) -> Run {
   claim if succeeds and is_sound(old state) { is_sound(state) }
+
+  // The run has the sequence's steps, in order, each on the instrument that was chosen for its
+  // role.
+  claim if succeeds {
+    state.runs.row(key)?.step_count == sequence.steps.size and every i, step in sequence.steps {
+      state.steps.row((key.0, key.1, i)) is some(row)
+        and row.step == step
+        and instruments.get(step.role) == row.address
+    }
+  }
 
   steps = run.assign_instruments(sequence, instruments)
   for index, step in steps {
@@ -102,6 +112,18 @@ pub fn abort(edit state: State, key: Key, cause: AbortCause, now: Moment, mornin
   proved require cause is not :earlier_timeout
   claim if is_sound(old state) { is_sound(state) }
 
+  // It gives no step any result but aborted, so none passes.
+  claim every at: StepKey { is_kept_or_aborted(old state, state, at, cause) }
+
+  // A run that hadn't ended does so, as aborted, and no other run is touched.
+  claim if is_sound(old state)
+      and (old state).runs.row(key) is some(was)
+      and was.phase is not :ended(_) {
+    state.runs.row(key)?.ending()?.verdict == :aborted
+  }
+
+  claim history.differs_only_in(old state, state, key)
+
   var current = state.runs.get(key) else return
   controller = match current.phase {
     :queued => Controller(now)
@@ -115,6 +137,9 @@ pub fn abort(edit state: State, key: Key, cause: AbortCause, now: Moment, mornin
       and identical(state.runs, old state.runs)
     invariant if is_sound(old state) { history.is_lawful_until(state, key, index) }
     invariant if index == controller.next_step { identical(state.steps, old state.steps) }
+    invariant every at: StepKey { is_kept_or_aborted(old state, state, at, cause) }
+    invariant index == controller.next_step
+      or state.steps.row((key.0, key.1, controller.next_step))?.result?.outcome == :aborted(cause)
 
     result = if index == controller.next_step {
       controller.cut_short(cause, now)
@@ -128,6 +153,11 @@ pub fn abort(edit state: State, key: Key, cause: AbortCause, now: Moment, mornin
   current.phase = :ended(ending(state, key, max(controller.clock, now), morning))
   state.runs.put(key, current)
   proof history.stays_sound(old state, state, key)
+}
+
+spec fn is_kept_or_aborted(before: State, after: State, at: StepKey, cause: AbortCause) -> Bool {
+  (was, now) = (before.steps.row(at)?.result, after.steps.row(at)?.result)
+  now == was or (was is none and now?.outcome == :aborted(cause))
 }
 
 fn record(edit state: State, key: Key, index: Int, ended: StepResult) {
@@ -149,6 +179,7 @@ fn ending(state: State, key: Key, at: Moment, morning: Morning) -> Ending {
 
 pub fn remove(edit state: State, key: Key) {
   claim if is_sound(old state) { is_sound(state) }
+  claim state.runs.row(key) is none
 
   state.runs.remove(key)
   _ = state.steps.remove_range(:under(key))
