@@ -1,14 +1,30 @@
 // The words of a run's completion report.
 import zone { Zone }
 import ./channel { Outcome }
-import ./run { Ending, Run, RunStep }
+import ./run { Ending, Run, RunStep, Verdict }
+import ./runs
+import ./state { Key, State }
 
 pub data Report { subject: Text, text: Text }
 
 const time_pattern = "%F %T %Z"
 
-pub fn write(run_id: Str, run: Run, ending: Ending, steps: [RunStep], local: Zone) -> Report {
-  verdict = ending.verdict.name.replace("_", " ")
+// The report on a saved run that has ended.
+pub fn of_run(state: State, key: Key, local: Zone) -> Report {
+  claim result.text.ends_with(listing(runs.steps_of(state, key), local))
+  claim result.subject.starts_with("Run passed")
+    == (state.runs.row(key)?.ending()?.verdict == :passed)
+
+  reported = state.runs.get(key) else panic("a run is kept until it has been reported")
+  ending = reported.ending() else panic("only a run that has ended has a report")
+  write(key.1, reported, ending, runs.steps_of(state, key), local)
+}
+
+fn write(run_id: Str, run: Run, ending: Ending, steps: [RunStep], local: Zone) -> Report {
+  claim result.text.ends_with(listing(steps, local))
+  claim result.subject.starts_with("Run passed") == (ending.verdict is :passed)
+
+  verdict = words_for(ending.verdict)
   outcomes = steps.map(row => row.outcome())
   passed = outcomes.count(it => it is :passed(_))
   failed = outcomes.count(it => it is :failed(_))
@@ -28,10 +44,22 @@ pub fn write(run_id: Str, run: Run, ending: Ending, steps: [RunStep], local: Zon
       Started: {started}
       Ended: {local.format(time_pattern, ending.at)}
 
-      {step_lines(steps, local).join("\n")}
-
+      {listing(steps, local)}
       """,
   }
+}
+
+table words_for(verdict: Verdict) -> Str {
+  :passed    => "passed"
+  :failed    => "failed"
+  :timed_out => "timed out"
+  :aborted   => "aborted"
+}
+
+fn listing(steps: [RunStep], local: Zone) -> Text {
+  claim result == step_lines(steps, local).join("\n") + "\n"
+
+  step_lines(steps, local).join("\n") + "\n"
 }
 
 fn step_lines(steps: [RunStep], local: Zone) -> List<Text> {
@@ -42,6 +70,14 @@ fn step_lines(steps: [RunStep], local: Zone) -> List<Text> {
 }
 
 fn step_line(number: Int, row: RunStep, local: Zone) -> Text {
+  // A line names its own step, and then says what became of that step.
+  spec label = "Step {number} | {row.step.role} | {row.step.command} | "
+  claim result.starts_with(label)
+  claim result.starts_with(label + "passed") == (row.result?.outcome is some(:passed(_)))
+  claim result.starts_with(label + "FAILED") == (row.result?.outcome is some(:failed(_)))
+  claim result.starts_with(label + "TIMED OUT") == (row.result?.outcome is some(:timed_out))
+  claim result.starts_with(label + "ABORTED") == (row.result?.outcome is some(:aborted(_)))
+
   timing = match row.result?.timing {
     some(it) => "sent {local.format(time_pattern, it.sent_at)}, took {it.ended_at - it.sent_at}"
     none => "not sent"

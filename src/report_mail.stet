@@ -11,7 +11,6 @@ import ./mailer { Mailer }
 import ./morning { Morning }
 import ./report
 import ./run { Delivery }
-import ./runs
 import ./state { database, Key, State }
 
 data ReportJob { owner: Text, run_id: Text }
@@ -46,7 +45,7 @@ fn send(job: jobs.Job<ReportJob>, mailer: Mailer) -> Bool {
   ReportJob { owner, run_id } = job.value
   engineer = database.members().get(owner) else panic("no engineer is ever removed")
   address = smtp.Address.parse_international(engineer.name) else panic("a code was mailed to it")
-  email = report_of(database.state(), (owner, run_id), settings.Given<Morning>.get())
+  email = report.of_run(database.state(), (owner, run_id), settings.Given<Morning>.get().zone)
 
   // A run that has ended doesn't change, so every try sends the same mail under the same id.
   verdict = mailer.try_send(address, email.subject, email.text, key: job.idempotency_key)
@@ -57,12 +56,6 @@ fn send(job: jobs.Job<ReportJob>, mailer: Mailer) -> Bool {
   }
 
   true
-}
-
-fn report_of(state: State, key: Key, morning: Morning) -> report.Report {
-  reported = state.runs.get(key) else panic("a run is kept until it has been reported")
-  ending = reported.ending() else panic("only a run that has ended has a report")
-  report.write(key.1, reported, ending, runs.steps_of(state, key), morning.zone)
 }
 
 fn save(edit state: State, edit _tx: Tx, job: ReportJob, was_sent: Bool) {

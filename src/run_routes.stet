@@ -71,9 +71,11 @@ fn abort(caller: SignedIn<Text>, request: Request, id: Str) -> Response {
 fn show_report(caller: SignedIn<Text>, request: Request, id: Str) -> Response {
   morning = settings.Given<Morning>.get()
   text = database.read(request, state => {
-    run = error.found(state.runs.get((caller.id, id)))
-    ending = run.ending() else fail error.conflict("the run hasn't ended", code: "not_ended")
-    report.write(id, run, ending, runs.steps_of(state, (caller.id, id)), morning.zone).text
+    if error.found(state.runs.get((caller.id, id))).phase is not :ended(_) {
+      fail error.conflict("the run hasn't ended", code: "not_ended")
+    }
+
+    report.of_run(state, (caller.id, id), morning.zone).text
   })
 
   http.text(200, text)

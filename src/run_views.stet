@@ -37,6 +37,8 @@ pub data StepView is Json {
 
 // A run without its steps, as in a list.
 pub fn summary(id: Str, run: Run) -> RunView {
+  claim (result.status == "passed") == (run.ending()?.verdict == :passed)
+
   RunView {
     id,
     name: run.name,
@@ -51,6 +53,12 @@ pub fn summary(id: Str, run: Run) -> RunView {
 }
 
 pub fn detail(id: Str, run: Run, steps: [RunStep]) -> RunView {
+  claim (result.status == "passed") == (run.ending()?.verdict == :passed)
+  claim result.steps is some(shown) and shown.size == steps.size and every i, view in shown {
+    view.number == i + 1
+      and (view.result == "passed") == (steps[i].result?.outcome is some(:passed(_)))
+  }
+
   RunView { ..summary(id, run), steps: List.filled_by(steps.size, i => step_view(i + 1, steps[i])) }
 }
 
