@@ -4,6 +4,7 @@ import settings
 import system
 import server/auth
 import server/http
+import server/jobs
 import server/mail
 import server/members
 import server/saved_state
@@ -21,6 +22,11 @@ import ./workers
 
 // Nothing gets round a channel's waits and timeouts.
 claim never uses instrument.Instrument.execute except [channel.Channel.poll]
+
+// A report's mail has one job, and nothing else sends it.
+claim never uses jobs.Queue.add except [report_mail.queue, accounts.add_routes]
+claim never uses Mailer.try_send except [report_mail.send, accounts.add_routes]
+claim never uses mail.Transport except [Mailer.try_send]
 
 fn add_routes(edit router: http.Router<Text>, worker_count: Int, sender: Mailer) {
   accounts.add_routes(edit router, sender)

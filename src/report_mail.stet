@@ -35,13 +35,37 @@ pub fn add_background_work(edit router: http.Router<Text>, mailer: Mailer) {
 
 // The job is added in the change that takes the report off the schedule, so there's just one.
 fn queue(edit state: State, edit tx: Tx, key: Key) {
-  if move_delivery(edit state, key, :scheduled, :sending) {
+  claim jobs.Queue.add.calls.size
+    == if delivery_of(old state, key) == delivery_of(state, key) { 0 } else { 1 }
+
+  // A report that's due is queued.
+  claim if (old state).runs.row(key)?.ending() is some(ending)
+      and ending.delivery is :scheduled
+      and ending.report_due_at <= old tx.now {
+    delivery_of(state, key) == :sending
+  }
+
+  due_at = state.runs.get(key)?.ending()?.report_due_at else return
+  if due_at <= tx.now and move_delivery(edit state, key, :scheduled, :sending) {
     Reports {}.add(edit tx, key.0, ReportJob { owner: key.0, run_id: key.1 })
   }
 }
 
+spec fn delivery_of(state: State, key: Key) -> Delivery? { state.runs.row(key)?.ending()?.delivery }
+
 // Returns true if the relay took the mail, and false if it never will. Fails to be tried again.
 fn send(job: jobs.Job<ReportJob>, mailer: Mailer) -> Bool {
+  // A try sends one mail, which is this run's report. Once the relay says that it has taken it, the
+  // job doesn't ask to be tried again, and the report isn't called sent until then.
+  claim Mailer.try_send.calls.size <= 1
+  claim before Mailer.try_send(_, _, subject, text, key) {
+    key == job.idempotency_key and any report.of_run(_, run, _) returned email {
+      run == (job.value.owner, job.value.run_id) and subject == email.subject and text == email.text
+    }
+  }
+
+  claim (Mailer.try_send returned :done(_)) == (succeeds and result)
+
   ReportJob { owner, run_id } = job.value
   engineer = database.members().get(owner) else panic("no engineer is ever removed")
   address = smtp.Address.parse_international(engineer.name) else panic("a code was mailed to it")

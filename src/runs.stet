@@ -172,6 +172,7 @@ fn record(edit state: State, key: Key, index: Int, ended: StepResult) {
 
 fn ending(state: State, key: Key, at: Moment, morning: Morning) -> Ending {
   claim history.is_verdict_on(history.steps_in(state, key), result.verdict)
+  claim result.at == at and result.report_due_at == morning.report_time(at)
 
   verdict = run.verdict(steps_of(state, key).map(row => row.outcome()))
   Ending { at, verdict, report_due_at: morning.report_time(at) }

@@ -118,6 +118,17 @@ pub State is saved_state.Stored {
     )
     proved require reported_once
 
+    reported_when_due = tx.keeps_rule(
+      "a report isn't queued before it's due",
+      runs.all_changes(before.runs, (_, was, now) => {
+        ending = now?.ending() else return true
+        ending.delivery is :scheduled
+          or was?.ending()?.delivery is some(:sending | :sent | :undelivered)
+          or ending.report_due_at <= tx.now
+      }),
+    )
+    proved require reported_when_due
+
     kept_until_reported = tx.keeps_rule(
       "only its engineer removes a run, once it's reported",
       runs.all_changes(before.runs, ((owner, _), was, now) => {

@@ -194,6 +194,19 @@ test "a report is queued once, after its run has ended" {
     == (was == now or forward.has((was, now)))
 }
 
+test "a report isn't queued before it's due" {
+  (due_in, is_due) = each((-1ms, true), (0ms, true), (1ms, false))
+  at = Moment.epoch()
+  ending = Ending { at: at - 9h, verdict: :passed, report_due_at: at + due_in }
+  var before = State {}
+  add_runs(edit before, 1)
+  set_outcome(edit before, :passed(none))
+  set_phase(edit before, :ended(ending))
+
+  sending: Phase = :ended(Ending { ..ending, delivery: :sending })
+  expect is_allowed(before, "", state => set_phase(edit state, sending)) == is_due
+}
+
 test "only its engineer removes a run, once it's reported" {
   var before = State {}
   add_runs(edit before, 1)
