@@ -2,7 +2,7 @@
 
 ## Open questions about the spec
 
-- **"Exactly one" email.** SMTP can't promise that. If the relay takes a report and its answer is lost, or the server stops before it saves that answer, we can't tell whether the report went. A lost report seems worse than a second copy, so it's sent again with the same Message-ID, by which many mailboxes hide the copy.
+- **"Exactly one" email.** SMTP can't promise that. If the relay takes a report and its answer is lost, or the server stops or runs out of memory before it saves that answer, we can't tell whether the report went. A lost report seems worse than a second copy, so it's sent again with the same Message-ID, by which many mailboxes hide the copy.
 - **When is morning?** We took it as 07:00 until noon in one time zone for the whole lab, with settings for the hour and the zone. A run that ends during the morning is reported at once, and not a day later.
 - **How does a sequence use several instruments?** Each step names a role, such as `source`, and a run gives each role an instrument. The steps go in one order, so a wait on one instrument also holds the later steps for the others.
 - **Does `*OPC?` ever answer 0?** No. As in IEEE 488.2, it holds its answer until it can say 1, or the step times out.

@@ -1,7 +1,8 @@
+import sim { FaultKind }
 import tasks
 import server/scenarios {
-  Checkpoint, OutgoingCall, becomes_true, checkpoint, day, kill, last_as_reply, move_clock,
-  power_loss, set_disk_fault, set_peer, start, wait,
+  Checkpoint, OutgoingCall, TestClient, becomes_true, checkpoint, day, kill, last_as_reply,
+  move_clock, power_loss, send_sigterm, set_disk_fault, set_peer, start, wait,
 }
 import ./scenes {
   log_in, queue_run, results_of, sign_up, start_run, status_of, time_at, upload, with_server,
@@ -117,6 +118,12 @@ test "so is one that couldn't be sent for 30 days" {
   })
 }
 
+// Whether a line of the log tells of a try at a report that may have lost the relay's answer.
+fn has_lost_an_answer(line: Str) -> Bool {
+  causes = ["the mail may have been sent", "canceled before it had an answer", "ran out of memory"]
+  line.contains("in reports failed") and causes.any(cause => line.contains(cause))
+}
+
 // Each run of this test has a different fault: a crash, a power loss, a bad disk, or a lost or late
 // message to or from the relay. The mail can come twice only if the relay's answer was never saved.
 test "whatever fails, a run keeps its waits and timeouts, and has one report" {
@@ -142,6 +149,81 @@ test "whatever fails, a run keeps its waits and timeouts, and has one report" {
 
     copies = mails(since).map(it => (it.header("message-id"), it.body))
     expect copies.first() is some(first) and copies.all(it => it == first)
+
+    // Each extra copy takes a restart, or a try that was cut off from the relay's answer.
+    restarts = since.output().count("ready")
+    unanswered = since.log_lines().count(line => has_lost_an_answer(line))
+    expect copies.size <= 1 + restarts + unanswered
+  })
+}
+
+// The report has to get through those faults, so it may be late.
+fn expect_one_mail(engineer: TestClient, run: Str, since: Checkpoint) {
+  expect becomes_true(30m, () => engineer.get(run).contains(`"status":"sent"`))
+  wait(1m)
+  expect mails(since).size == 1
+}
+
+test "a fault that can't lose the relay's answer leaves exactly one email" {
+  set_time_limit(5m)
+  with_server(() => {
+    ann = sign_up("ann")
+    since = checkpoint()
+    run = start_run(ann, ["a SWEEP 2", "a *WAI"])
+    wait(1s)
+    kinds: List<FaultKind> = [:lost_request, :slow, :outage, :clock_jump, :disk_full]
+    simulate(only: kinds, () => wait(3s))
+    move_clock(day)  // The date may have jumped out of the morning.
+    expect_one_mail(ann, run, since)
+  })
+}
+
+test "whatever fails as a run ends and its report is queued, there's exactly one email" {
+  set_time_limit(5m)
+  with_server(() => {
+    ann = sign_up("ann")
+    since = checkpoint()
+    set_peer("smtp", :down)  // So no answer is lost, since nothing is sent until the faults end.
+    run = start_run(ann, ["a SWEEP 2", "a *WAI"])
+    wait(1s)
+    simulate(() => wait(2s))
+    set_peer("smtp", :ok)
+    expect_one_mail(ann, run, since)
+  })
+}
+
+test "a shutdown waits for the relay's answer, so there's exactly one email" {
+  with_server(() => {
+    ann = sign_up("ann")
+    since = checkpoint()
+    set_peer("smtp", :slow(5s))
+    run = start_run(ann, ["a *IDN?"])
+    wait(2s)
+    expect ann.get(run).text_at("report.status") == "sending"
+    send_sigterm()
+    start([])
+    expect_one_mail(ann, run, since)
+  })
+}
+
+test "a report waits for its morning, even if the clock is set back" {
+  with_server(settings: at_eleven, () => {
+    ann = sign_up("ann")
+    since = checkpoint()
+    run = start_run(ann, ["a *IDN?"])
+    wait(119m)
+    move_clock(-1h)
+    wait(59m)
+    expect mails(since).is_empty()
+    wait(3m)
+    expect ann.get(run).text_at("report.status") == "sent"
+
+    // The morning comes round again, and the power fails.
+    move_clock(-1h)
+    power_loss()
+    start([])
+    wait(2h)
+    expect mails(since).size == 1
   })
 }
 
