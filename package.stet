@@ -7,4 +7,6 @@ limits src/main.stet
   // `including` lets an operator link a subfolder to another disk, which they name in MORE_DATA.
   may edit ($DATA or data) including $MORE_DATA
   may connect to $SMTP
-  nobody may use saved_state.Tx.skip_proof
+  // The rules let a change that's for nobody advance any run, so the routes for runs make none.
+  only src/accounts, src/main, src/report_mail, src/workers may use rules.no_caller
+  nobody may use saved_state.Tx.act_for, saved_state.Tx.skip_proof

@@ -57,6 +57,18 @@ pub State is saved_state.Stored {
     )
     proved require only_own_sequences
 
+    // The workers and the mail jobs act for nobody. They only carry on with runs that are there.
+    only_own_runs = tx.keeps_rule(
+      "only its engineer queues or aborts a run, and no other engineer changes it",
+      runs.all_changes(before.runs, ((owner, _), was, _) => {
+        owner == tx.user_id or (tx.user_id == "" and was is not none)
+      })
+        and steps.all_changes(before.steps, ((owner, _, _), _, now) => {
+          owner == tx.user_id or (tx.user_id == "" and now?.result?.outcome != :aborted(:engineer))
+        }),
+    )
+    proved require only_own_runs
+
     steps_stay_with_run = tx.keeps_rule(
       "a step comes and goes with its run, and only its result is filled in",
       steps.all_changes(before.steps, ((owner, id, index), was, now) => {

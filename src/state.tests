@@ -1,6 +1,6 @@
 // These tests break each rule in `State.rules` on purpose. The routes never do, so nothing else
 // would notice if a rule were weakened or removed.
-import ./channel { Outcome, StepResult }
+import ./channel { AbortCause, Outcome, StepResult }
 import ./controller { Controller }
 import ./run { Phase, Verdict }
 import ./sequence { Step }
@@ -79,6 +79,41 @@ fn end_run(edit state: State, verdict: Verdict, delivery: Delivery = :scheduled)
 fn remove_run(edit state: State) {
   state.runs.remove(("ann", "0"))
   _ = state.steps.remove_range(:under(("ann", "0")))
+}
+
+test "only its engineer queues a run" {
+  user_id = each("ann", "bo", "")
+  expect is_allowed(State {}, user_id, state => add_runs(edit state, 1)) == (user_id == "ann")
+}
+
+test "only its engineer aborts a run, unless the server does after a fault" {
+  (user_id, cause, is_fair): (Str, AbortCause, Bool) = each(
+    ("ann", :engineer, true),
+    ("", :server_fault, true),
+    ("", :engineer, false),
+    ("bo", :engineer, false),
+    ("bo", :server_fault, false),
+  )
+
+  var before = State {}
+  add_runs(edit before, 1)
+  expect is_fair == is_allowed(before, user_id, state => {
+    set_outcome(edit state, :aborted(cause))
+    set_phase(edit state, ended(:aborted))
+  })
+}
+
+test "no other engineer changes a run, a step or a report" {
+  var before = State {}
+  add_runs(edit before, 1)
+  running: Phase = :running(Controller(Moment.epoch()))
+  (user_id, is_fair) = each(("", true), ("bo", false))
+  expect is_fair == is_allowed(before, user_id, state => set_phase(edit state, running))
+  expect is_fair == is_allowed(before, user_id, state => set_outcome(edit state, :timed_out))
+
+  end_run(edit before, :passed, :sending)
+  expect is_fair
+    == is_allowed(before, user_id, state => set_phase(edit state, ended(:passed, :sent)))
 }
 
 test "a step is never added to a run, taken from it or rewritten" {
