@@ -13,6 +13,7 @@ import ./channel
 import ./instrument
 import ./mailer { Mailer }
 import ./morning { Morning }
+import ./privacy
 import ./rack_routes
 import ./report_mail
 import ./run_routes

@@ -245,3 +245,15 @@ test "runs that end together get exactly one email each" {
     }
   })
 }
+
+test "a report goes to its own engineer, and nowhere else" {
+  with_server(() => {
+    (ann, bo) = (sign_up("ann"), sign_up("bo"))
+    since = checkpoint()
+    _ = queue_run(ann, upload(ann, ["a *RST"], "prototype"), `{"a":1}`)
+    _ = queue_run(bo, upload(bo, ["a *RST"], "burn-in"), `{"a":1}`)
+    wait(1m)
+    expect since.places_reached("prototype") == [:mail("ann@example.com")]
+    expect since.places_reached("burn-in") == [:mail("bo@example.com")]
+  })
+}

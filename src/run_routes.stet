@@ -11,7 +11,7 @@ import ./report
 import ./run_views { RunView }
 import ./runs
 import ./sequence { Role }
-import ./state { database, Key }
+import ./state { database, Key, State }
 
 pub fn add_routes(edit router: http.Router<Text>) {
   // These may go through every step of the longest sequence.
@@ -49,10 +49,13 @@ fn list(caller: SignedIn<Text>, request: Request, wanted: paging.Wanted) -> List
 }
 
 fn show(caller: SignedIn<Text>, request: Request, id: Str) -> RunView {
-  database.read(request, state => {
-    run = error.found(state.runs.get((caller.id, id)))
-    run_views.detail(id, run, runs.steps_of(state, (caller.id, id)))
-  })
+  database.read(request, state => detail_for(state, caller.id, id))
+}
+
+// privacy.stet proves that this and `report_for` show nothing of anyone else's.
+pub fn detail_for(state: State, viewer: Str, id: Str) -> RunView {
+  run = error.found(state.runs.get((viewer, id)))
+  run_views.detail(id, run, runs.steps_of(state, (viewer, id)))
 }
 
 fn abort(caller: SignedIn<Text>, request: Request, id: Str) -> Response {
@@ -70,15 +73,15 @@ fn abort(caller: SignedIn<Text>, request: Request, id: Str) -> Response {
 
 fn show_report(caller: SignedIn<Text>, request: Request, id: Str) -> Response {
   morning = settings.Given<Morning>.get()
-  text = database.read(request, state => {
-    if error.found(state.runs.get((caller.id, id))).phase is not :ended(_) {
-      fail error.conflict("the run hasn't ended", code: "not_ended")
-    }
+  http.text(200, database.read(request, state => report_for(state, caller.id, id, morning)))
+}
 
-    report.of_run(state, (caller.id, id), morning.zone).text
-  })
+pub fn report_for(state: State, viewer: Str, id: Str, morning: Morning) -> Text {
+  if error.found(state.runs.get((viewer, id))).phase is not :ended(_) {
+    fail error.conflict("the run hasn't ended", code: "not_ended")
+  }
 
-  http.text(200, text)
+  report.of_run(state, (viewer, id), morning.zone).text
 }
 
 fn delete(caller: SignedIn<Text>, request: Request, id: Str) -> Response {

@@ -5,7 +5,7 @@ import server/http { Created, Reply, Request, Response, SignedIn }
 import server/verbs { Verbs }
 import ./paging
 import ./sequence { Name, Sequence, Steps }
-import ./state { database }
+import ./state { database, State }
 
 pub fn add_routes(edit router: http.Router<Text>) {
   // There's room for the longest sequence, even if its JSON is indented.
@@ -45,13 +45,16 @@ fn list(caller: SignedIn<Text>, request: Request, wanted: paging.Wanted) -> List
   })
 }
 
-data Detail is Json { id: Text, name: Text, steps: Steps }
+pub data Detail is Json { id: Text, name: Text, steps: Steps }
 
 fn show(caller: SignedIn<Text>, request: Request, id: Str) -> Detail {
-  database.read(request, state => {
-    found = error.found(state.sequences.get((caller.id, id)))
-    Detail { id, name: found.name, steps: found.steps }
-  })
+  database.read(request, state => detail_for(state, caller.id, id))
+}
+
+// privacy.stet proves that this shows nothing of anyone else's.
+pub fn detail_for(state: State, viewer: Str, id: Str) -> Detail {
+  found = error.found(state.sequences.get((viewer, id)))
+  Detail { id, name: found.name, steps: found.steps }
 }
 
 fn delete(caller: SignedIn<Text>, request: Request, id: Str) -> Response {
