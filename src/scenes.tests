@@ -8,8 +8,11 @@ import server/scenarios {
 import ./main
 
 pub fn with_server(settings: [Text] = [], scene: fn()) {
-  mail: List<Text> = ["SMTP={mail_relay_address("smtp")}", "MAIL_FROM=rack@example.com"]
-  scenarios.run(main.main, settings: mail + settings, scene)
+  scenarios.run(main.main, settings: mail_settings() + settings, scene)
+}
+
+pub fn mail_settings() -> List<Text> {
+  ["SMTP={mail_relay_address("smtp")}", "MAIL_FROM=rack@example.com"]
 }
 
 pub fn mailed_code(name: Str) -> Text {

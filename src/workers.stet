@@ -54,7 +54,7 @@ fn dispatch() {
 // Stays with a run until it ends. A turn that couldn't be saved, as on a full disk, is tried again.
 fn execute(key: Key) {
   while not tasks.is_canceled() and not runs.is_over(database.state(), key) {
-    advance_or_abort(key) catch e {
+    abort_on_panic(key, () => wait_or_take_turn(key)) catch e {
       if tasks.is_canceled() { return }
       logging.warn("a run is held up", [("run", "{key.1}"), ("error", "{e}")])
       _ = tasks.sleep(retry_after)
@@ -64,8 +64,8 @@ fn execute(key: Key) {
 
 // A bug that stops one turn would stop it at every try. So the run is aborted, which frees its
 // instruments and tells its engineer.
-fn advance_or_abort(key: Key) {
-  tasks.isolated(() => wait_or_take_turn(key)) catch tasks.StopReport(report) {
+fn abort_on_panic(key: Key, turn: concurrent fn() fails error.Error) {
+  tasks.isolated(turn) catch tasks.StopReport(report) {
     if report.reason is not :panic { fail error.other("its turn was stopped: {report}") }
     logging.error("a run is aborted by a fault", [("run", "{key.1}"), ("fault", "{report}")])
     morning = settings.Given<Morning>.get()

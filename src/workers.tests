@@ -1,7 +1,12 @@
+import sim
+import system { LogRecord }
+import server/saved_state
 import server/scenarios {
   becomes_true, checkpoint, kill, move_clock, power_loss, send_sigterm, set_disk_fault, start, wait,
 }
-import ./scenes { results_of, sign_up, start_run, status_of, time_at, with_server }
+import ./accounts
+import ./main
+import ./scenes { mail_settings, results_of, sign_up, start_run, status_of, time_at, with_server }
 
 with scenarios
 
@@ -98,5 +103,82 @@ test "a run goes on once a full disk has room, and follows the date if it jumps"
     expect becomes_true(1m, () => results_of(ann, run) == ["passed", "passed", "passed", "pending"])
     move_clock(1h)
     expect becomes_true(61s, () => status_of(ann, run) == "passed")
+  })
+}
+
+// A log with a bug, which makes a worker panic once it has sent *IDN?.
+data BuggyLog {}
+
+BuggyLog is Log {
+  fn record(self, record: LogRecord) {
+    if "{record}".contains("*IDN?") { panic("a planted bug") }
+    Log.record(record)
+  }
+
+  forward line, is_enabled
+}
+
+fn main_with_buggy_log() -> u8 {
+  with Log = BuggyLog {} { main.main() }
+}
+
+test "a run whose worker panics is aborted and reported, and the next run gets its turn" {
+  sim.allow_panics(1)
+  scenarios.run(main_with_buggy_log, settings: mail_settings() + ["WORKERS=1"], () => {
+    (ann, bo) = (sign_up("ann"), sign_up("bo"))
+    since = checkpoint()
+    run = start_run(ann, ["a SWEEP 5", "a *WAI", "a *IDN?", "a FETCH?", "a *RST"])
+    next = start_run(bo, ["a *OPC?"])
+    wait(1m)
+
+    expect sim.panic_count() == 1 and since.was_logged("a run is aborted by a fault")
+    expect results_of(ann, run) == ["passed", "passed", "passed", "aborted", "aborted"]
+    expect ann.get(run).text_at("steps.3.aborted_by") == "server_fault"
+    expect status_of(bo, next) == "passed"
+
+    mails = since.outgoing_calls("MAIL ann@example.com")
+    expect mails.size == 1 and mails[0].header("subject") == "Run aborted: soak"
+    for number in 1..=5 { expect mails[0].body.count("Step {number} ") == 1 }
+    expect mails[0].body.count("ABORTED by a fault in the server") == 2
+  })
+}
+
+// With BUG=yes, it takes one turn of each run that's ready, panics before that's saved, and exits.
+fn main_or_buggy_turn() -> u8 {
+  if Env.get("BUG") != "yes" { return main.main() }
+
+  take_buggy_turns() catch _ { return 1 }
+  0
+}
+
+fn take_buggy_turns() {
+  options = saved_state.Options { members: accounts.options }
+  with settings.Given = settings.give(Morning {}), saved_state.Store = database.open(options) {
+    for key in runs.ready(database.state()) {
+      abort_on_panic(key, () => database.change(rules.no_caller(), (state, tx) => {
+        _ = runs.advance(edit state, key, tx.now, Morning {})
+        panic("a planted bug")
+      }))
+    }
+  }
+}
+
+test "a turn that panics in its change saves nothing, and its run is aborted and reported" {
+  sim.allow_panics(1)
+  scenarios.run(main_or_buggy_turn, settings: mail_settings(), () => {
+    ann = sign_up("ann")
+    since = checkpoint()
+    run = start_run(ann, ["a SWEEP 5", "a *WAI", "a FETCH?"])
+    wait(1s)
+    kill()
+    wait(10s)  // The turn would pass the wait, if it were saved.
+    start(["BUG=yes"])
+    expect becomes_true(10s, () => since.exit_codes().has(0))
+    start(["BUG=no"])
+    wait(1m)
+
+    expect sim.panic_count() == 1 and results_of(ann, run) == ["passed", "aborted", "aborted"]
+    mails = since.outgoing_calls("MAIL ann@example.com")
+    expect mails.size == 1 and mails[0].contains("*WAI | ABORTED by a fault in the server | sent")
   })
 }
