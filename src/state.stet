@@ -89,7 +89,8 @@ pub State is saved_state.Stored {
       runs.all_changes(before.runs, (key, was, now) => {
         match (was, now) {
           (some(first), some(last)) => is_as_queued(first, last)
-          (none, some(run)) => after.all_steps(key, run, _ => true)
+          (none, some(run)) =>
+            after.all_steps(key, run, row => run.instruments.get(row.step.role) == row.address)
           (_, none) => steps.count_under(key) == 0
         }
       }),
@@ -153,6 +154,19 @@ pub State is saved_state.Stored {
     if not tx.skips_proof {
       proved require if history.is_sound(before) { history.is_sound(after) }
     }
+
+    // The index `in_use` misses a run that starts and ends in one turn.
+    tx.guard_rule(
+      "a run starts only on instruments that are free",
+      runs.all_changes(before.runs, (_, was, now) => {
+        run = now else return true
+        was?.started_at is not none
+          or run.started_at is none
+          or run.instruments.all(
+            (_, address) => before.runs.count_by(it => it.in_use, address) == 0
+          )
+      }),
+    )
 
     tx.guard_rule(
       "an engineer has at most 200 sequences",

@@ -147,6 +147,13 @@ test "a run is queued with just its steps" {
   })
 }
 
+test "a run's steps are for its own instruments" {
+  expect not is_allowed(State {}, "ann", state => {
+    add_runs(edit state, 1, steps_each: 2)
+    state.steps.put(("ann", "0", each(0, 1)), RunStep { ..reset_step, address: 2 })
+  })
+}
+
 test "a run stays as it was queued" {
   var before = State {}
   add_runs(edit before, 1, steps_each: 2)
@@ -211,6 +218,20 @@ test "two runs can't be running on one instrument" {
   set_phase(edit state, :running(Controller(Moment.epoch())))
   running = state.runs.get(("ann", "0")) else panic("it was added")
   expect state.runs.has_conflict(("ann", "1"), running)
+}
+
+test "nor can a run start and end in one turn on an instrument that's in use" {
+  var before = State {}
+  add_runs(edit before, 2)
+  is_in_use = each(false, true)
+  if is_in_use {
+    set_phase(edit before, :running(Controller(Moment.epoch())), id: "1")
+  }
+
+  expect is_in_use != is_allowed(before, "", state => {
+    end_run(edit state, :passed)
+    _ = state.runs.update(("ann", "0"), run => { run.started_at = Moment.epoch() })
+  })
 }
 
 test "a report is queued once, after its run has ended" {
