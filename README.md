@@ -62,20 +62,34 @@ An overlapped step passes as soon as it has started its operation, so put the ti
 
 ## What's proved, and what's tested
 
-Proved:
-- A wait passes only once each of its instrument's operations has had its full time, and the instrument is sent nothing more until then.
-- `*OPC?` is answered only at a time when the instrument has nothing pending, and the answer is 1.
-- A step times out just when its instrument isn't done by the deadline. Every later step of the run on that instrument is then aborted without being sent.
-- A run's verdict is "passed" only if every outcome that it's given is, and only a step that passed gets that word in the API or begins its result with it in the report.
-- The report's list has one line for each step that it's given, in order.
-- No route or job changes a step's saved result or a run's verdict. A report is marked for sending at most once, after its run has ended, and the run can't be deleted until that's over.
+Proved of every saved run, whichever route or job changes it (src/history.stet and src/state.stet):
+- A step is sent only after the one before it has ended. A wait passes only once each operation that the run started on that instrument has had its full time, or been stopped by `*RST`. So nothing after the wait reaches the instrument sooner.
+- `*OPC?` replies only at such a time, and the reply is 1.
+- A step times out just when its instrument isn't done within that step's own timeout, unless the run is aborted first. Every later step on that instrument is then aborted without being sent.
+- No step is added to a run, rewritten, or removed without the run, and each is for one of the run's own instruments. A run that has ended has a result for every step.
+- A run's verdict is the one that its saved steps call for, and is "passed" only if every one of them passed. A saved result or verdict never changes.
+- Only a run's own engineer queues it, aborts it or deletes it, and no other engineer changes it or a sequence of theirs. The server itself may advance any run, or abort it after a fault.
+- A report is marked for sending at most once, after its run has ended and not before it's due. The run can't be deleted until the report has gone or been given up.
 
-Checked on every change: two runs are never running on one instrument, and the quotas hold.
+Proved of the functions that do the work:
+- A run is queued with its sequence's steps, in order, and an instrument is given each step's own command.
+- An abort ends the run as aborted. It keeps the results so far, and gives no step any result but aborted.
+- A report ends with a line for each saved step, in order. Each has its step's number, role and command, and then says "passed", "FAILED", "TIMED OUT" or "ABORTED", as that step's result is. The subject and the API say "passed" only of a run or a step that did.
+- Marking a report for sending adds one job. Each try of that job hands the mailer at most one mail, with that run's report, and says that it was sent just when the relay has taken it.
+- What you're shown of one sequence, run or report, or the refusal that you get, doesn't depend on anyone else's data. This trusts each route to pass on who is signed in.
+
+Where the proofs stop:
+- They take the store's word for what it saves, and are about the simulated instruments and the times that are saved.
+- They don't say that a run gets anywhere, or that a turn never panics. A change that panics saves nothing.
+- The rules on waits, timeouts and verdicts are proved from an empty store onward. Nothing checks them on rows that an older build saved.
+
+Checked on every change: a run starts only on instruments that are free, two runs are never running on one instrument, and the quotas hold.
 
 Only tested:
-- Handing the stored steps to that proved code in order and with their timeouts, saving its results, and putting the report together from them.
-- That the email goes out, in the morning, and once. It can come twice, with the same Message-ID, if a crash or a broken connection loses the relay's answer (see NOTES.md).
+- That the time when a report is due is in the morning, and that the email goes out then, to its engineer alone.
+- That it arrives once. It can come again, with the same Message-ID, if the relay's answer is lost with the connection or before the server has saved it (see NOTES.md). The simulated faults that can't do that leave exactly one.
+- The rest of the report: its heading, totals, replies and times.
 - That runs go on after a crash, a power failure or a full disk, and take their turns for workers and instruments.
-- The log, the instruments' readings, and that engineers can't see or change each other's sequences and runs.
-
-Aborting a run after a bug in the server has panicked was only tried by hand.
+- That a run whose turn panics is aborted and reported, and frees its worker and instruments.
+- That no other reply, such as a list, tells you anything of another engineer's sequences and runs. `GET /instruments` and a run's wait in line do show how busy each instrument is.
+- Signing in, the log, and the instruments' readings.
