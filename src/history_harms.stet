@@ -13,8 +13,6 @@ pub proof fn nothing_overtakes_a_wait(steps: [RunStep], starter: Size, wait: Siz
       and steps[later].result?.timing is some(timing) {
     timing.sent_at >= ends
   }
-
-  busy_until_covers(steps[..wait], starter, steps[wait].address)
 }
 
 // *OPC? replies nothing but 1, and not before an operation from before it has had its full time.
@@ -27,8 +25,6 @@ pub proof fn no_early_completion(steps: [RunStep], starter: Size, query: Size) {
       and answer.outcome is :passed(reply) {
     reply == "1" and answer.timing is some(timing) and timing.ended_at >= ends
   }
-
-  busy_until_covers(steps[..query], starter, steps[query].address)
 }
 
 // A step that passed was sent, and was over within its own timeout.

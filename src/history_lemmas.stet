@@ -106,19 +106,5 @@ pub proof fn one_more_has_ended(
   (was, now) = (steps_in(before, key), steps_in(after, key))
   if 0 <= index < was.size {
     prove now == was.with_item_at(index, RunStep { ..was[index], result: ended })
-    prove every i in 0..=index { now[..i] == was[..i] }
   }
-}
-
-proof fn busy_until_covers(steps: [RunStep], starter: Size, address: Address) {
-  require starter < steps.size and steps[starter].address == address
-  require every i in starter..steps.size {
-    steps[i].address != address or steps[i].step.command is not :reset
-  }
-
-  claim if operation_end(steps[starter]) is some(ends) {
-    busy_until(steps, address) is some(until) and until >= ends
-  }
-
-  if starter < steps.size - 1 { busy_until_covers(steps[..steps.size - 1], starter, address) }
 }
