@@ -68,14 +68,14 @@ Proved of every saved run, whichever route or job changes it (src/history.stet a
 - A step times out just when its instrument isn't done within that step's own timeout, unless the run is aborted first. Every later step on that instrument is then aborted without being sent.
 - No step is added to a run, rewritten, or removed without the run, and each is for one of the run's own instruments. A run that has ended has a result for every step.
 - A run's verdict is the one that its saved steps call for, and is "passed" only if every one of them passed. A saved result or verdict never changes.
-- Only a run's own engineer queues it, aborts it or deletes it, and no other engineer changes it or a sequence of theirs. The server itself may advance any run, or abort it after a fault.
+- Only a run's own engineer queues it, aborts it or deletes it, and no engineer changes another's run or sequence. The server itself may advance any run, or abort it after a fault.
 - A report is marked for sending at most once, after its run has ended and not before it's due. The run can't be deleted until the report has gone or been given up.
 
 Proved of the functions that do the work:
 - A run is queued with its sequence's steps, in order, and an instrument is given each step's own command.
 - An abort ends the run as aborted. It keeps the results so far, and gives no step any result but aborted.
-- A report ends with a line for each saved step, in order. Each has its step's number, role and command, and then says "passed", "FAILED", "TIMED OUT" or "ABORTED", as that step's result is. The subject and the API say "passed" only of a run or a step that did.
-- Marking a report for sending adds one job. Each try of that job hands the mailer at most one mail, with that run's report, and says that it was sent just when the relay has taken it.
+- A report ends with a line for each saved step, in order. Each has its step's number, role and command, and then says "passed", "FAILED", "TIMED OUT" or "ABORTED", as that step's result is. The subject begins "Run passed" only if the run did, and the API gives that status only to a run or a step that did.
+- Marking a report for sending adds one job. Each try of that job hands the mailer at most one mail, with that run's report, and counts it as sent just when the mailer says that the relay took it.
 - What you're shown of one sequence, run or report, or the refusal that you get, doesn't depend on anyone else's data. This trusts each route to pass on who is signed in.
 
 Where the proofs stop:

@@ -77,6 +77,13 @@ pub data Exchange { step_number: Int, address: Address, command: Command, turn: 
 pub fn advance(edit state: State, key: Key, now: Moment, morning: Morning) -> Exchange? {
   claim if is_sound(old state) { is_sound(state) }
 
+  // The controller is handed the saved step that it's at, and that step's instrument.
+  claim before Controller.advance(controller, step, address, _) {
+    (old state).steps.row((key.0, key.1, controller.next_step)) is some(row)
+      and step == row.step
+      and address == row.address
+  }
+
   var current = try state.runs.get(key)
   var controller = match current.phase {
     :queued => Controller(now)
