@@ -36,8 +36,8 @@ spec fn saved_steps(steps: store.Table<StepKey, RunStep>, key: Key, count: Size)
 
 spec fn is_sound_run(run: Run, steps: [RunStep]) -> Bool {
   opaque
-  all_are_lawful(steps) and match run.phase {
-    :queued => steps.size > 0 and have_ended(steps, 0)
+  1 <= steps.size <= sequence.max_steps and all_are_lawful(steps) and match run.phase {
+    :queued => have_ended(steps, 0)
     :running(controller) => {
       controller.next_step < steps.size
         and have_ended(steps, controller.next_step)

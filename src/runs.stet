@@ -95,6 +95,10 @@ pub fn advance(edit state: State, key: Key, now: Moment, morning: Morning) -> Ex
   row = state.steps.get((key.0, key.1, index)) else panic("a run that hasn't ended has a next step")
   proof history.goes_on_from(state, key, controller)
   spec done = history.steps_in(state, key)[..min(index, current.step_count)]
+
+  // The controller's claim is about lists that code could hold, and the search is slow without
+  // this.
+  prove if is_sound(state) { done.size <= sequence.max_steps }
   spec next = RunStep { step: row.step, address: row.address }
   prove if is_sound(state) { history.is_after(controller, done, next) }
   turn = controller.advance(row.step, row.address, now)
