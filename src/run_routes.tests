@@ -1,4 +1,4 @@
-import server/scenarios { checkpoint, stored_rows, wait }
+import server/scenarios { checkpoint, kill, move_clock, start, stored_rows, wait }
 import ./scenes {
   queue_run, results_of, sign_up, start_run, status_of, time_at, upload, with_server,
 }
@@ -62,6 +62,33 @@ test "an abort keeps the results so far, and frees the worker and the instrument
 
     // Ann's settle isn't left running under Bo's steps.
     expect status_of(bo, next) == "passed" and bo.get(next).text_at("steps.1.reply") == "0.000"
+  })
+}
+
+test "an abort doesn't hide a timeout or a reply that no worker has seen yet" {
+  (timeout, result, logged) =
+    each((600, "timed_out", "timeout"), (3_000, "passed", `reply text="1"`))
+  with_server(() => {
+    ann = sign_up("ann")
+    _ = start_run(ann, ["a SWEEP 9000", "a *WAI within 9000"], `{"a":2}`)
+    run = start_run(ann, ["a SWEEP 3000", "a *OPC? within {timeout}", "a FETCH?"])
+    wait(1s)
+    since = checkpoint()
+    if each("the date jumps", "the run loses its worker") == "the date jumps" {
+      move_clock(1h)
+    } else {
+      kill()
+      start(["WORKERS=1"])
+      wait(1h)
+    }
+
+    expect ann.post("{run}/abort", "").text_at("status") == "aborted"
+    wait(2m)
+    expect results_of(ann, run) == ["passed", result, "aborted"]
+
+    lines = since.log_lines().filter(line => line.contains(" step="))
+    expect lines.size == 1 and lines[0].contains(logged) and lines[0].contains("step=2")
+    expect lines[0].contains(ann.get(run).text_at("id"))
   })
 }
 
