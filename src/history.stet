@@ -80,7 +80,13 @@ spec fn is_lawful(earlier: [RunStep], row: RunStep) -> Bool {
 
   if is_cut_off(earlier, row.address) or not ended_by(earlier, timing.sent_at) { return false }
   if timing.ended_at < timing.sent_at { return false }
-  if result.outcome is :aborted(cause) { return cause is not :earlier_timeout }
+
+  // A fault may keep the server from learning how a step ended. An engineer can only cut short a
+  // step that's still under way.
+  if result.outcome is :aborted(cause) {
+    return cause is :server_fault
+      or (cause is :engineer and is_under_way(earlier, row, timing.sent_at, timing.ended_at))
+  }
 
   done_at = done_at_after(earlier, row, timing.sent_at)
   deadline = row.step.deadline(timing.sent_at)
@@ -93,6 +99,11 @@ spec fn is_lawful(earlier: [RunStep], row: RunStep) -> Bool {
     :ask_if_complete => result.outcome == :passed("1")
     else => result.outcome is not :timed_out
   }
+}
+
+// Whether a step has neither finished nor timed out by then.
+spec fn is_under_way(earlier: [RunStep], row: RunStep, sent_at: Moment, at: Moment) -> Bool {
+  at < done_at_after(earlier, row, sent_at) and at < row.step.deadline(sent_at)
 }
 
 // Whether one of these steps timed out on the instrument, or was aborted there.

@@ -35,6 +35,16 @@ pub proof fn no_late_pass(steps: [RunStep], index: Size) {
   }
 }
 
+// A step whose time ran out isn't put down to its engineer's abort.
+pub proof fn no_hidden_timeout(steps: [RunStep], index: Size) {
+  require all_are_lawful(steps) and index < steps.size
+  claim if steps[index].result is some(ended)
+      and ended.outcome is :aborted(:engineer)
+      and ended.timing is some(timing) {
+    timing.ended_at < steps[index].step.deadline(timing.sent_at)
+  }
+}
+
 // After a timeout, nothing more is sent to that instrument, and each of its steps is aborted.
 pub proof fn nothing_follows_a_timeout(steps: [RunStep], first: Size, later: Size) {
   require all_are_lawful(steps) and first < later < steps.size
