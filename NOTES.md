@@ -28,6 +28,7 @@
 - A step that's done exactly at its deadline passes.
 - After a timeout, the steps for the run's other instruments go on.
 - A run's verdict is the first of these that applies: `aborted` by its engineer or by a fault in the server, `timed_out`, `failed`, `passed`.
+- An abort doesn't undo a step that had already finished or timed out. If that was the last step, the run keeps its own verdict.
 - Operations go on while the server is down, and a wait is judged by when they finished. The next step is sent once the server is back.
 - Simulated time is the machine's clock. If that's set forward, operations end sooner. If it's set back, a run's next step that takes time waits until the clock has caught up.
 - A log line is written just after its step is saved, so a crash can lose one. The run's saved steps still have that command and reply.

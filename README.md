@@ -37,7 +37,7 @@ Join with the CODE that's mailed to you, which gives you a TOKEN. Then upload a 
 | `POST /runs`, `GET /runs` | Queues a run, or lists yours |
 | `GET /runs/:id` | Its status, its email's status, and each step's command, reply and times |
 | `GET /runs/:id/report` | The email's text, as soon as the run has ended |
-| `POST /runs/:id/abort` | Ends it now. It's still reported |
+| `POST /runs/:id/abort` | Ends it now, and returns it with its status. It's still reported |
 | `DELETE /runs/:id` | Removes it, once its email has gone or been given up |
 | `GET /healthz` | Answers while the server is up |
 
@@ -65,7 +65,8 @@ An overlapped step passes as soon as it has started its operation, so put the ti
 Proved of every saved run, whichever route or job changes it (src/history.stet and src/state.stet):
 - A step is sent only after the one before it has ended. A wait passes only once each operation that the run started on that instrument has had its full time, or been stopped by `*RST`. So nothing after the wait reaches the instrument sooner.
 - `*OPC?` replies only at such a time, and the reply is 1.
-- A step times out just when its instrument isn't done within that step's own timeout, unless the run is aborted first. Every later step on that instrument is then aborted without being sent.
+- A step times out just when its instrument isn't done within that step's own timeout, unless its engineer aborts the run before that deadline, or the server does after a fault. Every later step on that instrument is then aborted without being sent.
+- An engineer's abort cuts short only a step that has neither finished nor timed out, however late the server is in looking.
 - No step is added to a run, rewritten, or removed without the run, and each is for one of the run's own instruments. A run that has ended has a result for every step.
 - A run's verdict is the one that its saved steps call for, and is "passed" only if every one of them passed. A saved result or verdict never changes.
 - Only a run's own engineer queues it, aborts it or deletes it, and no engineer changes another's run or sequence. The server itself may advance any run, or abort it after a fault.
@@ -73,7 +74,7 @@ Proved of every saved run, whichever route or job changes it (src/history.stet a
 
 Proved of the functions that do the work:
 - A run is queued with its sequence's steps, in order, and an instrument is given each step's own command.
-- An abort ends the run as aborted. It keeps the results so far, and gives no step any result but aborted.
+- An abort ends the run, sends no further command and keeps the results so far. Apart from the step that had been sent, it gives none any result but aborted.
 - A report ends with a line for each saved step, in order. Each has its step's number, role and command, and then says "passed", "FAILED", "TIMED OUT" or "ABORTED", as that step's result is. The subject begins "Run passed" only if the run did, and the API gives that status only to a run or a step that did.
 - Marking a report for sending adds one job. Each try of that job hands the mailer at most one mail, with that run's report, and counts it as sent just when the mailer says that the relay took it.
 - What you're shown of one sequence, run or report, or the refusal that you get, doesn't depend on anyone else's data. This trusts each route to pass on who is signed in.

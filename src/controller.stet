@@ -60,12 +60,23 @@ pub spec fn Controller.is_at(self, step: Step, address: Address) -> Bool {
   }
 }
 
+// Whether no command has ended by then without the controller having seen it.
+pub spec fn Controller.is_up_to_date(self, now: Moment) -> Bool {
+  every address: Address {
+    if @phase_of(address) is :waiting(sent) {
+      at = max(@clock, now)
+      at < @instrument_at(address).done_at(sent.command, sent.at) and at < sent.deadline
+    }
+  }
+}
+
 // Does what can be done by now for `step`, which is the one numbered `next_step`.
 pub fn Controller.advance(edit self, step: Step, address: Address, now: Moment) -> Turn {
   claim result.was_sent == ((old self).phase_of(address) is :ready)
   claim @next_step == old @next_step + if result.ended is none { 0 } else { 1 }
   claim (result.ended is none) == (@phase_of(address) is :waiting(_))
   claim @clock == max(old @clock, now)
+  claim if (old self).is_at(step, address) { @is_up_to_date(now) }
 
   // The instrument is given the step's own command, and the next step finds nothing still out.
   claim before Instrument.execute(_, command, _) {
@@ -139,7 +150,7 @@ pub fn Controller.advance(edit self, step: Step, address: Address, now: Moment) 
 pub fn Controller.cut_short(self, cause: AbortCause, now: Moment) -> StepResult {
   claim result.outcome == :aborted(cause)
   claim if result.timing is some(timing) {
-    timing.ended_at >= @clock and any address: Address {
+    timing.ended_at == max(@clock, now) and any address: Address {
       @phase_of(address) is :waiting(sent) and sent.at == timing.sent_at
     }
   }
@@ -156,5 +167,7 @@ pub fn Controller.cut_short(self, cause: AbortCause, now: Moment) -> StepResult 
 
 // When the step that's under way will end, or none if the next can be sent at once.
 pub fn Controller.due_at(self) -> Moment? {
+  claim (result is none) == @is_between_steps()
+
   @channels.filter_map((_, channel) => channel.due_at()).min()
 }

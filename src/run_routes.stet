@@ -4,6 +4,7 @@ import json { Json }
 import settings
 import server/http { Accepted, Reply, Request, Response, SignedIn }
 import server/verbs { Verbs }
+import ./bus_log
 import ./instrument { Address }
 import ./morning { Morning }
 import ./paging
@@ -66,7 +67,10 @@ fn abort(caller: SignedIn<Text>, request: Request, id: Str) -> Response {
       fail error.conflict("the run has already ended", code: "ended")
     }
 
-    runs.abort(edit state, key, :engineer, tx.now, morning)
+    if runs.stop(edit state, key, tx.now, morning) is some(exchange) {
+      bus_log.write_once_saved(edit tx, id, exchange)
+    }
+
     http.json_of(200, run_views.summary(id, error.found(state.runs.get(key))))
   })
 }

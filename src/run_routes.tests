@@ -92,6 +92,17 @@ test "an abort doesn't hide a timeout or a reply that no worker has seen yet" {
   })
 }
 
+test "a run whose last step had ended before the abort keeps its own verdict" {
+  (timeout, verdict) = each((600, "timed_out"), (3_000, "passed"))
+  with_server(() => {
+    ann = sign_up("ann")
+    run = start_run(ann, ["a SWEEP 3000", "a *WAI within {timeout}"])
+    wait(1s)
+    move_clock(1h)
+    expect ann.post("{run}/abort", "").text_at("status") == verdict
+  })
+}
+
 test "a run that's aborted in the queue sends nothing" {
   with_server(settings: ["WORKERS=1"], () => {
     ann = sign_up("ann")

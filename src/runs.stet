@@ -75,7 +75,14 @@ pub data Exchange { step_number: Int, address: Address, command: Command, turn: 
 
 // Takes one turn of a run that's ready, which may start it or end it. Returns none if it had ended.
 pub fn advance(edit state: State, key: Key, now: Moment, morning: Morning) -> Exchange? {
-  claim if is_sound(old state) { is_sound(state) }
+  claim if is_sound(old state) { is_sound(state) and is_up_to_date(state, key, now) }
+
+  // While a command is out, no other is sent.
+  claim if is_sound(old state)
+      and (old state).runs.row(key)?.phase is some(:running(controller))
+      and not controller.is_between_steps() {
+    result?.turn.was_sent == false
+  }
 
   // The controller is handed the saved step that it's at, and that step's instrument.
   claim before Controller.advance(controller, step, address, _) {
@@ -118,10 +125,49 @@ pub fn advance(edit state: State, key: Key, now: Moment, morning: Morning) -> Ex
   Exchange { step_number: index + 1, address: row.address, command: row.step.command, turn }
 }
 
+spec fn is_up_to_date(state: State, key: Key, now: Moment) -> Bool {
+  if state.runs.row(key)?.phase is some(:running(controller)) { controller.is_up_to_date(now) }
+}
+
+// Ends a run for its engineer. A step that has been sent may have ended before a worker could see
+// that, so it first gets a last turn, which is returned for the log.
+pub fn stop(edit state: State, key: Key, now: Moment, morning: Morning) -> Exchange? {
+  claim if is_sound(old state) { is_sound(state) }
+  claim if is_sound(old state) and result is some(exchange) { not exchange.turn.was_sent }
+  claim is_over(state, key)
+
+  // Any other step that gets a result is aborted.
+  claim every at: StepKey {
+    is_step_of(result, key, at) or is_kept_or_aborted(old state, state, at, :engineer)
+  }
+
+  last_turn = catch_up(edit state, key, now, morning)
+  abort(edit state, key, :engineer, now, morning)
+  last_turn
+}
+
+spec fn is_step_of(turn: Exchange?, key: Key, at: StepKey) -> Bool {
+  (at.0, at.1) == key and turn?.step_number == at.2 + 1
+}
+
+// Takes a turn if a command is out, and so sends nothing.
+fn catch_up(edit state: State, key: Key, now: Moment, morning: Morning) -> Exchange? {
+  claim if is_sound(old state) { is_sound(state) and is_up_to_date(state, key, now) }
+  claim if is_sound(old state) and result is some(exchange) { not exchange.turn.was_sent }
+  claim every at: StepKey {
+    is_step_of(result, key, at) or state.steps.row(at) == (old state).steps.row(at)
+  }
+
+  :running(controller) = (try state.runs.get(key)).phase else return none
+  if controller.due_at() is none { return none }
+
+  advance(edit state, key, now, morning)
+}
+
 // Ends a run at once, and aborts every step that hasn't ended. Does nothing if the run had ended.
 pub fn abort(edit state: State, key: Key, cause: AbortCause, now: Moment, morning: Morning) {
   proved require cause is not :earlier_timeout
-  claim if is_sound(old state) { is_sound(state) }
+  claim if can_abort(old state, key, cause, now) { is_sound(state) }
 
   // It gives no step any result but aborted, so none passes.
   claim every at: StepKey { is_kept_or_aborted(old state, state, at, cause) }
@@ -134,6 +180,7 @@ pub fn abort(edit state: State, key: Key, cause: AbortCause, now: Moment, mornin
   }
 
   claim history.differs_only_in(old state, state, key)
+  claim is_over(state, key)
 
   var current = state.runs.get(key) else return
   controller = match current.phase {
@@ -146,7 +193,10 @@ pub fn abort(edit state: State, key: Key, cause: AbortCause, now: Moment, mornin
   for index in controller.next_step..current.step_count {
     invariant history.differs_only_in(old state, state, key)
       and identical(state.runs, old state.runs)
-    invariant if is_sound(old state) { history.is_lawful_until(state, key, index) }
+    invariant if can_abort(old state, key, cause, now) {
+      history.is_lawful_until(state, key, index)
+    }
+
     invariant if index == controller.next_step { identical(state.steps, old state.steps) }
     invariant every at: StepKey { is_kept_or_aborted(old state, state, at, cause) }
     invariant index == controller.next_step
@@ -163,7 +213,14 @@ pub fn abort(edit state: State, key: Key, cause: AbortCause, now: Moment, mornin
 
   current.phase = :ended(ending(state, key, max(controller.clock, now), morning))
   state.runs.put(key, current)
-  proof history.stays_sound(old state, state, key)
+  prove if can_abort(old state, key, cause, now) { is_sound(state) } by {
+    history.stays_sound(old state, state, key)
+  }
+}
+
+// An engineer's abort mustn't take the place of a result that's already due.
+spec fn can_abort(state: State, key: Key, cause: AbortCause, now: Moment) -> Bool {
+  is_sound(state) and (cause is not :engineer or is_up_to_date(state, key, now))
 }
 
 spec fn is_kept_or_aborted(before: State, after: State, at: StepKey, cause: AbortCause) -> Bool {
