@@ -2,7 +2,7 @@ import sim { FaultKind }
 import tasks
 import server/scenarios {
   Checkpoint, OutgoingCall, TestClient, becomes_true, checkpoint, day, kill, last_as_reply,
-  move_clock, power_loss, send_sigterm, set_disk_fault, set_peer, start, wait,
+  listen_at, move_clock, power_loss, send_sigterm, set_disk_fault, set_peer, start, wait, write,
 }
 import ./scenes {
   log_in, queue_run, results_of, sign_up, start_run, status_of, time_at, upload, with_server,
@@ -255,5 +255,35 @@ test "a report goes to its own engineer, and nowhere else" {
     wait(1m)
     expect since.places_reached("prototype") == [:mail("ann@example.com")]
     expect since.places_reached("burn-in") == [:mail("bo@example.com")]
+  })
+}
+
+// It says each of these in turn, and the last one takes the mail.
+const relay_answers: List<Text> = [
+  "220 ready",
+  "250-relay\r\n250 STARTTLS",
+  "220 go ahead",
+  "250 relay",
+  "250 sender ok",
+  "250 recipient ok",
+  "354 go ahead",
+  "250 queued",
+]
+
+test "a report gets through a relay that's slow at every step" {
+  with_server(() => {
+    ann = sign_up("ann")
+    listen_at("relay", 2525)
+    start(["SMTP=127.0.0.1:2525"])
+    run = start_run(ann, ["a *IDN?"])
+
+    delay = each(1s, 12s, 19s)  // The mail library waits 20 s for each answer.
+    for answer in relay_answers {
+      wait(delay)
+      _ = write("relay", "{answer}\r\n", 500ms)
+    }
+
+    wait(1s)
+    expect ann.get(run).text_at("report.status") == "sent"
   })
 }
