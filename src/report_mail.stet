@@ -5,6 +5,7 @@ import settings
 import smtp
 import server/http
 import server/jobs
+import server/mail
 import server/saved_state { Tx }
 import ./history
 import ./mailer { Mailer }
@@ -23,8 +24,8 @@ Reports is jobs.Queue {
   Value = ReportJob
 }
 
-// This outlasts a relay that's down through a lab's holiday.
-const retries = jobs.Options { give_up: :after(720h) }
+// The tries outlast a relay that's down through a lab's holiday, and each outlasts one that's slow.
+const retries = jobs.Options { give_up: :after(720h), try_timeout: mail.try_timeout }
 
 pub fn add_background_work(edit router: http.Router<Text>, mailer: Mailer) {
   router.background(() => jobs.when_due(database, s => s.runs.times(it => it.report_due), queue))
