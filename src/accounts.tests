@@ -1,5 +1,5 @@
-import server/scenarios { anonymous }
-import ./scenes { join_with_code, mailed_code, sign_up, with_server }
+import server/scenarios { anonymous, as_user, checkpoint, wait }
+import ./scenes { join_with_code, mailed_code, sign_up, start_run, with_server }
 
 with scenarios
 
@@ -23,5 +23,15 @@ test "an engineer logs in with their password, and out again" {
     expect ann.get("/runs").status() == 200
     expect ann.post("/logout", "").status() == 204
     expect ann.get("/runs").status() == 401
+  })
+}
+
+test "a report goes to the address that the code went to" {
+  with_server(() => {
+    ann = as_user("ann").with_login(join_with_code("ANN", mailed_code("ann")))
+    since = checkpoint()
+    _ = start_run(ann, ["a *RST"])
+    wait(1m)
+    expect since.places_reached("soak") == [:mail("ann@example.com")]
   })
 }
