@@ -1,4 +1,4 @@
-import server/scenarios { anonymous, as_user, checkpoint, wait }
+import server/scenarios { anonymous, as_user, checkpoint, last_as_reply, wait }
 import ./scenes { join_with_code, mailed_code, sign_up, start_run, with_server }
 
 with scenarios
@@ -33,5 +33,37 @@ test "a report goes to the address that the code went to" {
     _ = start_run(ann, ["a *RST"])
     wait(1m)
     expect since.places_reached("soak") == [:mail("ann@example.com")]
+  })
+}
+
+// Writes the address with a capital wherever `capitals` has a bit set.
+fn spell(address: Str, capitals: u32) -> Text {
+  chars = address.char_list()
+  List
+    .filled_by(chars.size, i => {
+      if ((capitals >> i) & 1) == 1 { "{chars[i]}".upper_ascii() } else { "{chars[i]}" }
+    })
+    .join("")
+}
+
+test "however an address is spelled, all of its mail goes to the mailbox that was confirmed" (
+  when_asking: u32,
+  when_joining: u32,
+) {
+  set_time_limit(5m)
+  address = each("ann.lee+rack@example.com", "Édith@example.com")
+  with_server(() => {
+    since = checkpoint()
+    asking = json.object().put("email", spell(address, when_asking))
+    _ = anonymous().post("/join-code", asking.finish())
+    wait(5s)
+    code = last_as_reply(since.outgoing_calls("MAIL")).body.words().last() else panic("it's empty")
+
+    joining = json.object().put("email", spell(address, when_joining)).put("code", code)
+    joined = anonymous().post("/join", joining.put("password", "a long password").finish())
+    _ = start_run(as_user("ann").with_login(joined), ["a *RST"])
+    wait(5s)
+    confirmed = since.places_reached(code)
+    expect confirmed.size == 1 and since.places_reached("soak") == confirmed
   })
 }
