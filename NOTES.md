@@ -36,4 +36,5 @@
 - A sequence has up to 10,000 steps. Times are from 1 ms to a week, and voltages are within 1,000 V of zero, both to three places.
 - An engineer can keep 200 sequences, and 1,000 runs of 250,000 steps in all. Nothing is deleted automatically.
 - A sequence can't be edited, and deleting it doesn't affect its runs.
+- Mail goes to an engineer's address with A to Z in lower case, however they wrote it.
 - An account can't be deleted, and its address and password can't be changed.

@@ -2,6 +2,7 @@
 // They show that it's theirs as they join, so a typo can't lose a report or send it to a stranger.
 import error
 import json { Json }
+import smtp
 import server/account
 import server/email_codes
 import server/http { Anyone, NoLimit, Request, Response, SignedIn }
@@ -30,6 +31,14 @@ pub fn add_routes(edit router: http.Router<Text>, mailer: Mailer) {
       jobs.require_sent(mailer.try_send(address, "Your code to join", text))
     })
   })
+}
+
+// Where an engineer's code was mailed. Their name keeps the capitals that they joined with, but
+// server/email_codes puts ASCII letters in lower case.
+pub fn confirmed_address(id: Str) -> smtp.Address {
+  engineer = database.members().get(id) else panic("no engineer is ever removed")
+  smtp.Address.parse_international(engineer.name.lower_ascii())
+    else panic("a code was mailed to it")
 }
 
 data CodeRequest is Json { email: Text }

@@ -2,11 +2,11 @@
 import json { Json }
 import logging
 import settings
-import smtp
 import server/http
 import server/jobs
 import server/mail
 import server/saved_state { Tx }
+import ./accounts
 import ./history
 import ./mailer { Mailer }
 import ./morning { Morning }
@@ -68,8 +68,7 @@ fn send(job: jobs.Job<ReportJob>, mailer: Mailer) -> Bool {
   claim (Mailer.try_send returned :done(_)) == (succeeds and result)
 
   ReportJob { owner, run_id } = job.value
-  engineer = database.members().get(owner) else panic("no engineer is ever removed")
-  address = smtp.Address.parse_international(engineer.name) else panic("a code was mailed to it")
+  address = accounts.confirmed_address(owner)
   email = report.of_run(database.state(), (owner, run_id), settings.Given<Morning>.get().zone)
 
   // A run that has ended doesn't change, so every try sends the same mail under the same id.
