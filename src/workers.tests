@@ -106,12 +106,12 @@ test "a run goes on once a full disk has room, and follows the date if it jumps"
   })
 }
 
-// A log with a bug, which makes a worker panic once it has sent *IDN?.
-data BuggyLog {}
+// A log with a bug, which panics at each line that has one of these texts.
+data BuggyLog { texts: List<Text> }
 
 BuggyLog is Log {
   fn record(self, record: LogRecord) {
-    if "{record}".contains("*IDN?") { panic("a planted bug") }
+    if @texts.any(text => "{record}".contains(text)) { panic("a planted bug") }
     Log.record(record)
   }
 
@@ -119,12 +119,18 @@ BuggyLog is Log {
 }
 
 fn main_with_buggy_log() -> u8 {
-  with Log = BuggyLog {} { main.main() }
+  texts: List<Text> = (Env.get("PANIC_AT") else "").split(',').map(text => "{text}")
+  with Log = BuggyLog { texts } { main.main() }
+}
+
+fn with_buggy_log(texts: [Text], scene: fn()) {
+  buggy: List<Text> = ["WORKERS=1", "PANIC_AT={texts.join(",")}"]
+  scenarios.run(main_with_buggy_log, settings: mail_settings() + buggy, scene)
 }
 
 test "a run whose worker panics is aborted and reported, and the next run gets its turn" {
   sim.allow_panics(1)
-  scenarios.run(main_with_buggy_log, settings: mail_settings() + ["WORKERS=1"], () => {
+  with_buggy_log(["*IDN?"], () => {
     (ann, bo) = (sign_up("ann"), sign_up("bo"))
     since = checkpoint()
     run = start_run(ann, ["a SWEEP 5", "a *WAI", "a *IDN?", "a FETCH?", "a *RST"])
@@ -140,6 +146,20 @@ test "a run whose worker panics is aborted and reported, and the next run gets i
     expect mails.size == 1 and mails[0].header("subject") == "Run aborted: soak"
     for number in 1..=5 { expect mails[0].body.count("Step {number} ") == 1 }
     expect mails[0].body.count("ABORTED by a fault in the server") == 2
+  })
+}
+
+test "a run goes on if its worker is stopped between turns" {
+  sim.allow_panics(1)
+  with_buggy_log(["a run is held up"], () => {
+    ann = sign_up("ann")
+    run = start_run(ann, ["a SWEEP 5", "a *WAI", "a FETCH?"])
+    wait(1s)
+    set_disk_fault(:full)
+    wait(6s)
+    set_disk_fault(:ok)
+    wait(1h)
+    expect sim.panic_count() == 1 and status_of(ann, run) == "passed"
   })
 }
 
