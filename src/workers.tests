@@ -163,6 +163,44 @@ test "a run goes on if its worker is stopped between turns" {
   })
 }
 
+// These lines come from inside a turn, and from each place that deals with one that went wrong.
+const worker_lines: List<Text> = [
+  "command text=",
+  "reply text=",
+  "a run is held up",
+  "a run is aborted by a fault",
+]
+
+test "wherever a worker panics, every run ends, frees its instrument and has one report" {
+  set_time_limit(5m)
+  sim.allow_panics(100)
+  var texts: List<Text> = ["no line has this"]
+  for line in worker_lines {
+    if each(false, true) { texts.push(line) }
+  }
+
+  with_buggy_log(texts, () => {
+    (ann, bo) = (sign_up("ann"), sign_up("bo"))
+    since = checkpoint()
+    _ = start_run(ann, ["a SWEEP 5", "a *OPC?", "a FETCH?", "a *RST"])
+    _ = start_run(bo, ["a MEAS?", "a *RST"])
+    if each(false, true) {
+      wait(1s)
+      set_disk_fault(:full, optional: true)
+      wait(10s)
+      set_disk_fault(:ok)
+    }
+
+    wait(1h)
+    for name in ["ann", "bo"] {
+      expect since.outgoing_calls("MAIL {name}@example.com").size == 1
+    }
+
+    expect bo.get("/instruments").json_at("instruments.0")
+      == `{"address":1,"in_use":false,"runs_waiting":0}`
+  })
+}
+
 // With BUG=yes, it takes one turn of each run that's ready, panics before that's saved, and exits.
 fn main_or_buggy_turn() -> u8 {
   if Env.get("BUG") != "yes" { return main.main() }
