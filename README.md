@@ -91,6 +91,6 @@ Only tested:
 - That it arrives once. It can come again, with the same Message-ID, if the relay's answer is lost with the connection or before the server has saved it (see NOTES.md). The simulated faults that can't do that leave exactly one.
 - The rest of the report: its heading, totals, replies and times.
 - That runs go on after a crash, a power failure or a full disk, and take their turns for workers and instruments.
-- That a run whose turn panics is aborted and reported, and frees its worker and instruments.
+- That a run whose turn panics is aborted and reported, and frees its worker and instruments. If its worker is stopped anywhere else, the run is queued for another within a minute.
 - That no other reply, such as a list, tells you anything of another engineer's sequences and runs. `GET /instruments` and a run's wait in line do show how busy each instrument is.
 - Signing in, the log, and the instruments' readings.

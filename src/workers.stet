@@ -15,18 +15,30 @@ import ./state { database, Key }
 
 shared port RunQueue = work_queue.Queue<Key, ()>
 
+// The runs that are in the queue or with a worker.
+shared port HandedOut = RunSet { add, remove }
+type RunSet { keys: Set<Key> = Set() }
+
+fn RunSet.add(edit self, key: Key) -> Bool { @keys.add(key) }
+fn RunSet.remove(edit self, key: Key) { @keys.swap_remove(key) }
+
+// The queue drops a job whose worker panics or runs out of memory. This gives the run back to the
+// dispatcher however its job ends.
+unique type Assignment { key: Key } cleanup HandedOut.remove(key)
+
 // At most one run for each instrument is ready, so the rest is room for runs that ended while they
 // were waiting. If that fills up, `serve` fails and is started again with an empty queue.
 const queue_size = 10_000
 
-// Sleeps go by the steady clock and runs by the date, so a worker checks the date this often.
+// Sleeps go by the steady clock and runs by the date, so a worker checks the date this often. The
+// dispatcher looks as often for a run that has been given back.
 const longest_sleep = 1m
 
 const retry_after = 5s
 
 // Runs until the server stops.
 pub fn serve(worker_count: Int) {
-  with RunQueue = work_queue.new<Key, ()>(queue_size) {
+  with RunQueue = work_queue.new<Key, ()>(queue_size), HandedOut = RunSet {} {
     _ = tasks.all(
       dispatch,
       () => tasks.each_index(worker_count, _ => work_queue.worker(RunQueue, execute)),
@@ -37,22 +49,20 @@ pub fn serve(worker_count: Int) {
 // Queues each run once its instruments are free, so that no worker is held by a run that can't
 // start.
 fn dispatch() {
-  var queued = List<Key>()
   while not tasks.is_canceled() {
     ready = runs.ready(database.state())
     for key in ready {
-      if not queued.has(key) { work_queue.add(RunQueue, key) }
+      if HandedOut.add(key) { work_queue.add(RunQueue, key) }
     }
 
-    queued = ready
-
-    change = database.watch(state => runs.ready(state) != queued)
-    _ = change.key.wait_until(() => change.is_due())
+    change = database.watch(state => runs.ready(state) != ready)
+    _ = change.key.wait_until(longest_sleep, () => change.is_due())
   }
 }
 
 // Stays with a run until it ends. A turn that couldn't be saved, as on a full disk, is tried again.
 fn execute(key: Key) {
+  assignment = Assignment { key }
   while not tasks.is_canceled() and not runs.is_over(database.state(), key) {
     abort_on_panic(key, () => wait_or_take_turn(key)) catch e {
       if tasks.is_canceled() { return }
@@ -60,6 +70,8 @@ fn execute(key: Key) {
       _ = tasks.sleep(retry_after)
     }
   }
+
+  _ = take assignment
 }
 
 // A bug that stops one turn would stop it at every try. So the run is aborted, which frees its
