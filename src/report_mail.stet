@@ -83,6 +83,11 @@ fn send(job: jobs.Job<ReportJob>, mailer: Mailer) -> Bool {
 }
 
 fn save(edit state: State, edit _tx: Tx, job: ReportJob, was_sent: Bool) {
+  // A report is shown as sent just if the relay took it, and otherwise as given up.
+  claim if delivery_of(old state, (job.owner, job.run_id)) == :sending {
+    delivery_of(state, (job.owner, job.run_id)) == if was_sent { :sent } else { :undelivered }
+  }
+
   delivery: Delivery = if was_sent { :sent } else { :undelivered }
   _ = move_delivery(edit state, (job.owner, job.run_id), :sending, delivery)
 }
