@@ -106,6 +106,25 @@ test "a run goes on once a full disk has room, and follows the date if it jumps"
   })
 }
 
+// A turn is logged just after it's saved, and has up to two lines.
+test "whatever fails, no line is logged twice, and only a crash or a stopped turn loses any" {
+  set_time_limit(5m)
+  with_server(() => {
+    ann = sign_up("ann")
+    since = checkpoint()
+    run = start_run(ann, ["a SWEEP 2", "a *OPC?", "a FETCH?"])
+    wait(1s)
+    simulate(() => wait(2s))
+    expect becomes_true(30m, () => status_of(ann, run) == "passed")
+
+    lines = since.log_lines().filter(line => line.contains(" step="))
+    restarts = since.output().count("ready")
+    stops = since.log_lines().count(line => line.contains("its turn was stopped"))
+    expect Set.of(lines).size == lines.size
+    expect 5 - 2 * (restarts + stops) <= lines.size <= 5
+  })
+}
+
 // A log with a bug, which panics at each line that has one of these texts.
 data BuggyLog { texts: List<Text> }
 
