@@ -107,8 +107,12 @@ pub fn advance(edit state: State, key: Key, now: Moment, morning: Morning) -> Ex
   // this.
   prove if is_sound(state) { done.size <= sequence.max_steps }
   spec next = RunStep { step: row.step, address: row.address }
+
+  // The controller is as the saved steps left it.
   prove if is_sound(state) { history.is_after(controller, done, next) }
   turn = controller.advance(row.step, row.address, now)
+
+  // So its turn fits those steps.
   prove if is_sound(state) { history.is_sound_turn(controller, done, next, turn.ended) }
   if turn.ended is some(result) { record(edit state, key, index, result) }
   proof history.goes_on_after(old state, state, key, index, controller, turn.ended)
