@@ -76,7 +76,7 @@ Proved of the functions that do the work:
 - A run is queued with its sequence's steps, in order, and an instrument is given each step's own command.
 - An abort ends the run, sends no further command and keeps the results so far. Apart from the step that had been sent, it gives none any result but aborted.
 - A report ends with a line for each saved step, in order. Each has its step's number, role and command, and then says "passed", "FAILED", "TIMED OUT" or "ABORTED", as that step's result is. The subject begins "Run passed" only if the run did, and the API gives that status only to a run or a step that did.
-- Marking a report for sending adds one job. Each try of that job hands the mailer at most one mail, with that run's report, and counts it as sent just when the mailer says that the relay took it.
+- Marking a report for sending adds one job. Each try of that job hands the mailer at most one mail, with that run's report, and it's saved as sent just when the mailer says that the relay took it.
 - What you're shown of one sequence, run or report, or the refusal that you get, doesn't depend on anyone else's data. This trusts each route to pass on who is signed in.
 
 Where the proofs stop:
@@ -93,4 +93,5 @@ Only tested:
 - That runs go on after a crash, a power failure or a full disk, and take their turns for workers and instruments.
 - That a run whose turn panics is aborted and reported, and frees its worker and instruments. If its worker is stopped anywhere else, the run is queued for another within a minute.
 - That no other reply, such as a list, tells you anything of another engineer's sequences and runs. `GET /instruments` and a run's wait in line do show how busy each instrument is.
-- Signing in, the log, and the instruments' readings.
+- That the log has each command and reply once, unless a turn is stopped between saving and logging (see NOTES.md).
+- Signing in, and the instruments' readings.
