@@ -2,28 +2,31 @@
 
 ## Open questions about the spec
 
-- **"Exactly one" email.** SMTP can't promise that. If the relay takes a report and its answer is lost, or the server stops or runs out of memory before it saves that answer, we can't tell whether the report went. A lost report seems worse than a second copy, so it's sent again with the same Message-ID, by which many mailboxes hide the copy.
-- **When is morning?** We took it as 07:00 until noon in one time zone for the whole lab, with settings for the hour and the zone. A run that ends during the morning is reported at once, and not a day later.
-- **Should a late report wait for the next morning?** One that missed its morning, because the server or the relay was down, is sent as soon as it can be, at any hour. But a run ends only when the server sees its last step end. So if the server is down then and until the afternoon, that report waits for the next morning. And if the clock is wrongly a year ahead then, it waits for a year.
-- **Should a run pass if its last operation never finished?** It does. An operation that's still going when a run ends is stopped, and the report doesn't say so. So a sequence of just `SWEEP 3600` passes at once. The run could instead wait for it, or the upload could be refused.
-- **"Every" command and reply in the log.** A turn is logged just after it's saved, so a crash, or running out of memory just then, loses up to two lines. The run's saved steps still have that command and reply. Logging first would avoid that, but would log some commands twice.
-- **How does a sequence use several instruments?** Each step names a role, such as `source`, and a run gives each role an instrument. The steps go in one order, so a wait on one instrument also holds the later steps for the others.
-- **Does `*OPC?` ever answer 0?** No. As in IEEE 488.2, it holds its answer until it can say 1, or the step times out.
-- **Who is an engineer?** Anyone who can reach the server and confirm an email address. There are no admins, so nobody can abort another engineer's run, however long it holds an instrument or a worker. One account can take every worker for weeks, and its quotas allow about 200 MB of the server's memory. Once that's full, everyone's uploads are refused. Joining could be limited to the lab's own domain.
+None.
 
 ## What must always hold
 
 1. Nothing after my wait-to-continue reaches the instrument until all of its overlapped operations have finished.
 2. The operation-complete query answers 1 only when the instrument has nothing pending.
 3. A step that timed out is never reported as passed, and the rest of my sequence on that instrument is aborted.
-4. I get one email for each run, in the morning after it has ended or been aborted.
+4. I get one email for each run, in the morning after it has ended or been aborted. It may come twice, with the same Message-ID, if the relay's answer is lost.
 5. That email lists every step once.
 6. Nobody else's run uses my instruments while mine is running.
 7. Only I can see or change my sequences and runs.
+8. If a run that I start has passed, every settle and sweep in it had its full time, or was stopped by my own `*RST`. Runs that were queued before there was a `no_wait` refusal are the only exception.
+9. A sequence is refused with `no_wait` only if it really has a settle or a sweep with no later `*WAI`, `*OPC?` or `*RST` on its role.
 
 ## Other rules
 
-- A run starts when it's the oldest that wants each of its instruments, and a worker is free. It keeps all of them until it ends, and two of its roles can't share one.
+- Every `SETTLE` and `SWEEP` needs a later `*WAI`, `*OPC?` or `*RST` on its role, and one of those covers all of the role's earlier operations. No other command counts, and nor does the time that other steps take.
+- An upload that breaks this gets 400 `no_wait`, and saves nothing. The message gives the first such step as "step N", counted from 1, with its role and what to add.
+- A saved sequence that breaks it can be listed, read and deleted, but starting a run of it gets the same refusal. Its runs that were already queued go on, and are reported.
+- Anything else that's wrong with the request is refused before `no_wait`, and so is going over a quota.
+- An operation that's still going when its run ends, as after a timeout or an abort, is stopped.
+- A run starts when it's the oldest that wants each of its instruments, and a worker is free. There's a worker for each of the 30 instruments, unless `WORKERS` is set lower.
+- A run keeps all of its instruments until it ends, and two of its roles can't share one.
+- Steps go in one order over all roles, so a wait on one instrument also holds the later steps for the others.
+- `*OPC?` never answers 0. It holds its answer until it can say 1, or the step times out.
 - Every run finds its instruments reset.
 - The bus carries one message at a time, and takes no time to do so. An instrument that's holding a wait doesn't block it for other runs.
 - An unknown command, or several joined by `;`, is refused at the upload. Case doesn't matter.
@@ -34,9 +37,14 @@
 - An abort doesn't undo a step that had already finished or timed out. If that was the last step, the run keeps its own verdict.
 - Operations go on while the server is down, and a wait is judged by when they finished. The next step is sent once the server is back.
 - Simulated time is the machine's clock. If that's set forward, operations end sooner. If it's set back, a run's next step that takes time waits until the clock has caught up.
+- A run ends when the server sees it end, by the machine's clock.
+- The morning is 07:00 until noon in the lab's time zone, unless it's set otherwise. A run that ends during it is reported at once.
+- A report that missed its morning, because the server or the relay was down, goes as soon as it can, at any hour.
+- A crash, or running out of memory just as a turn is saved, may lose up to two lines of the log. The run's saved steps still have that command and reply.
 - A report is marked `undelivered`, and logged as an error, if the relay refuses it for good or can't be reached for 30 days.
 - A sequence has up to 10,000 steps. Times are from 1 ms to a week, and voltages are within 1,000 V of zero, both to three places.
 - An engineer can keep 200 sequences, and 1,000 runs of 250,000 steps in all. Nothing is deleted automatically.
 - A sequence can't be edited, and deleting it doesn't affect its runs.
+- Anyone who can reach the server and confirm an email address is an engineer. There are no admins, so nobody can abort another engineer's run.
 - Mail goes to an engineer's address with A to Z in lower case, however they wrote it.
 - An account can't be deleted, and its address and password can't be changed.
