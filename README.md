@@ -60,6 +60,8 @@ Steps go one at a time, in order. Each has `timeout_seconds`, which is an hour u
 
 An overlapped step passes as soon as it has started its operation, so put the time limit on the wait that follows it.
 
+Every `SETTLE` and `SWEEP` needs a later `*WAI`, `*OPC?` or `*RST` on the same role, or the run could end and throw the operation away. One such step covers all of its role's earlier operations. An upload without it gets 400 and the error `no_wait`, whose message names the step and its role.
+
 ## What's proved, and what's tested
 
 Proved of every saved run, whichever route or job changes it (src/history.stet and src/state.stet):

@@ -1,5 +1,6 @@
 // Runs test sequences on simulated instruments overnight, and emails their reports in the morning.
 // NOTES.md lists the rules that must always hold, and README.md says what checks each of them.
+import error
 import settings
 import system
 import server/auth
@@ -19,6 +20,7 @@ import ./report_mail
 import ./run_routes
 import ./sequence_routes
 import ./state { database }
+import ./waits
 import ./workers
 
 // Nothing gets round a channel's waits and timeouts.
@@ -43,6 +45,10 @@ fn sign_in(request: http.SignInRequest) -> auth.SignIn<Text> {
   members.identify_caller(request, database.members())
 }
 
+fn respond_to_failure(request: http.Request, failure: error.Error) -> http.Response {
+  waits.explain(failure) else http.coded_errors(request, failure)
+}
+
 fn main() {
   system.private_file_modes()  // so that this machine's other users can't read what it saves
   host = settings.host("HOST") else "127.0.0.1"
@@ -61,7 +67,7 @@ fn main() {
         port,
         http_config,
         sign_in,
-        http.coded_errors,
+        respond_to_failure,
         router => add_routes(edit router, worker_count, sender),
         store: database.upkeep(),
       )

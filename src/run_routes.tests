@@ -8,13 +8,13 @@ with scenarios
 test "a run has its sequence's steps on the chosen instruments, even once that's deleted" {
   with_server(() => {
     ann = sign_up("ann")
-    sequence = upload(ann, ["source SETTLE 5,30", "scope *WAI"])
+    sequence = upload(ann, ["source SETTLE 5,30", "scope *WAI", "source *WAI"])
     queued = queue_run(ann, sequence, `{"scope":7,"source":30}`)
     expect queued.status() == 202 and queued.text_at("status") == "queued"
     expect ann.delete("/sequences/{sequence}").status() == 204
 
     run = ann.get("/runs/{queued.text_at("id")}")
-    expect run.int_at("steps.size") == 2
+    expect run.int_at("steps.size") == 3
     expect run.int_at("steps.0.instrument") == 30 and run.int_at("steps.1.instrument") == 7
     expect run.text_at("steps.0.command") == "SETTLE 5,30"
     expect ann.get("/runs").text_at("runs.0.id") == queued.text_at("id")

@@ -37,9 +37,9 @@ pub fn log_in(name: Str) -> TestClient {
   as_user(name).with_login(anonymous().post("/login", body.finish()))
 }
 
-// Uploads a sequence and returns its id. Each line is a role and a command, and may end with a
-// timeout in seconds, as in "source *WAI within 30".
-pub fn upload(engineer: TestClient, lines: [Str], name: Str = "soak") -> Text {
+// Each line is a role and a command, and may end with a timeout in seconds, as in
+// "source *WAI within 30".
+pub fn post_sequence(engineer: TestClient, lines: [Str], name: Str = "soak") -> Reply {
   steps = lines.map(line => {
     (step, timeout) = line.cut_text(" within ")
     (role, command) = step.cut(' ')
@@ -47,7 +47,12 @@ pub fn upload(engineer: TestClient, lines: [Str], name: Str = "soak") -> Text {
     "\{\"role\":\"{role}\",\"command\":\"{command else ""}\"{timeout_field}}"
   })
 
-  engineer.post("/sequences", "\{\"name\":\"{name}\",\"steps\":[{steps.join(",")}]}").text_at("id")
+  engineer.post("/sequences", "\{\"name\":\"{name}\",\"steps\":[{steps.join(",")}]}")
+}
+
+// Uploads a sequence and returns its id.
+pub fn upload(engineer: TestClient, lines: [Str], name: Str = "soak") -> Text {
+  post_sequence(engineer, lines, name).text_at("id")
 }
 
 pub fn queue_run(engineer: TestClient, sequence_id: Str, instruments: Str) -> Reply {

@@ -6,6 +6,7 @@ import server/verbs { Verbs }
 import ./paging
 import ./sequence { Name, Sequence, Steps }
 import ./state { database, State }
+import ./waits
 
 pub fn add_routes(edit router: http.Router<Text>) {
   // There's room for the longest sequence, even if its JSON is indented.
@@ -31,6 +32,9 @@ fn upload(caller: SignedIn<Text>, request: Request, sent: Upload) -> Response {
   database.write(request, caller, (state, tx) => {
     id = tx.new_id()
     state.sequences.insert((tx.user_id, id), sequence)
+
+    // A full quota's refusal comes first, and the store only gives that as the change ends.
+    if state.fits_sequence_quota(tx.user_id) { waits.check(sequence.steps) }
     Created(summary(id, sequence)).respond()
   })
 }

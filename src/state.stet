@@ -170,7 +170,7 @@ pub State is saved_state.Stored {
 
     tx.guard_rule(
       "an engineer has at most 200 sequences",
-      sequences.count_under(tx.user_id) <= 200,
+      after.fits_sequence_quota(tx.user_id),
       message: "You can keep 200 sequences. Delete one first.",
     )
 
@@ -180,6 +180,10 @@ pub State is saved_state.Stored {
       message: "You can keep 1,000 runs, of 250,000 steps in all. Delete an old run first.",
     )
   }
+}
+
+pub fn State.fits_sequence_quota(self, engineer: Str) -> Bool {
+  @sequences.count_under(engineer) <= 200
 }
 
 // Whether each of the run's steps is there, and passes the test.
