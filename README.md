@@ -60,7 +60,7 @@ Steps go one at a time, in order. Each has `timeout_seconds`, which is an hour u
 
 An overlapped step passes as soon as it has started its operation, so put the time limit on the wait that follows it.
 
-Every `SETTLE` and `SWEEP` needs a later `*WAI`, `*OPC?` or `*RST` on the same role, or the run could end and throw the operation away. One such step covers all of its role's earlier operations. An upload without it gets 400 and the error `no_wait`, whose message names the step and its role.
+Every `SETTLE` and `SWEEP` needs a later `*WAI`, `*OPC?` or `*RST` on the same role, or the run could end and throw the operation away. One such step covers all of its role's earlier operations. An upload without it gets 400 and the error `no_wait`, whose message names the step and its role. So does starting a run of such a sequence that was saved before this rule.
 
 ## What's proved, and what's tested
 

@@ -13,6 +13,7 @@ import ./run_views { RunView }
 import ./runs
 import ./sequence { Role }
 import ./state { database, Key, State }
+import ./waits
 
 pub fn add_routes(edit router: http.Router<Text>) {
   // These may go through every step of the longest sequence.
@@ -34,6 +35,10 @@ fn enqueue(caller: SignedIn<Text>, request: Request, new: NewRun) -> Response {
     sequence = error.found(state.sequences.get((tx.user_id, new.sequence_id)))
     id = tx.new_id()
     queued = runs.enqueue(edit state, (tx.user_id, id), sequence, new.instruments, tx.now)
+
+    // The sequence may be older than the rule on waits. Every other refusal comes first, and the
+    // store only gives a full quota's as the change ends.
+    if state.fits_run_quota(tx.user_id) { waits.check(sequence.steps) }
     Accepted(run_views.summary(id, queued)).respond()
   })
 }

@@ -176,7 +176,7 @@ pub State is saved_state.Stored {
 
     tx.guard_rule(
       "an engineer has at most 1,000 runs, of 250,000 steps in all",
-      runs.count_under(tx.user_id) <= 1_000 and steps.count_under(tx.user_id) <= 250_000,
+      after.fits_run_quota(tx.user_id),
       message: "You can keep 1,000 runs, of 250,000 steps in all. Delete an old run first.",
     )
   }
@@ -184,6 +184,10 @@ pub State is saved_state.Stored {
 
 pub fn State.fits_sequence_quota(self, engineer: Str) -> Bool {
   @sequences.count_under(engineer) <= 200
+}
+
+pub fn State.fits_run_quota(self, engineer: Str) -> Bool {
+  @runs.count_under(engineer) <= 1_000 and @steps.count_under(engineer) <= 250_000
 }
 
 // Whether each of the run's steps is there, and passes the test.

@@ -1,6 +1,20 @@
-import server/scenarios { Reply, checkpoint, stored_rows, wait }
+import json { Json }
+import server/http { SignedIn }
+import server/members
+import server/saved_state
+import server/scenarios { Reply, TestClient, checkpoint, start, stored_rows, wait }
+import server/verbs { Verbs }
+import ./accounts
 import ./command { Command }
-import ./scenes { post_sequence, sign_up, start_run, status_of, upload, with_server }
+import ./instrument { Address }
+import ./main
+import ./runs
+import ./scenes {
+  mail_settings, post_sequence, queue_run, results_of, sign_up, start_run, status_of, upload,
+  with_server,
+}
+import ./sequence { Name, Sequence, Steps }
+import ./state { database }
 
 with scenarios
 
@@ -77,6 +91,93 @@ test "the role that a refusal names isn't logged" {
     expect_no_wait(post_sequence(ann, ["prototype SWEEP 1"]), 1, "prototype")
     wait(1m)
     expect since.places_reached("prototype").is_empty()
+  })
+}
+
+data OldUpload is Json { name: Name, steps: Steps }
+
+// Saves a sequence and queues a run of it, as the builds from before this rule would.
+fn save_unchecked(caller: SignedIn<Text>, request: http.Request, sent: OldUpload) -> http.Response {
+  saved = Sequence { name: sent.name, steps: sent.steps }
+  instruments = Map<Role, Address>.of_pairs([("src", 1)])
+  database.write(request, caller, (state, tx) => {
+    id = tx.new_id()
+    state.sequences.insert((tx.user_id, id), saved)
+    _ = runs.enqueue(edit state, (tx.user_id, id), saved, instruments, tx.now)
+    http.json(201, json.object().put("id", id).finish())
+  })
+}
+
+// It has no workers, so its runs stay queued.
+fn serve_unchecked() {
+  with saved_state.Store = database.open(saved_state.Options { members: accounts.options }) {
+    http.serve(
+      "127.0.0.1",
+      8090,
+      http.Config {},
+      request => members.identify_caller(request, database.members()),
+      http.coded_errors,
+      router => router.write("POST /sequences", save_unchecked),
+      store: database.upkeep(),
+    )
+  }
+}
+
+fn main_or_unchecked() -> u8 {
+  if Env.get("UNCHECKED") != "yes" { return main.main() }
+
+  serve_unchecked() catch _ { return 1 }
+  0
+}
+
+// Gives the scene Ann, and one id for both her old sequence and its queued run.
+fn with_old_data(scene: fn(TestClient, Str)) {
+  scenarios.run(main_or_unchecked, settings: mail_settings(), () => {
+    ann = sign_up("ann")
+    start(["UNCHECKED=yes"])
+    id = upload(ann, unwaited_sweep)
+    start(["UNCHECKED=no"])
+    scene(ann, id)
+  })
+}
+
+test "an old sequence that breaks the rule can be listed, read and deleted, but not run" {
+  with_old_data((ann, id) => {
+    expect ann.get("/sequences").text_at("sequences.0.id") == id
+    expect ann.get("/sequences/{id}").text_at("steps.2.command") == "SWEEP 3600"
+
+    expect_no_wait(queue_run(ann, id, `{"src":1}`), 3, "src")
+    expect queue_run(ann, id, `{"meter":1}`).text_at("error") == "wrong_roles"
+    expect queue_run(ann, id, `{"src":31}`).text_at("error") == "bad_request"
+    expect queue_run(sign_up("bo"), id, `{"src":1}`).status() == 404
+    expect stored_rows("runs").size == 1 and stored_rows("steps").size == 3
+
+    expect ann.delete("/sequences/{id}").status() == 204
+  })
+}
+
+test "its run that was already queued goes on, passes and is reported once" {
+  with_old_data((ann, id) => {
+    since = checkpoint()
+    expect status_of(ann, "/runs/{id}") != "passed"
+    wait(1h)
+    expect results_of(ann, "/runs/{id}") == ["passed", "passed", "passed"]
+    expect since.outgoing_calls("MAIL").map(it => it.header("subject")) == ["Run passed: soak"]
+  })
+}
+
+test "a run that's over the quota is refused for that, before a missing wait" {
+  set_time_limit(120s)
+  with_old_data((ann, id) => {
+    // These stay in line behind the first, so they cost no turns.
+    long = upload(ann, ["a SWEEP 3000", "a *WAI"])
+    for _ in 0..998 { expect queue_run(ann, long, `{"a":2}`).status() == 202 }
+    expect_no_wait(queue_run(ann, id, `{"src":1}`), 3, "src")
+
+    expect queue_run(ann, long, `{"a":2}`).status() == 202
+    refusal = queue_run(ann, id, `{"src":1}`)
+    expect refusal.status() == 409 and refusal.contains("You can keep 1,000 runs")
+    expect stored_rows("runs").size == 1_000
   })
 }
 
