@@ -14,7 +14,7 @@ An HTTP service that runs long test sequences on a rack of 30 simulated bus inst
 | `MAIL_FROM` | The sender's address | required |
 | `TIME_ZONE` | The lab's zone, such as `Europe/Berlin` | UTC |
 | `MORNING_HOUR` | When the morning starts, from 0 to 11. It ends at noon | 7 |
-| `WORKERS` | How many runs go at once, from 1 to 30 | 8 |
+| `WORKERS` | How many runs go at once, from 1 to 30. With 30, a run waits only for its instruments | 30 |
 | `HOST`, `PORT`, `DATA` | Where it listens, and its data folder | 127.0.0.1, 8080, `data` |
 
 Join with the CODE that's mailed to you, which gives you a TOKEN. Then upload a sequence, and run it by its id:

@@ -53,7 +53,9 @@ fn main() {
   system.private_file_modes()  // so that this machine's other users can't read what it saves
   host = settings.host("HOST") else "127.0.0.1"
   port = settings.port("PORT") else 8080
-  worker_count = settings.int("WORKERS", 1, instrument.last_address) else 8
+
+  // With a worker for each instrument, a run waits only for its instruments.
+  worker_count = settings.int("WORKERS", 1, instrument.last_address) else instrument.last_address
   sender = Mailer.from_settings()
   lab_morning = Morning.from_settings()
   http_config = http.Config { max_body: 65_536, logged_params: ["id"] }

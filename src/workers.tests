@@ -55,6 +55,24 @@ test "no more runs go at once than there are workers" {
   })
 }
 
+test "a run waits only for its instruments, unless the lab has set fewer workers" {
+  (given, running, status): (List<Text>, Int, Str) =
+    each(([], 29, "passed"), (["WORKERS=8"], 8, "queued"))
+  with_server(settings: given, () => {
+    (ann, bo) = (sign_up("ann"), sign_up("bo"))
+    paths = List.filled_by(29, i => {
+      start_run(ann, ["src SWEEP 600", "src *WAI"], "\{\"src\":{i + 1}}")
+    })
+
+    last = start_run(bo, ["src *IDN?"], `{"src":30}`)
+    wait(1s)
+    expect status_of(bo, last) == status
+    wait(5m)
+    expect status_of(bo, last) == status
+    expect paths.count(run => status_of(ann, run) == "running") == running
+  })
+}
+
 test "engineers who want one instrument at the same time get it in turn" {
   with_server(() => {
     engineers = [sign_up("ann"), sign_up("bo"), sign_up("cy")]
