@@ -71,10 +71,12 @@ Proved of every saved run, whichever route or job changes it (src/history.stet a
 - An engineer's abort cuts short only a step that has neither finished nor timed out, however late the server is in looking.
 - No step is added to a run, rewritten, or removed without the run, and each is for one of the run's own instruments. A run that has ended has a result for every step.
 - A run's verdict is the one that its saved steps call for, and is "passed" only if every one of them passed. A saved result or verdict never changes.
+- A run is queued only if each of its settles and sweeps has a later wait or `*RST` on its instrument. If such a run passes, each of those operations had its full time, or was stopped by the run's own `*RST`. Runs that an older build queued may lack the wait.
 - Only a run's own engineer queues it, aborts it or deletes it, and no engineer changes another's run or sequence. The server itself may advance any run, or abort it after a fault.
 - A report is marked for sending at most once, after its run has ended and not before it's due. The run can't be deleted until the report has gone or been given up.
 
 Proved of the functions that do the work:
+- The check for `no_wait` refuses a sequence just when it has a settle or a sweep with no later `*WAI`, `*OPC?` or `*RST` on its role, and it finds the first such step.
 - A run is queued with its sequence's steps, in order, and an instrument is given each step's own command.
 - An abort ends the run, sends no further command and keeps the results so far. Apart from the step that had been sent, it gives none any result but aborted.
 - A report ends with a line for each saved step, in order. Each has its step's number, role and command, and then says "passed", "FAILED", "TIMED OUT" or "ABORTED", as that step's result is. The subject begins "Run passed" only if the run did, and the API gives that status only to a run or a step that did.
@@ -89,6 +91,7 @@ Where the proofs stop:
 Checked on every change: a run starts only on instruments that are free, two runs are never running on one instrument, and the quotas hold.
 
 Only tested:
+- That an upload gets the check for `no_wait`, that other refusals come before it, and what its message says.
 - That the time when a report is due is in the morning, and that the email goes out then, to its engineer alone.
 - That it arrives once. It can come again, with the same Message-ID, if the relay's answer is lost with the connection or before the server has saved it (see NOTES.md). The simulated faults that can't do that leave exactly one.
 - The rest of the report: its heading, totals, replies and times.

@@ -18,6 +18,29 @@ pub spec fn is_sound(state: State) -> Bool {
 
 pub proof fn a_new_store_is_sound() { claim is_sound(State {}) }
 
+// This is only asked of a run as it's queued, since older builds queued runs that break it. Its
+// commands and instruments never change after that.
+pub spec fn new_runs_wait(before: State, after: State) -> Bool {
+  every key: Key {
+    if before.runs.row(key) is none and after.runs.row(key) is not none {
+      waits_for_all(steps_in(after, key))
+    }
+  }
+}
+
+// Whether every settle and sweep has a later wait or reset on its instrument.
+spec fn waits_for_all(steps: [RunStep]) -> Bool {
+  every i, row in steps {
+    if row.step.command is :settle(_, _) | :sweep(_) {
+      any j, later in steps {
+        j > i
+          and later.address == row.address
+          and (is_a_wait(later.step.command) or later.step.command is :reset)
+      }
+    }
+  }
+}
+
 pub spec fn steps_in(state: State, key: Key) -> [RunStep] {
   saved_steps(state.steps, key, state.runs.row(key)?.step_count else 0)
 }

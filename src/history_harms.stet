@@ -27,6 +27,21 @@ pub proof fn no_early_completion(steps: [RunStep], starter: Size, query: Size) {
   }
 }
 
+// A run doesn't pass with an operation thrown away. It got to the end of that operation's time, or
+// else one of its own steps reset the instrument.
+pub proof fn no_pass_with_work_left(run: Run, steps: [RunStep], starter: Size) {
+  require is_sound_run(run, steps) and waits_for_all(steps) and starter < steps.size
+  require run.ending()?.verdict == :passed
+  claim if steps[starter].step.command is :settle(_, time) | :sweep(time) {
+    steps[starter].result?.timing is some(started) and any i, row in steps {
+      i > starter
+        and row.address == steps[starter].address
+        and row.result?.timing is some(timing)
+        and (row.step.command is :reset or timing.ended_at >= started.sent_at + 1ms * time.units)
+    }
+  }
+}
+
 // A step that passed was sent, and was over within its own timeout.
 pub proof fn no_late_pass(steps: [RunStep], index: Size) {
   require all_are_lawful(steps) and index < steps.size

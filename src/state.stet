@@ -150,9 +150,12 @@ pub State is saved_state.Stored {
     )
     proved require kept_until_reported
 
-    // This one is about all of a run's steps together, so it's only proved, and never runs.
+    // These are about all of a run's steps together, so they're only proved, and never run. A
+    // change that's over the quota is refused below.
+    fits_run_quota = after.fits_run_quota(tx.user_id)
     if not tx.skips_proof {
       proved require if history.is_sound(before) { history.is_sound(after) }
+      proved require if fits_run_quota { history.new_runs_wait(before, after) }
     }
 
     // The index `in_use` misses a run that starts and ends in one turn.
@@ -176,7 +179,7 @@ pub State is saved_state.Stored {
 
     tx.guard_rule(
       "an engineer has at most 1,000 runs, of 250,000 steps in all",
-      after.fits_run_quota(tx.user_id),
+      fits_run_quota,
       message: "You can keep 1,000 runs, of 250,000 steps in all. Delete an old run first.",
     )
   }
