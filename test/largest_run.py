@@ -8,6 +8,7 @@ import os
 import re
 import subprocess
 import time
+import urllib.error
 import urllib.request
 
 STEPS, INSTRUMENTS = 10_000, 30
@@ -65,6 +66,17 @@ try:
     code = wait_for(lambda: re.search(r"within an hour: ([\w-]{14})", log()))[1]
     joining = {"email": "ann@example.com", "password": "a long password", "code": code}
     token = call("POST", "/join", joining)["token"]
+
+    # Every sweep has its own role and a wait that's far away, but for the last two.
+    commands = ["SWEEP 604800"] * (STEPS // 2 + 1) + ["*OPC?"] * (STEPS // 2 - 1)
+    slip = [{"role": f"{i % (STEPS // 2 + 1):032}", "command": it} for i, it in enumerate(commands)]
+    try:
+        call("POST", "/sequences", {"name": "slip", "steps": slip})
+        raise AssertionError("the upload was accepted")
+    except urllib.error.HTTPError as refusal:
+        said = json.load(refusal)
+        assert (refusal.code, said["error"]) == (400, "no_wait"), said
+        assert f"step 5000, on the role {4999:032}:" in said["message"], said
 
     steps = [{"role": role(0), "command": command} for command in ["SWEEP 3", "*WAI", "FETCH?"]]
     steps += [
