@@ -21,7 +21,7 @@ None.
 - Every `SETTLE` and `SWEEP` needs a later `*WAI`, `*OPC?` or `*RST` on its role, and one of those covers all of the role's earlier operations. No other command counts, and nor does the time that other steps take.
 - An upload that breaks this gets 400 `no_wait`, and saves nothing. The message gives the first such step as "step N", counted from 1, with its role and what to add.
 - A saved sequence that breaks it can be listed, read and deleted, but starting a run of it gets the same refusal. Its runs that were already queued go on, and are reported.
-- Anything else that's wrong with the request is refused before `no_wait`, and so is going over a quota.
+- Anything else that's wrong with the request is refused before `no_wait`, and so is going over a quota. A full disk or memory isn't, since it only shows when something is saved.
 - An operation that's still going when its run ends, as after a timeout or an abort, is stopped.
 - A run starts when it's the oldest that wants each of its instruments, and a worker is free. There's a worker for each of the 30 instruments, unless `WORKERS` is set lower.
 - A run keeps all of its instruments until it ends, and two of its roles can't share one.

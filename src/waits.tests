@@ -2,7 +2,7 @@ import json { Json }
 import server/http { SignedIn }
 import server/members
 import server/saved_state
-import server/scenarios { Reply, TestClient, checkpoint, start, stored_rows, wait }
+import server/scenarios { Reply, TestClient, checkpoint, set_disk_fault, start, stored_rows, wait }
 import server/verbs { Verbs }
 import ./accounts
 import ./command { Command }
@@ -81,6 +81,15 @@ test "so is an upload that's over the quota" {
     refusal = post_sequence(ann, unwaited_sweep)
     expect refusal.status() == 409 and refusal.contains("You can keep 200 sequences")
     expect stored_rows("sequences").size == 200
+  })
+}
+
+test "a missing wait is still told of when the disk is too full to save anything" {
+  with_server(() => {
+    ann = sign_up("ann")
+    set_disk_fault(:full)
+    expect post_sequence(ann, ["a *RST"]).status() == 507
+    expect_no_wait(post_sequence(ann, unwaited_sweep), 3, "src")
   })
 }
 
