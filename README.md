@@ -4,6 +4,8 @@ An HTTP service that runs long test sequences on a rack of 30 simulated bus inst
 
 ## Running it
 
+**This server belongs on the lab's own network. Don't put it on the internet.** Anyone who can reach it and confirm an email address is an engineer, and there are no admins to remove them or abort their runs. One account can hold every instrument for weeks, and fill about 200 MB of the server's memory. Once the memory is full, everyone's uploads are refused.
+
     stet build
     SMTP=log MAIL_FROM=rack@example.com tmp/main
 
