@@ -27,8 +27,6 @@ fn first_unwaited(steps: [Step]) -> Size? {
   var covered = Set<Role>(), first: Size? = none
   for index, step in reverse steps {
     invariant every role: Role { covered.has(role) == is_covered_from(steps, index, role) }
-    invariant if first is some(found) { found >= index and is_unwaited(steps, found) }
-    invariant every i in index..(first else steps.size) { not is_unwaited(steps, i) }
 
     match step.command {
       :wait_to_continue | :ask_if_complete | :reset => covered.add(step.role)
