@@ -15,14 +15,16 @@ None.
 7. Only I can see or change my sequences and runs.
 8. If a run that I start has passed, every settle and sweep in it had its full time, or was stopped by my own `*RST`. Runs that were queued before there was a `no_wait` refusal are the only exception.
 9. A sequence is refused with `no_wait` only if it really has a settle or a sweep with no later `*WAI`, `*OPC?` or `*RST` on its role.
+10. A step with limits is reported as passed only if it has a reply whose every number is within them, and as out of limits only if one isn't.
+11. Once a critical step has ended without passing, no further command of its run reaches any instrument, even after a restart.
 
 ## Other rules
 
-- Every `SETTLE` and `SWEEP` needs a later `*WAI`, `*OPC?` or `*RST` on its role, and one of those covers all of the role's earlier operations. No other command counts, and nor does the time that other steps take.
+- Every `SETTLE` and `SWEEP` needs a later `*WAI`, `*OPC?` or `*RST` on its role, and one of those covers all of the role's earlier operations. No other command counts, and nor does the time that other steps take. Being critical excuses nothing.
 - An upload that breaks this gets 400 `no_wait`, and saves nothing. The message gives the first such step as "step N", counted from 1, with its role and what to add.
 - A saved sequence that breaks it can be listed, read and deleted, but starting a run of it gets the same refusal. Its runs that were already queued go on, and are reported.
 - Anything else that's wrong with the request is refused before `no_wait`, and so is going over a quota. A full disk or memory isn't, since it only shows when something is saved.
-- An operation that's still going when its run ends, as after a timeout or an abort, is stopped.
+- An operation that's still going when its run ends, as after a timeout, an abort or a critical step, is stopped.
 - A run starts when it's the oldest that wants each of its instruments, and a worker is free. There's a worker for each of the 30 instruments, unless `WORKERS` is set lower.
 - A run keeps all of its instruments until it ends, and two of its roles can't share one.
 - Steps go in one order over all roles, so a wait on one instrument also holds the later steps for the others.
@@ -30,15 +32,22 @@ None.
 - Every run finds its instruments reset.
 - The bus carries one message at a time, and takes no time to do so. An instrument that's holding a wait doesn't block it for other runs.
 - An unknown command, or several joined by `;`, is refused at the upload. Case doesn't matter.
-- An instrument's error fails that step, and the sequence goes on. A second settle or sweep, while the first of its kind is running, is such an error.
+- An instrument's error fails that step, and the sequence goes on unless the step is critical. A second settle or sweep, while the first of its kind is running, is such an error.
+- An upload gets 400 `bad_request`, with a `field` that begins with the step's `steps[i]`, if a limit isn't a voltage, isn't on `MEAS?` or `FETCH?`, or `min_volts` is above `max_volts`. A limit of `null` isn't a voltage, so leave the field out instead.
+- A reading that's out of limits is logged like any other reply.
+- A step with limits that gets no reading, through an error, a timeout or an abort, isn't judged, and its line in the report doesn't give the limits.
 - A step that's done exactly at its deadline passes.
-- After a timeout, the steps for the run's other instruments go on.
-- A run's verdict is the first of these that applies: `aborted` by its engineer or by a fault in the server, `timed_out`, `failed`, `passed`.
-- An abort doesn't undo a step that had already finished or timed out. If that was the last step, the run keeps its own verdict.
+- After a timeout, the steps for the run's other instruments go on, until a critical step ends the run.
+- A critical step on an instrument that has timed out ends the run when its place in the order comes, and not at the timeout.
+- Every step after the critical step that ended a run is put down to that step, even on an instrument that had timed out.
+- A run's verdict is the first of these that applies: `aborted` by its engineer or by a fault in the server, `timed_out`, `failed`, `passed`. So a run that a critical step ended is `timed_out` or `failed`.
+- An abort doesn't undo a step that had already finished or timed out. If that was the last step, or a critical step that didn't pass, the run keeps its own verdict.
+- So does a run that had nothing left to send before a critical step on an instrument that had timed out, however late the server is in looking.
 - Operations go on while the server is down, and a wait is judged by when they finished. The next step is sent once the server is back.
 - Simulated time is the machine's clock. If that's set forward, operations end sooner. If it's set back, a run's next step that takes time waits until the clock has caught up.
 - A run ends when the server sees it end, by the machine's clock.
 - The morning is 07:00 until noon in the lab's time zone, unless it's set otherwise. A run that ends during it is reported at once.
+- If any step failed or timed out, the line after a report's totals is "Look at steps:" with their numbers in order. Past the first 20, it ends " and N more". Aborted steps aren't in it.
 - A report that missed its morning, because the server or the relay was down, goes as soon as it can, at any hour.
 - A crash, or running out of memory just as a turn is saved, may lose up to two lines of the log. The run's saved steps still have that command and reply.
 - A report is marked `undelivered`, and logged as an error, if the relay refuses it for good or can't be reached for 30 days.
