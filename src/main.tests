@@ -9,7 +9,8 @@ with scenarios
 
 fn set_up_engineer(name: Str) -> Customer {
   (owner, spare) = (sign_up(name), log_in(name))
-  sequence = upload(owner, ["source *IDN?", "scope SWEEP 3000", "scope *WAI"], name)
+  lines: List<Str> = ["source *IDN?", "scope SWEEP 3000", "scope *WAI", "source MEAS? min -1 max 1"]
+  sequence = upload(owner, lines, name)
   aborted = queue_run(owner, sequence, `{"source":1,"scope":2}`).text_at("id")
   _ = owner.post("/runs/{aborted}/abort", "")
   _ = queue_run(owner, sequence, `{"source":3,"scope":4}`)

@@ -1,7 +1,7 @@
 // What the API shows of a run.
 import json { Json }
 import ./channel { AbortCause }
-import ./command { Command, Seconds }
+import ./command { Command, Seconds, Volts }
 import ./instrument { Address }
 import ./run { Delivery, Run, RunStep }
 import ./sequence { Role }
@@ -27,6 +27,8 @@ pub data StepView is Json {
   instrument: Int,
   command: Command,
   timeout_seconds: Seconds,
+  min_volts: Volts?,
+  max_volts: Volts?,
   result: Text,
   reply: Text?,
   error: Text?,
@@ -70,6 +72,8 @@ fn step_view(number: Int, row: RunStep) -> StepView {
     instrument: row.address,
     command: row.step.command,
     timeout_seconds: row.step.timeout_seconds,
+    min_volts: row.step.min_volts,
+    max_volts: row.step.max_volts,
     result: outcome?.word() else "pending",
     reply: if outcome is some(:passed(reply)) { reply } else { none },
     error: if outcome is some(:failed(error)) { error } else { none },

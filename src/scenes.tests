@@ -37,16 +37,28 @@ pub fn log_in(name: Str) -> TestClient {
   as_user(name).with_login(anonymous().post("/login", body.finish()))
 }
 
-// Each line is a role and a command, and may end with a timeout in seconds, as in
-// "source *WAI within 30".
-pub fn post_sequence(engineer: TestClient, lines: [Str], name: Str = "soak") -> Reply {
-  steps = lines.map(line => {
-    (step, timeout) = line.cut_text(" within ")
-    (role, command) = step.cut(' ')
-    timeout_field = if timeout is some(seconds) { `,"timeout_seconds":` + seconds } else { "" }
-    "\{\"role\":\"{role}\",\"command\":\"{command else ""}\"{timeout_field}}"
-  })
+table field_for(word: Str) -> Str? {
+  "within" => "timeout_seconds"
+  "min"    => "min_volts"
+  "max"    => "max_volts"
+  else     => none
+}
 
+// A line is a role and a command, and then any other fields, as in "source *WAI within 30" or
+// "source MEAS? min 4.9 max 5.1".
+fn step_json(line: Str) -> Text {
+  words = line.words().list()
+  command_end = words.find_where(word => field_for(word) is not none) else words.size
+  var fields = "\"role\":\"{words[0]}\",\"command\":\"{words[1..command_end].join(" ")}\""
+  for word in words[command_end..] {
+    fields.add(if field_for(word) is some(field) { ",\"{field}\":" } else { "{word}" })
+  }
+
+  "\{{fields}}"
+}
+
+pub fn post_sequence(engineer: TestClient, lines: [Str], name: Str = "soak") -> Reply {
+  steps = lines.map(line => step_json(line))
   engineer.post("/sequences", "\{\"name\":\"{name}\",\"steps\":[{steps.join(",")}]}")
 }
 

@@ -1,6 +1,6 @@
 // A test sequence, as an engineer uploads it.
 import json { Json }
-import ./command { Command, Seconds }
+import ./command { Command, Seconds, Volts }
 
 pub const max_steps = 10_000
 
@@ -16,7 +16,20 @@ pub type Name = Text
   where 1 <= it.char_count() <= 100 and not it.chars.any(c => c < ' ' or c.is_unsafe_to_print()),
     "must be one line of 1 to 100 characters"
 
-pub data Step is Json { role: Role, command: Command, timeout_seconds: Seconds = 3_600 }
+pub data Step {
+  role: Role,
+  command: Command,
+  timeout_seconds: Seconds = 3_600,
+  min_volts: Volts? = none,
+  max_volts: Volts? = none,
+}
+  where (min_volts is none and max_volts is none) or command is :measure | :fetch,
+    "can have min_volts or max_volts only if its command is MEAS? or FETCH?",
+    not (min_volts is some(low) and max_volts is some(high) and low > high),
+    "can't have min_volts above max_volts"
+
+// A script may write null for a number that it couldn't work out, which mustn't pass for no limit.
+pub Step is Json { null_is_none = false }
 
 // A Seconds counts milliseconds.
 pub spec fn Step.deadline(self, sent_at: Moment) -> Moment {

@@ -1,5 +1,5 @@
 import server/scenarios { anonymous, kill, start, stored_rows }
-import ./scenes { sign_up, with_server }
+import ./scenes { post_sequence, queue_run, sign_up, with_server }
 
 with scenarios
 
@@ -59,5 +59,47 @@ test "an unknown command is refused at the upload, and not in the night" {
     refusal = sign_up("ann").post("/sequences", reset.replace("*RST", "*RESET"))
     expect refusal.status() == 400
     expect refusal.contains("steps[0].command") and refusal.contains("SWEEP seconds")
+  })
+}
+
+test "a bad limit is refused at its step, before a missing wait, and nothing is saved" {
+  with_server(() => {
+    ann = sign_up("ann")
+    for (line, field, words) in [
+      ("src MEAS? min 2 max 1", "steps[1]", "min_volts above max_volts"),
+      ("src FETCH? min 0.001 max 0", "steps[1]", "min_volts above max_volts"),
+      ("src MEAS? max 1000.001", "steps[1].max_volts", ""),
+      ("src MEAS? min -1000.001", "steps[1].min_volts", ""),
+      ("src MEAS? min 0.0001", "steps[1].min_volts", ""),
+      ("src MEAS? max null", "steps[1].max_volts", ""),
+      (`src MEAS? max "five"`, "steps[1].max_volts", ""),
+      ("src *OPC? min 1", "steps[1]", "MEAS? or FETCH?"),
+      ("src SETTLE 1,1 max 1", "steps[1]", "MEAS? or FETCH?"),
+    ] {
+      refusal = post_sequence(ann, ["src SWEEP 5", line])
+      expect refusal.status() == 400 and refusal.text_at("error") == "bad_request"
+      expect refusal.text_at("field") == field and refusal.text_at("message").contains(words)
+    }
+
+    widest = post_sequence(ann, ["src SWEEP 5", "src MEAS? min -1000 max 1000"])
+    expect widest.text_at("error") == "no_wait"
+    expect stored_rows("sequences").is_empty()
+  })
+}
+
+test "a sequence and its run show a step's limits only where it has them" {
+  with_server(() => {
+    ann = sign_up("ann")
+    id = post_sequence(ann, ["a MEAS?", "a MEAS? min -4.9 max 0", "a FETCH? max 5"]).text_at("id")
+    run = queue_run(ann, id, `{"a":1}`).text_at("id")
+
+    sequence = ann.get("/sequences/{id}")
+    expect sequence.json_at("steps.0")
+      == `{"role":"a","command":"MEAS?","timeout_seconds":3600.000}`
+    for shown in [sequence, ann.get("/runs/{run}")] {
+      expect not shown.json_at("steps.0").contains("volts")
+      expect shown.json_at("steps.1").contains(`"min_volts":-4.900,"max_volts":0.000`)
+      expect shown.json_at("steps.2").contains(`3600.000,"max_volts":5.000`)
+    }
   })
 }
