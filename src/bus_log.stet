@@ -23,7 +23,7 @@ fn for_each_record(run_id: Str, exchange: Exchange, log: fn(LogRecord)) {
 
   if exchange.turn.was_sent { log_text("command", :info, "{exchange.command}", step, log) }
   match exchange.turn.ended?.outcome {
-    some(:passed(some(reply))) => log_text("reply", :info, reply, step, log)
+    some(:passed(some(reply)) | :out_of_limits(reply)) => log_text("reply", :info, reply, step, log)
     some(:failed(error)) => log_text("error reply", :warn, error, step, log)
     some(:timed_out) => log(LogRecord("timeout", :warn, step))
     none | some(:passed(none) | :aborted(_)) => {}

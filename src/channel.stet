@@ -6,16 +6,24 @@ import ./instrument { Address, Instrument, is_a_wait }
 
 pub type AbortCause = earlier_timeout | engineer | server_fault
 
-pub type Outcome = passed(reply: Text?) | failed(error: Text) | timed_out | aborted(AbortCause)
+// `failed` is an instrument's error. A reading that's out of limits is shown as failed too.
+pub type Outcome =
+  | passed(reply: Text?)
+  | failed(error: Text)
+  | timed_out
+  | aborted(AbortCause)
+  | out_of_limits(reply: Text)
 
 pub table Outcome.word(self) -> Str {
-  :passed(_)  => "passed"
-  :failed(_)  => "failed"
-  :timed_out  => "timed_out"
-  :aborted(_) => "aborted"
+  :passed(_)                      => "passed"
+  :failed(_) or :out_of_limits(_) => "failed"
+  :timed_out                      => "timed_out"
+  :aborted(_)                     => "aborted"
 }
 
 claim every outcome: Outcome { (outcome.word() == "passed") == (outcome is :passed(_)) }
+
+pub fn Outcome.is_failure(self) -> Bool { self is :failed(_) | :out_of_limits(_) }
 
 pub data Timing { sent_at: Moment, ended_at: Moment }
 

@@ -4,6 +4,7 @@ import server/store
 import ./channel { AbortCause, Channel, Phase, StepResult, Timing }
 import ./instrument { Address, Instrument, is_a_wait }
 import ./history
+import ./limits
 import ./run { RunStep }
 import ./sequence { Step }
 
@@ -139,7 +140,7 @@ pub fn Controller.advance(edit self, step: Step, address: Address, now: Moment) 
   ended = if channel.phase is :dropped {
     some(StepResult { outcome: :aborted(:earlier_timeout) })
   } else {
-    channel.poll(@clock)
+    channel.poll(@clock).map(it => StepResult { ..it, outcome: limits.judge(step, it.outcome) })
   }
 
   if ended is not none { @next_step += 1 }

@@ -3,6 +3,7 @@ import zone { Zone }
 import ./channel { Outcome }
 import ./run { Ending, Run, RunStep, Verdict }
 import ./runs
+import ./sequence { Step }
 import ./state { Key, State }
 
 pub data Report { subject: Text, text: Text }
@@ -27,7 +28,7 @@ fn write(run_id: Str, run: Run, ending: Ending, steps: [RunStep], local: Zone) -
   verdict = words_for(ending.verdict)
   outcomes = steps.map(row => row.outcome())
   passed = outcomes.count(it => it is :passed(_))
-  failed = outcomes.count(it => it is :failed(_))
+  failed = outcomes.count(it => it.is_failure())
   timed_out = outcomes.count(it => it is :timed_out)
   aborted = outcomes.count(it => it is :aborted(_))
   instruments = run.instruments.map((role, address) => "{role} at address {address}")
@@ -74,7 +75,8 @@ fn step_line(number: Int, row: RunStep, local: Zone) -> Text {
   spec label = "Step {number} | {row.step.role} | {row.step.command} | "
   claim result.starts_with(label)
   claim result.starts_with(label + "passed") == (row.result?.outcome is some(:passed(_)))
-  claim result.starts_with(label + "FAILED") == (row.result?.outcome is some(:failed(_)))
+  claim result.starts_with(label + "FAILED")
+    == (row.result?.outcome is some(:failed(_) | :out_of_limits(_)))
   claim result.starts_with(label + "TIMED OUT") == (row.result?.outcome is some(:timed_out))
   claim result.starts_with(label + "ABORTED") == (row.result?.outcome is some(:aborted(_)))
 
@@ -83,19 +85,30 @@ fn step_line(number: Int, row: RunStep, local: Zone) -> Text {
     none => "not sent"
   }
 
-  "Step {number} | {row.step.role} | {row.step.command} | {describe(row.outcome())} | {timing}"
+  outcome = describe(row.step, row.outcome())
+  "Step {number} | {row.step.role} | {row.step.command} | {outcome} | {timing}"
 }
 
-fn describe(outcome: Outcome) -> Text {
+fn describe(step: Step, outcome: Outcome) -> Text {
   claim result.starts_with("passed") == (outcome is :passed(_))
 
   match outcome {
     :passed(none) => "passed"
-    :passed(some(reply)) => "passed, reply {reply}"
+    :passed(some(reply)) => "passed, reply {reply}{limits_of(step)}"
+    :out_of_limits(reply) => "FAILED, reply {reply}{limits_of(step)}"
     :failed(error) => "FAILED, error {error}"
     :timed_out => "TIMED OUT"
     :aborted(:earlier_timeout) => "ABORTED after a timeout on this instrument"
     :aborted(:engineer) => "ABORTED by the engineer"
     :aborted(:server_fault) => "ABORTED by a fault in the server"
+  }
+}
+
+fn limits_of(step: Step) -> Text {
+  match (step.min_volts, step.max_volts) {
+    (some(low), some(high)) => ", limits {low} to {high}"
+    (some(low), none) => ", at least {low}"
+    (none, some(high)) => ", at most {high}"
+    (none, none) => ""
   }
 }

@@ -1,6 +1,6 @@
 // What the API shows of a run.
 import json { Json }
-import ./channel { AbortCause }
+import ./channel { AbortCause, Outcome }
 import ./command { Command, Seconds, Volts }
 import ./instrument { Address }
 import ./run { Delivery, Run, RunStep }
@@ -75,10 +75,26 @@ fn step_view(number: Int, row: RunStep) -> StepView {
     min_volts: row.step.min_volts,
     max_volts: row.step.max_volts,
     result: outcome?.word() else "pending",
-    reply: if outcome is some(:passed(reply)) { reply } else { none },
-    error: if outcome is some(:failed(error)) { error } else { none },
+    reply: reply_of(outcome),
+    error: error_of(outcome),
     aborted_by: if outcome is some(:aborted(cause)) { cause } else { none },
     sent_at: row.result?.timing?.sent_at,
     ended_at: row.result?.timing?.ended_at,
+  }
+}
+
+fn reply_of(outcome: Outcome?) -> Text? {
+  match try outcome {
+    :passed(reply) => reply
+    :out_of_limits(reply) => reply
+    :failed(_) | :timed_out | :aborted(_) => none
+  }
+}
+
+fn error_of(outcome: Outcome?) -> Text? {
+  match try outcome {
+    :failed(error) => error
+    :out_of_limits(_) => "out of limits"
+    :passed(_) | :timed_out | :aborted(_) => none
   }
 }

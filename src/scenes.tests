@@ -86,3 +86,9 @@ pub fn results_of(engineer: TestClient, run: Str) -> List<Text> {
 pub fn time_at(reply: Reply, path: Str) -> Moment {
   time.parse(reply.text_at(path)) else panic("that isn't a time")
 }
+
+// What the run's report says became of each step, as in "passed, reply 1".
+pub fn reported_results(engineer: TestClient, run: Str) -> List<Text> {
+  lines = engineer.get("{run}/report").body.lines().filter(line => line.starts_with("Step "))
+  lines.map(line => "{line.split_text(" | ").get(3) else panic("a line has five parts")}")
+}
