@@ -37,7 +37,8 @@ test "a measurement that's out of limits fails, keeps its reply, and the sequenc
 
     [email] = since.outgoing_calls("MAIL") else panic("there isn't just one email")
     expect email.header("subject") == "Run failed: soak"
-    expect email.body.contains("Totals: 5 passed, 2 failed, 0 timed out, 0 aborted")
+    expect email.body.lines()[3..5]
+      == ["Totals: 5 passed, 2 failed, 0 timed out, 0 aborted", "Look at steps: 5, 6"]
     expect since.log_lines().count(line => line.contains(`info: reply text="5.000"`)) == 4
   })
 }
@@ -51,6 +52,7 @@ test "both of a sweep's numbers must be within the limits" {
     wait(5s)
 
     expect status_of(ann, good) == "passed" and status_of(ann, bad) == "failed"
+    expect not ann.get("{good}/report").contains("Look at steps")
     expect reported_results(ann, bad)[3..] == [
       "passed, reply 0.000,-3.000, limits -3.000 to 0.000",
       "FAILED, reply 0.000,-3.000, at least -2.999",

@@ -10,6 +10,8 @@ pub data Report { subject: Text, text: Text }
 
 const time_pattern = "%F %T %Z"
 
+const most_steps_to_look_at = 20
+
 // The report on a saved run that has ended.
 pub fn of_run(state: State, key: Key, local: Zone) -> Report {
   claim result.text.ends_with(listing(runs.steps_of(state, key), local))
@@ -41,13 +43,28 @@ fn write(run_id: Str, run: Run, ending: Ending, steps: [RunStep], local: Zone) -
       Run: {run_id}
       Result: {verdict}
       Totals: {passed} passed, {failed} failed, {timed_out} timed out, {aborted} aborted
-      Instruments: {instruments.join(", ")}
+      {look_at_line(outcomes)}Instruments: {instruments.join(", ")}
       Started: {started}
       Ended: {local.format(time_pattern, ending.at)}
 
       {listing(steps, local)}
       """,
   }
+}
+
+// The heading's line on which steps failed or timed out, with its line break. It's empty if none
+// did.
+fn look_at_line(outcomes: [Outcome]) -> Text {
+  var numbers = List<Text>()
+  for i, outcome in outcomes {
+    if outcome.is_failure() or outcome is :timed_out { numbers.push("{i + 1}") }
+  }
+
+  if numbers.is_empty() { return "" }
+
+  shown = numbers.first_items(most_steps_to_look_at)
+  more = if shown.size < numbers.size { " and {numbers.size - shown.size} more" } else { "" }
+  "Look at steps: {shown.join(", ")}{more}\n"
 }
 
 table words_for(verdict: Verdict) -> Str {

@@ -41,6 +41,7 @@ test "a report gives each step's result and timing" {
     Run: 42
     Result: timed out
     Totals: 2 passed, 1 failed, 1 timed out, 1 aborted
+    Look at steps: 3, 4
     Instruments: source at address 5
     Started: 2027-03-01 22:00:00 UTC
     Ended: 2027-03-01 23:00:00 UTC
@@ -68,4 +69,22 @@ test "every step is listed once, and only one that passed is said to have" (
   }
 
   expect report.subject.contains("passed") == kinds.all(((_, n)) => n % 4 == 0)
+}
+
+test "the heading points to the first 20 steps that failed or timed out, and counts the rest" {
+  first_20 =
+    "Look at steps: 3, 4, 5, 6, 7, 8, 9, 10, 11, 12, 13, 14, 15, 16, 17, 18, 19, 20, 21, 22"
+  (count, line): (Size, Text) = each(
+    (0, "Instruments: source at address 5"),
+    (1, "Look at steps: 3"),
+    (20, first_20),
+    (21, "{first_20} and 1 more"),
+    (9_998, "{first_20} and 9978 more"),
+  )
+
+  bad: List<Outcome> = [:out_of_limits("0.000,0.000"), :failed("-230"), :timed_out]
+  others = [ended(:reset, :passed(none), 0s), ended(:reset, :aborted(:earlier_timeout), none)]
+  lines = report_of(others + List.filled_by(count, i => ended(:fetch, bad[i % 3], 0s))).text.lines()
+  expect lines[3].starts_with("Totals: ") and lines[4] == line
+  expect lines.count(it => it.starts_with("Step ")) == count + 2
 }
