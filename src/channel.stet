@@ -4,7 +4,15 @@ import server/store
 import ./command { Command }
 import ./instrument { Address, Instrument, is_a_wait }
 
-pub type AbortCause = earlier_timeout | engineer | server_fault
+// A step's number counts from 1.
+pub type AbortCause = earlier_timeout | engineer | server_fault | critical_step(number: Int)
+
+pub table AbortCause.word(self) -> Str {
+  :earlier_timeout  => "earlier_timeout"
+  :engineer         => "engineer"
+  :server_fault     => "server_fault"
+  :critical_step(_) => "critical_step"
+}
 
 // `failed` is an instrument's error. A reading that's out of limits is shown as failed too.
 pub type Outcome =

@@ -9,7 +9,12 @@ with scenarios
 
 fn set_up_engineer(name: Str) -> Customer {
   (owner, spare) = (sign_up(name), log_in(name))
-  lines: List<Str> = ["source MEAS? min -1 max 1", "source *IDN?", "scope SWEEP 3000", "scope *WAI"]
+  lines: List<Str> = [
+    "source MEAS? min -1 max 1 critical",
+    "source *IDN?",
+    "scope SWEEP 3000",
+    "scope *WAI",
+  ]
   sequence = upload(owner, lines, name)
   aborted = queue_run(owner, sequence, `{"source":1,"scope":2}`).text_at("id")
   _ = owner.post("/runs/{aborted}/abort", "")

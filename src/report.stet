@@ -118,6 +118,7 @@ fn describe(step: Step, outcome: Outcome) -> Text {
     :aborted(:earlier_timeout) => "ABORTED after a timeout on this instrument"
     :aborted(:engineer) => "ABORTED by the engineer"
     :aborted(:server_fault) => "ABORTED by a fault in the server"
+    :aborted(:critical_step(number)) => "ABORTED after critical step {number}"
   }
 }
 

@@ -103,6 +103,18 @@ test "a run whose last step had ended before the abort keeps its own verdict" {
   })
 }
 
+test "an abort changes a run's verdict only if it comes before its critical step has ended" {
+  (delay, verdict, cause) = each((1m, "aborted", "engineer"), (1h, "timed_out", "critical_step"))
+  with_server(() => {
+    ann = sign_up("ann")
+    run = start_run(ann, ["a SWEEP 3000", "a *WAI within 600 critical", "b *IDN?"], `{"a":1,"b":2}`)
+    wait(1s)
+    move_clock(delay)
+    expect ann.post("{run}/abort", "").text_at("status") == verdict
+    expect ann.get(run).text_at("steps.2.aborted_by") == cause
+  })
+}
+
 test "a run that's aborted in the queue sends nothing" {
   with_server(settings: ["WORKERS=1"], () => {
     ann = sign_up("ann")

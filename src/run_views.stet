@@ -1,6 +1,6 @@
 // What the API shows of a run.
 import json { Json }
-import ./channel { AbortCause, Outcome }
+import ./channel { Outcome }
 import ./command { Command, Seconds, Volts }
 import ./instrument { Address }
 import ./run { Delivery, Run, RunStep }
@@ -21,7 +21,7 @@ pub data RunView is Json {
 
 pub data ReportView { status: Delivery, due_at: Moment }
 
-pub data StepView is Json {
+pub data StepView {
   number: Int,
   role: Text,
   instrument: Int,
@@ -29,13 +29,16 @@ pub data StepView is Json {
   timeout_seconds: Seconds,
   min_volts: Volts?,
   max_volts: Volts?,
+  critical: Bool = false,
   result: Text,
   reply: Text?,
   error: Text?,
-  aborted_by: AbortCause?,
+  aborted_by: Text?,
   sent_at: Moment?,
   ended_at: Moment?,
 }
+
+pub StepView is Json { omits_defaults = true }
 
 // A run without its steps, as in a list.
 pub fn summary(id: Str, run: Run) -> RunView {
@@ -74,10 +77,11 @@ fn step_view(number: Int, row: RunStep) -> StepView {
     timeout_seconds: row.step.timeout_seconds,
     min_volts: row.step.min_volts,
     max_volts: row.step.max_volts,
+    critical: row.step.critical,
     result: outcome?.word() else "pending",
     reply: reply_of(outcome),
     error: error_of(outcome),
-    aborted_by: if outcome is some(:aborted(cause)) { cause } else { none },
+    aborted_by: if outcome is some(:aborted(cause)) { cause.word() } else { none },
     sent_at: row.result?.timing?.sent_at,
     ended_at: row.result?.timing?.ended_at,
   }

@@ -117,8 +117,14 @@ pub fn advance(edit state: State, key: Key, now: Moment, morning: Morning) -> Ex
   if turn.ended is some(result) { record(edit state, key, index, result) }
   proof history.goes_on_after(old state, state, key, index, controller, turn.ended)
 
+  // The run ends in the change that saves a critical step's result, so no restart can come between.
+  stops = row.step.critical and turn.ended is some(ended) and ended.outcome is not :passed(_)
+  if stops {
+    abort_unsent(edit state, key, index + 1, current.step_count, :critical_step(index + 1))
+  }
+
   current.started_at = current.started_at else now
-  current.phase = if controller.next_step < current.step_count {
+  current.phase = if not stops and controller.next_step < current.step_count {
     :running(controller)
   } else {
     :ended(ending(state, key, controller.clock, morning))
@@ -170,7 +176,7 @@ fn catch_up(edit state: State, key: Key, now: Moment, morning: Morning) -> Excha
 
 // Ends a run at once, and aborts every step that hasn't ended. Does nothing if the run had ended.
 pub fn abort(edit state: State, key: Key, cause: AbortCause, now: Moment, morning: Morning) {
-  proved require cause is not :earlier_timeout
+  proved require cause is :engineer | :server_fault
   claim if can_abort(old state, key, cause, now) { is_sound(state) }
 
   // It gives no step any result but aborted, so none passes.
@@ -194,31 +200,20 @@ pub fn abort(edit state: State, key: Key, cause: AbortCause, now: Moment, mornin
   }
 
   proof history.goes_on_from(state, key, controller)
-  for index in controller.next_step..current.step_count {
-    invariant history.differs_only_in(old state, state, key)
-      and identical(state.runs, old state.runs)
-    invariant if can_abort(old state, key, cause, now) {
-      history.is_lawful_until(state, key, index)
-    }
-
-    invariant if index == controller.next_step { identical(state.steps, old state.steps) }
-    invariant every at: StepKey { is_kept_or_aborted(old state, state, at, cause) }
-    invariant index == controller.next_step
-      or state.steps.row((key.0, key.1, controller.next_step))?.result?.outcome == :aborted(cause)
-
-    result = if index == controller.next_step {
-      controller.cut_short(cause, now)
-    } else {
-      StepResult { outcome: :aborted(cause) }
-    }
-
-    record(edit state, key, index, result)
-  }
+  record(edit state, key, controller.next_step, controller.cut_short(cause, now))
+  abort_unsent(edit state, key, controller.next_step + 1, current.step_count, cause)
 
   current.phase = :ended(ending(state, key, max(controller.clock, now), morning))
   state.runs.put(key, current)
   prove if can_abort(old state, key, cause, now) { is_sound(state) } by {
     history.stays_sound(old state, state, key)
+  }
+}
+
+// Aborts the steps from the index `first` on, none of which has been sent.
+fn abort_unsent(edit state: State, key: Key, first: Int, step_count: Size, cause: AbortCause) {
+  for index in first..step_count {
+    record(edit state, key, index, StepResult { outcome: :aborted(cause) })
   }
 }
 

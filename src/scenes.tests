@@ -38,20 +38,22 @@ pub fn log_in(name: Str) -> TestClient {
 }
 
 table field_for(word: Str) -> Str? {
-  "within" => "timeout_seconds"
-  "min"    => "min_volts"
-  "max"    => "max_volts"
-  else     => none
+  "within"   => "timeout_seconds"
+  "min"      => "min_volts"
+  "max"      => "max_volts"
+  "critical" => "critical"
+  else       => none
 }
 
 // A line is a role and a command, and then any other fields, as in "source *WAI within 30" or
-// "source MEAS? min 4.9 max 5.1".
+// "source MEAS? min 4.9 max 5.1 critical".
 fn step_json(line: Str) -> Text {
   words = line.words().list()
   command_end = words.find_where(word => field_for(word) is not none) else words.size
   var fields = "\"role\":\"{words[0]}\",\"command\":\"{words[1..command_end].join(" ")}\""
   for word in words[command_end..] {
     fields.add(if field_for(word) is some(field) { ",\"{field}\":" } else { "{word}" })
+    if word == "critical" { fields.add("true") }
   }
 
   "\{{fields}}"

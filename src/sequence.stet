@@ -22,6 +22,9 @@ pub data Step {
   timeout_seconds: Seconds = 3_600,
   min_volts: Volts? = none,
   max_volts: Volts? = none,
+
+  // Whether the run ends here unless this step passes.
+  critical: Bool = false,
 }
   where (min_volts is none and max_volts is none) or command is :measure | :fetch,
     "can have min_volts or max_volts only if its command is MEAS? or FETCH?",

@@ -3,8 +3,9 @@ import error
 import json { Json }
 import server/http { Created, Reply, Request, Response, SignedIn }
 import server/verbs { Verbs }
+import ./command { Command, Seconds, Volts }
 import ./paging
-import ./sequence { Name, Sequence, Steps }
+import ./sequence { Name, Sequence, Step, Steps }
 import ./state { database, State }
 import ./waits
 
@@ -49,7 +50,24 @@ fn list(caller: SignedIn<Text>, request: Request, wanted: paging.Wanted) -> List
   })
 }
 
-pub data Detail is Json { id: Text, name: Text, steps: Steps }
+pub data Detail is Json { id: Text, name: Text, steps: List<StepView> }
+
+// A step's timeout is shown even if it's the default, and `critical` only if it's true.
+pub data StepView {
+  role: Text,
+  command: Command,
+  timeout_seconds: Seconds,
+  min_volts: Volts?,
+  max_volts: Volts?,
+  critical: Bool = false,
+}
+
+pub StepView is Json { omits_defaults = true }
+
+fn step_view(step: Step) -> StepView {
+  Step { role, command, timeout_seconds, min_volts, max_volts, critical } = step
+  StepView { role, command, timeout_seconds, min_volts, max_volts, critical }
+}
 
 fn show(caller: SignedIn<Text>, request: Request, id: Str) -> Detail {
   database.read(request, state => detail_for(state, caller.id, id))
@@ -58,7 +76,7 @@ fn show(caller: SignedIn<Text>, request: Request, id: Str) -> Detail {
 // privacy.stet proves that this shows nothing of anyone else's.
 pub fn detail_for(state: State, viewer: Str, id: Str) -> Detail {
   found = error.found(state.sequences.get((viewer, id)))
-  Detail { id, name: found.name, steps: found.steps }
+  Detail { id, name: found.name, steps: found.steps.map(step => step_view(step)) }
 }
 
 fn delete(caller: SignedIn<Text>, request: Request, id: Str) -> Response {

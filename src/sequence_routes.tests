@@ -81,7 +81,7 @@ test "a bad limit is refused at its step, before a missing wait, and nothing is 
       expect refusal.text_at("field") == field and refusal.text_at("message").contains(words)
     }
 
-    widest = post_sequence(ann, ["src SWEEP 5", "src MEAS? min -1000 max 1000"])
+    widest = post_sequence(ann, ["src SWEEP 5", "src MEAS? min -1000 max 1000 critical"])
     expect widest.text_at("error") == "no_wait"
     expect stored_rows("sequences").is_empty()
   })
@@ -100,6 +100,24 @@ test "a sequence and its run show a step's limits only where it has them" {
       expect not shown.json_at("steps.0").contains("volts")
       expect shown.json_at("steps.1").contains(`"min_volts":-4.900,"max_volts":0.000`)
       expect shown.json_at("steps.2").contains(`3600.000,"max_volts":5.000`)
+    }
+  })
+}
+
+test "a sequence and its run show `critical` only where it's true" {
+  with_server(() => {
+    ann = sign_up("ann")
+    for (sent, is_shown) in [
+      ("", false),
+      (`,"critical":false`, false),
+      (`,"critical":true`, true),
+    ] {
+      id = ann.post("/sequences", reset.replace(`"*RST"`, `"*RST"` + sent)).text_at("id")
+      run = queue_run(ann, id, `{"source":1}`).text_at("id")
+      for shown in [ann.get("/sequences/{id}"), ann.get("/runs/{run}")] {
+        expect shown.json_at("steps.0").contains("critical") == is_shown
+        expect shown.json_at("steps.0").contains(`"critical":true`) == is_shown
+      }
     }
   })
 }

@@ -34,6 +34,7 @@ test "an upload with an operation that nothing waits for is refused, and isn't s
     (["src SWEEP 0.05", "src MEAS?", "src FETCH?"], 1, "src"),
     (["a SWEEP 1", "b SETTLE 1,1", "c SWEEP 1", "a *OPC?", "b SWEEP 1"], 2, "b"),
     (["src *RST", "src SETTLE 1,1", "src *IDN?", "meter *RST"], 2, "src"),
+    (["src SWEEP 1 critical", "src FETCH? critical"], 1, "src"),
   )
 
   with_server(() => {
