@@ -166,6 +166,11 @@ pub fn Controller.cut_short(self, cause: AbortCause, now: Moment) -> StepResult 
   StepResult { outcome: :aborted(cause) }
 }
 
+// Whether the instrument has timed out, so that its steps are aborted as they're reached.
+pub fn Controller.has_dropped(self, address: Address) -> Bool {
+  @channels.get(address)?.phase is some(:dropped)
+}
+
 // When the step that's under way will end, or none if the next can be sent at once.
 pub fn Controller.due_at(self) -> Moment? {
   claim (result is none) == @is_between_steps()

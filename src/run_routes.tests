@@ -1,6 +1,7 @@
 import server/scenarios { checkpoint, kill, move_clock, start, stored_rows, wait }
 import ./scenes {
-  queue_run, results_of, sign_up, start_run, status_of, time_at, upload, with_server,
+  queue_run, reported_results, results_of, sign_up, start_run, status_of, time_at, upload,
+  with_server,
 }
 
 with scenarios
@@ -112,6 +113,34 @@ test "an abort changes a run's verdict only if it comes before its critical step
     move_clock(delay)
     expect ann.post("{run}/abort", "").text_at("status") == verdict
     expect ann.get(run).text_at("steps.2.aborted_by") == cause
+  })
+}
+
+test "a late abort doesn't hide that a timeout had already cut off a critical step" {
+  (cut_off, by_engineer) = ("ABORTED after a timeout on this instrument", "ABORTED by the engineer")
+  (third, fourth, verdict, rest): (Str, Str, Str, List<Text>) = each(
+    (
+      "a *RST",
+      "a MEAS? critical",
+      "timed_out",
+      [cut_off, cut_off, "ABORTED after critical step 4"],
+    ),
+    ("a *RST", "a MEAS?", "aborted", [by_engineer, by_engineer, by_engineer]),
+    ("b *RST", "a MEAS? critical", "aborted", [by_engineer, by_engineer, by_engineer]),
+    ("a *RST", "b MEAS? critical", "aborted", [by_engineer, by_engineer, by_engineer]),
+  )
+
+  with_server(() => {
+    ann = sign_up("ann")
+    lines: List<Str> = ["a SWEEP 3000", "a *WAI within 600", third, fourth, "b *IDN?"]
+    run = start_run(ann, lines, `{"a":1,"b":2}`)
+    wait(1s)
+    since = checkpoint()
+    move_clock(1h)
+    expect ann.post("{run}/abort", "").text_at("status") == verdict
+    wait(2m)
+    expect reported_results(ann, run) == ["passed", "TIMED OUT"] + rest
+    expect not since.was_logged("command text=")
   })
 }
 

@@ -152,6 +152,12 @@ pub fn stop(edit state: State, key: Key, now: Moment, morning: Morning) -> Excha
   }
 
   last_turn = catch_up(edit state, key, now, morning)
+
+  // A worker that was on time would have ended such a run at its timeout.
+  if is_cut_off_through_critical_step(state, key) {
+    skip_cut_off_steps(edit state, key, now, morning)
+  }
+
   abort(edit state, key, :engineer, now, morning)
   last_turn
 }
@@ -172,6 +178,31 @@ fn catch_up(edit state: State, key: Key, now: Moment, morning: Morning) -> Excha
   if controller.due_at() is none { return none }
 
   advance(edit state, key, now, morning)
+}
+
+// Whether the run's next steps, up to and including a critical one, are all for instruments that
+// have timed out.
+fn is_cut_off_through_critical_step(state: State, key: Key) -> Bool {
+  current = state.runs.get(key) else return false
+  :running(controller) = current.phase else return false
+  for index in controller.next_step..current.step_count {
+    row = state.steps.get((key.0, key.1, index)) else panic("a run has all of its steps")
+    if not controller.has_dropped(row.address) { return false }
+    if row.step.critical { return true }
+  }
+
+  false
+}
+
+// Takes turns while the next step is for an instrument that has timed out, and so sends nothing.
+fn skip_cut_off_steps(edit state: State, key: Key, now: Moment, morning: Morning) {
+  while is_next_step_cut_off(state, key) { _ = advance(edit state, key, now, morning) }
+}
+
+fn is_next_step_cut_off(state: State, key: Key) -> Bool {
+  :running(controller) = (state.runs.get(key) else return false).phase else return false
+  state.steps.get((key.0, key.1, controller.next_step)) is some(row)
+    and controller.has_dropped(row.address)
 }
 
 // Ends a run at once, and aborts every step that hasn't ended. Does nothing if the run had ended.

@@ -72,3 +72,46 @@ test "ready runs never share an instrument, and every run gets its turn" (wanted
 
   expect state.runs.all().values().all(each_run => each_run.status() == "passed")
 }
+
+type Kind = settle | sweep | wait | short_wait | measure | fetch
+data Planned { kind: Kind, is_on_first: Bool, critical: Bool }
+type Plan = List<Planned> where 1 <= it.size <= 12
+
+fn Planned.step(self, has_critical_steps: Bool) -> Step {
+  role: Role = if @is_on_first { "a" } else { "b" }
+  step = match @kind {
+    :settle => Step { role, command: :settle(9, 1) }
+    :sweep => Step { role, command: :sweep(2) }
+    :wait => Step { role, command: :wait_to_continue }
+    :short_wait => Step { role, command: :wait_to_continue, timeout_seconds: 0.5 }
+    :measure => Step { role, command: :measure, max_volts: 5 }
+    :fetch => Step { role, command: :fetch, min_volts: 0, max_volts: 5 }
+  }
+
+  Step { ..step, critical: has_critical_steps and @critical }
+}
+
+fn results_of_plan(plan: Plan, has_critical_steps: Bool) -> (List<StepResult>, Text) {
+  steps = plan.map(it => it.step(has_critical_steps))
+  instruments = Map<Role, Address>.of(steps, it => (it.role, if it.role == "a" { 1 } else { 2 }))
+  key: Key = ("ann", "1")
+  var state = State {}
+  _ = enqueue(edit state, key, Sequence { name: "soak", steps }, instruments, start)
+  finish(edit state, key)
+  (steps_of(state, key).filter_map(row => row.result), run_of(state, key).status())
+}
+
+test "a run goes as it would with no critical steps, until one of them doesn't pass" (plan: Plan) {
+  var (expected, status) = results_of_plan(plan, false)
+  indexes = List.filled_by(plan.size, i => i)
+  if indexes.find_where(i => plan[i].critical and expected[i].outcome is not :passed(_))
+      is some(last) {
+    for i in last + 1..plan.size {
+      expected[i] = StepResult { outcome: :aborted(:critical_step(last + 1)) }
+    }
+
+    status = if expected.any(it => it.outcome is :timed_out) { "timed_out" } else { "failed" }
+  }
+
+  expect results_of_plan(plan, true) == (expected, status)
+}
