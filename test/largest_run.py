@@ -1,59 +1,15 @@
 #!/usr/bin/env python3
 """Takes the longest sequence, on the whole rack, through the built server to its email.
 
-The server is killed in the middle of a wait. It's found by PROGRAM, and listens at URL.
+The server is killed in the middle of a wait.
 """
 import json
-import os
 import re
-import subprocess
-import time
 import urllib.error
-import urllib.request
+
+from built_server import call, join, log, start, wait_for
 
 STEPS, INSTRUMENTS = 10_000, 30
-token = ""
-
-
-def start():
-    # Choose a zone in which it's about 06:00 now, so that the report goes out at once.
-    hours_ahead = (6 - time.gmtime().tm_hour + 11) % 24 - 11
-    settings = {
-        "SMTP": "log",
-        "MAIL_FROM": "rack@example.com",
-        "TIME_ZONE": f"Etc/GMT{-hours_ahead:+d}",
-        "MORNING_HOUR": "0",
-    }
-    with open("server.log", "a") as log_file:
-        server = subprocess.Popen(
-            [os.environ["PROGRAM"]], env=os.environ | settings, stdout=subprocess.PIPE, stderr=log_file
-        )
-    assert server.stdout.readline().startswith(b"ready"), log()
-    return server
-
-
-def log():
-    with open("server.log") as log_file:
-        return log_file.read()
-
-
-def call(method, path, body=None):
-    data = None if body is None else json.dumps(body, indent=4).encode()
-    request = urllib.request.Request(os.environ["URL"] + path, data, method=method)
-    request.add_header("Content-Type", "application/json")
-    if token:
-        request.add_header("Authorization", f"Bearer {token}")
-    with urllib.request.urlopen(request, timeout=60) as reply:
-        text = reply.read().decode()
-        return json.loads(text) if "json" in reply.headers.get("Content-Type", "") else text
-
-
-def wait_for(find):
-    deadline = time.monotonic() + 300
-    while not (found := find()):
-        assert time.monotonic() < deadline, log()[-2000:]
-        time.sleep(0.2)
-    return found
 
 
 def role(index):
@@ -62,10 +18,7 @@ def role(index):
 
 server = start()
 try:
-    call("POST", "/join-code", {"email": "ann@example.com"})
-    code = wait_for(lambda: re.search(r"within an hour: ([\w-]{14})", log()))[1]
-    joining = {"email": "ann@example.com", "password": "a long password", "code": code}
-    token = call("POST", "/join", joining)["token"]
+    join()
 
     # Every sweep has its own role and a wait that's far away, but for the last two.
     commands = ["SWEEP 604800"] * (STEPS // 2 + 1) + ["*OPC?"] * (STEPS // 2 - 1)
