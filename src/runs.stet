@@ -152,12 +152,7 @@ pub fn stop(edit state: State, key: Key, now: Moment, morning: Morning) -> Excha
   }
 
   last_turn = catch_up(edit state, key, now, morning)
-
-  // A worker that was on time would have ended such a run at its timeout.
-  if is_cut_off_through_critical_step(state, key) {
-    skip_cut_off_steps(edit state, key, now, morning)
-  }
-
+  end_if_critical_step_is_cut_off(edit state, key, now, morning)
   abort(edit state, key, :engineer, now, morning)
   last_turn
 }
@@ -180,29 +175,29 @@ fn catch_up(edit state: State, key: Key, now: Moment, morning: Morning) -> Excha
   advance(edit state, key, now, morning)
 }
 
-// Whether the run's next steps, up to and including a critical one, are all for instruments that
-// have timed out.
-fn is_cut_off_through_critical_step(state: State, key: Key) -> Bool {
-  current = state.runs.get(key) else return false
-  :running(controller) = current.phase else return false
-  for index in controller.next_step..current.step_count {
+// Ends a run that has nothing left to send before a critical step whose instrument has timed out. A
+// worker that was on time would have done so at the timeout.
+fn end_if_critical_step_is_cut_off(edit state: State, key: Key, now: Moment, morning: Morning) {
+  var current = state.runs.get(key) else return
+  :running(controller) = current.phase else return
+  number = cut_off_critical_step(state, key, controller, current.step_count) else return
+
+  abort_unsent(edit state, key, controller.next_step, number, :earlier_timeout)
+  abort_unsent(edit state, key, number, current.step_count, :critical_step(number))
+  current.phase = :ended(ending(state, key, max(controller.clock, now), morning))
+  state.runs.put(key, current)
+}
+
+// The number of the next critical step, if it and the steps that are left before it are all for
+// instruments that have timed out.
+fn cut_off_critical_step(state: State, key: Key, controller: Controller, step_count: Size) -> Int? {
+  for index in controller.next_step..step_count {
     row = state.steps.get((key.0, key.1, index)) else panic("a run has all of its steps")
-    if not controller.has_dropped(row.address) { return false }
-    if row.step.critical { return true }
+    if not controller.has_dropped(row.address) { return none }
+    if row.step.critical { return index + 1 }
   }
 
-  false
-}
-
-// Takes turns while the next step is for an instrument that has timed out, and so sends nothing.
-fn skip_cut_off_steps(edit state: State, key: Key, now: Moment, morning: Morning) {
-  while is_next_step_cut_off(state, key) { _ = advance(edit state, key, now, morning) }
-}
-
-fn is_next_step_cut_off(state: State, key: Key) -> Bool {
-  :running(controller) = (state.runs.get(key) else return false).phase else return false
-  state.steps.get((key.0, key.1, controller.next_step)) is some(row)
-    and controller.has_dropped(row.address)
+  none
 }
 
 // Ends a run at once, and aborts every step that hasn't ended. Does nothing if the run had ended.
@@ -241,9 +236,9 @@ pub fn abort(edit state: State, key: Key, cause: AbortCause, now: Moment, mornin
   }
 }
 
-// Aborts the steps from the index `first` on, none of which has been sent.
-fn abort_unsent(edit state: State, key: Key, first: Int, step_count: Size, cause: AbortCause) {
-  for index in first..step_count {
+// Aborts the steps whose indexes are in `first..end`, none of which has been sent.
+fn abort_unsent(edit state: State, key: Key, first: Int, end: Int, cause: AbortCause) {
+  for index in first..end {
     record(edit state, key, index, StepResult { outcome: :aborted(cause) })
   }
 }
