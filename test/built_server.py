@@ -59,3 +59,8 @@ def join():
     call("POST", "/join-code", {"email": ANN["email"]})
     code = wait_for(lambda: re.search(r"within an hour: ([\w-]{14})", log()))[1]
     token = call("POST", "/join", ANN | {"code": code})["token"]
+
+
+def log_in():
+    global token
+    token = call("POST", "/login", ANN)["token"]
