@@ -3,7 +3,7 @@
 part history_harms, history_lemmas
 
 import server/store
-import ./channel { StepResult }
+import ./channel { AbortCause, StepResult }
 import ./controller { Controller }
 import ./instrument { Address, is_a_wait }
 import ./run { Run, RunStep, Verdict }
@@ -98,9 +98,9 @@ spec fn is_lawful(earlier: [RunStep], row: RunStep) -> Bool {
   opaque
   result = row.result else return false
   timing = result.timing
-    else return result.outcome is :aborted(cause)
-      and (cause is not :earlier_timeout or is_cut_off(earlier, row.address))
+    else return result.outcome is :aborted(cause) and may_go_unsent(earlier, row.address, cause)
 
+  if not goes_on(earlier) { return false }
   if is_cut_off(earlier, row.address) or not ended_by(earlier, timing.sent_at) { return false }
   if timing.ended_at < timing.sent_at { return false }
 
@@ -122,6 +122,34 @@ spec fn is_lawful(earlier: [RunStep], row: RunStep) -> Bool {
     :ask_if_complete => result.outcome == :passed("1")
     else => result.outcome is not :timed_out
   }
+}
+
+// Whether a step for this instrument could be aborted for that cause, after the steps before it.
+spec fn may_go_unsent(earlier: [RunStep], address: Address, cause: AbortCause) -> Bool {
+  match cause {
+    :earlier_timeout => goes_on(earlier) and is_cut_off(earlier, address)
+    :engineer | :server_fault => every row in earlier { not stops_run(row) }
+    :critical_step(number) => {
+      1 <= number <= earlier.size
+        and every i, row in earlier { stops_run(row) == (i + 1 == number) }
+    }
+  }
+}
+
+// Whether it's a critical step that failed, timed out, or was aborted after a timeout.
+pub spec fn stops_run(row: RunStep) -> Bool {
+  row.step.critical
+    and row.result?.outcome
+      is some(:failed(_) | :out_of_limits(_) | :timed_out | :aborted(:earlier_timeout))
+}
+
+// Whether none of these steps ended the run, or was aborted by its end.
+spec fn goes_on(steps: [RunStep]) -> Bool {
+  every row in steps { not stops_run(row) and not was_aborted_with_run(row) }
+}
+
+spec fn was_aborted_with_run(row: RunStep) -> Bool {
+  row.result?.outcome is some(:aborted(:engineer | :server_fault | :critical_step(_)))
 }
 
 // Whether a step has neither finished nor timed out by then.
@@ -173,7 +201,7 @@ spec fn operation_end(row: RunStep) -> Moment? {
 
 // Whether the controller is as these steps left it, and has sent nothing since but `next`.
 pub spec fn is_after(controller: Controller, done: [RunStep], next: RunStep) -> Bool {
-  controller.is_at(next.step, next.address) and is_left_by(controller, done)
+  goes_on(done) and controller.is_at(next.step, next.address) and is_left_by(controller, done)
 }
 
 // Whether the controller's instruments are as these steps left them.
@@ -197,5 +225,9 @@ pub spec fn is_sound_turn(
   if ended is none { return is_after(controller, done, next) }
 
   row = RunStep { ..next, result: ended }
-  is_lawful(done, row) and controller.is_between_steps() and is_left_by(controller, done + [row])
+  is_lawful(done, row)
+    and goes_on(done)
+    and not was_aborted_with_run(row)
+    and controller.is_between_steps()
+    and is_left_by(controller, done + [row])
 }

@@ -70,6 +70,45 @@ pub proof fn nothing_follows_a_timeout(steps: [RunStep], first: Size, later: Siz
   }
 }
 
+// Once a critical step has ended without passing, no later step is sent to any instrument.
+pub proof fn nothing_follows_a_critical_step(steps: [RunStep], critical: Size, later: Size) {
+  require all_are_lawful(steps) and critical < later < steps.size
+  require steps[critical].step.critical
+    and steps[critical].result is some(first)
+    and first.outcome is not :passed(_)
+  claim if steps[later].result is some(ended) {
+    ended.outcome is :aborted(_) and ended.timing is none
+  }
+}
+
+// Nor is its run left running, where a command could be out or a restart could take it up again.
+pub proof fn no_run_outlasts_a_critical_step(run: Run, steps: [RunStep], critical: Size) {
+  require is_sound_run(run, steps) and critical < steps.size and steps[critical].step.critical
+  claim if steps[critical].result is some(ended) and ended.outcome is not :passed(_) {
+    run.phase is :ended(_)
+  }
+}
+
+// A run that a critical step ended isn't put down to an abort, and the later steps name that step.
+pub proof fn no_hidden_critical_step(run: Run, steps: [RunStep], critical: Size) {
+  require is_sound_run(run, steps) and critical < steps.size and stops_run(steps[critical])
+  claim run.ending()?.verdict is some(:failed | :timed_out)
+  claim every i in critical + 1..steps.size {
+    steps[i].result?.outcome is some(:aborted(:critical_step(number))) and number == critical + 1
+  }
+}
+
+// No step is thrown away for one that passed, or that wasn't critical.
+pub proof fn no_needless_stop(steps: [RunStep], index: Size) {
+  require all_are_lawful(steps) and index < steps.size
+  claim if steps[index].result?.outcome is some(:aborted(:critical_step(number))) {
+    1 <= number <= index
+      and steps[number - 1].step.critical
+      and steps[number - 1].result is some(ended)
+      and ended.outcome is not :passed(_)
+  }
+}
+
 // Whether two steps are for one instrument, and no step between them resets it.
 spec fn has_no_reset_between(steps: [RunStep], first: Size, last: Size) -> Bool {
   first < last < steps.size

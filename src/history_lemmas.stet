@@ -69,7 +69,13 @@ pub proof fn goes_on_after(
       and is_sound_turn(controller, steps[..index], steps[index], ended)
   }
 
-  claim if is_sound(before) { is_as_far_as(after, key, controller) }
+  claim if is_sound(before) {
+    if stops_run(steps_in(after, key)[index]) {
+      is_lawful_until(after, key, index + 1) and goes_on(steps_in(after, key)[..index])
+    } else {
+      is_as_far_as(after, key, controller)
+    }
+  }
 }
 
 // What it means for the history that the step at `index` was given this result.
@@ -106,5 +112,62 @@ pub proof fn one_more_has_ended(
   (was, now) = (steps_in(before, key), steps_in(after, key))
   if 0 <= index < was.size {
     prove now == was.with_item_at(index, RunStep { ..was[index], result: ended })
+  }
+}
+
+// Whether the run's steps in `first..end` had no results, and were aborted without being sent, and
+// no other step changed.
+pub spec fn has_aborted(
+  before: State,
+  after: State,
+  key: Key,
+  first: Int,
+  end: Int,
+  cause: AbortCause,
+) -> Bool {
+  every at: StepKey {
+    if (at.0, at.1) == key and first <= at.2 < end {
+      before.steps.row(at) is some(row)
+        and row.result is none
+        and after.steps.row(at)
+          == RunStep { ..row, result: StepResult { outcome: :aborted(cause) } }
+    } else {
+      identical(after.steps.row(at), before.steps.row(at))
+    }
+  }
+}
+
+// Whether the run has got to `first`, and the steps from there to `end` may go unsent for that
+// cause.
+pub spec fn may_abort(state: State, key: Key, first: Int, end: Int, cause: AbortCause) -> Bool {
+  steps = steps_in(state, key)
+  0 <= first <= end <= steps.size and is_lawful_until(state, key, first) and every i in first..end {
+    may_go_unsent(steps[..first], steps[i].address, cause)
+      and not (cause is :earlier_timeout and steps[i].step.critical and i + 1 < end)
+  }
+}
+
+pub proof fn more_are_aborted(
+  before: State,
+  after: State,
+  key: Key,
+  first: Int,
+  end: Int,
+  cause: AbortCause,
+) {
+  require identical(after.runs, before.runs) and has_aborted(before, after, key, first, end, cause)
+  claim if may_abort(before, key, first, end, cause) { is_lawful_until(after, key, end) }
+
+  if may_abort(before, key, first, end, cause) {
+    (was, now) = (steps_in(before, key), steps_in(after, key))
+    prove now[..first] == was[..first]
+    prove every i in first..end {
+      now[i] == RunStep { ..was[i], result: StepResult { outcome: :aborted(cause) } }
+    }
+
+    prove every i in first..end { may_go_unsent(now[..i], now[i].address, cause) }
+    prove every i in first..end { is_lawful(now[..i], now[i]) }
+    prove every i in 0..first { now[..i] == was[..i] and now[i] == was[i] }
+    prove every i in end..now.size { now[i] == was[i] }
   }
 }

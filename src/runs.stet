@@ -119,7 +119,15 @@ pub fn advance(edit state: State, key: Key, now: Moment, morning: Morning) -> Ex
 
   // The run ends in the change that saves a critical step's result, so no restart can come between.
   stops = row.step.critical and turn.ended is some(ended) and ended.outcome is not :passed(_)
+  prove if is_sound(old state) {
+    stops == history.stops_run(history.steps_in(state, key)[index])
+  }
+
   if stops {
+    prove if is_sound(old state) {
+      history.may_abort(state, key, index + 1, current.step_count, :critical_step(index + 1))
+    }
+
     abort_unsent(edit state, key, index + 1, current.step_count, :critical_step(index + 1))
   }
 
@@ -146,13 +154,38 @@ pub fn stop(edit state: State, key: Key, now: Moment, morning: Morning) -> Excha
   claim if is_sound(old state) and result is some(exchange) { not exchange.turn.was_sent }
   claim is_over(state, key)
 
-  // Any other step that gets a result is aborted.
+  // Any other step that gets a result is aborted, and by the engineer unless the run has a critical
+  // step.
   claim every at: StepKey {
-    is_step_of(result, key, at) or is_kept_or_aborted(old state, state, at, :engineer)
+    is_step_of(result, key, at) or is_kept_or_aborted(old state, state, at)
+  }
+
+  claim every at: StepKey {
+    is_step_of(result, key, at)
+      or has_critical_step(old state, key)
+      or is_kept_or_aborted_by(old state, state, at, :engineer)
+  }
+
+  // What the store's rules need: it only fills in this run's missing results, and ends it once.
+  claim history.differs_only_in(old state, state, key)
+  claim every at: StepKey {
+    (old state).steps.row(at)?.result is none or state.steps.row(at) == (old state).steps.row(at)
+  }
+
+  claim if is_over(old state, key) {
+    identical(state.runs.row(key), (old state).runs.row(key))
+  } else {
+    state.runs.row(key) is some(stopped)
+      and stopped.ending()?.delivery == :scheduled
+      and every index in 0..stopped.step_count {
+        state.steps.row((key.0, key.1, index))?.result is not none
+      }
   }
 
   last_turn = catch_up(edit state, key, now, morning)
+  prove (state.runs.row(key) is none) == ((old state).runs.row(key) is none)
   end_if_critical_step_is_cut_off(edit state, key, now, morning)
+  prove (state.runs.row(key) is none) == ((old state).runs.row(key) is none)
   abort(edit state, key, :engineer, now, morning)
   last_turn
 }
@@ -161,13 +194,23 @@ spec fn is_step_of(turn: Exchange?, key: Key, at: StepKey) -> Bool {
   (at.0, at.1) == key and turn?.step_number == at.2 + 1
 }
 
+spec fn has_critical_step(state: State, key: Key) -> Bool {
+  any index: Int {
+    state.steps.row((key.0, key.1, index))?.step.critical == true
+  }
+}
+
 // Takes a turn if a command is out, and so sends nothing.
 fn catch_up(edit state: State, key: Key, now: Moment, morning: Morning) -> Exchange? {
   claim if is_sound(old state) { is_sound(state) and is_up_to_date(state, key, now) }
   claim if is_sound(old state) and result is some(exchange) { not exchange.turn.was_sent }
   claim every at: StepKey {
-    is_step_of(result, key, at) or state.steps.row(at) == (old state).steps.row(at)
+    is_step_of(result, key, at)
+      or state.steps.row(at) == (old state).steps.row(at)
+      or (has_critical_step(old state, key) and is_kept_or_aborted(old state, state, at))
   }
+
+  claim if has_critical_step(state, key) { has_critical_step(old state, key) }
 
   :running(controller) = (try state.runs.get(key)).phase else return none
   if controller.due_at() is none { return none }
@@ -178,19 +221,41 @@ fn catch_up(edit state: State, key: Key, now: Moment, morning: Morning) -> Excha
 // Ends a run that has nothing left to send before a critical step whose instrument has timed out. A
 // worker that was on time would have done so at the timeout.
 fn end_if_critical_step_is_cut_off(edit state: State, key: Key, now: Moment, morning: Morning) {
+  claim if can_abort(old state, key, :engineer, now) { can_abort(state, key, :engineer, now) }
+  claim every at: StepKey { is_kept_or_aborted(old state, state, at) }
+  claim has_critical_step(old state, key) or identical(state.steps, old state.steps)
+
   var current = state.runs.get(key) else return
   :running(controller) = current.phase else return
   number = cut_off_critical_step(state, key, controller, current.step_count) else return
 
+  proof history.goes_on_from(state, key, controller)
+  prove if is_sound(state) {
+    history.may_abort(state, key, controller.next_step, number, :earlier_timeout)
+  }
+
   abort_unsent(edit state, key, controller.next_step, number, :earlier_timeout)
+  prove if is_sound(old state) {
+    history.may_abort(state, key, number, current.step_count, :critical_step(number))
+  }
+
   abort_unsent(edit state, key, number, current.step_count, :critical_step(number))
   current.phase = :ended(ending(state, key, max(controller.clock, now), morning))
   state.runs.put(key, current)
+  proof history.stays_sound(old state, state, key)
 }
 
 // The number of the next critical step, if it and the steps that are left before it are all for
 // instruments that have timed out.
 fn cut_off_critical_step(state: State, key: Key, controller: Controller, step_count: Size) -> Int? {
+  claim if result is some(number) {
+    controller.next_step < number <= step_count and every i in controller.next_step..number {
+      state.steps.row((key.0, key.1, i)) is some(row)
+        and controller.phase_of(row.address) is :dropped
+        and row.step.critical == (i + 1 == number)
+    }
+  }
+
   for index in controller.next_step..step_count {
     row = state.steps.get((key.0, key.1, index)) else panic("a run has all of its steps")
     if not controller.has_dropped(row.address) { return none }
@@ -206,7 +271,7 @@ pub fn abort(edit state: State, key: Key, cause: AbortCause, now: Moment, mornin
   claim if can_abort(old state, key, cause, now) { is_sound(state) }
 
   // It gives no step any result but aborted, so none passes.
-  claim every at: StepKey { is_kept_or_aborted(old state, state, at, cause) }
+  claim every at: StepKey { is_kept_or_aborted_by(old state, state, at, cause) }
 
   // A run that hadn't ended does so, as aborted, and no other run is touched.
   claim if is_sound(old state)
@@ -227,6 +292,10 @@ pub fn abort(edit state: State, key: Key, cause: AbortCause, now: Moment, mornin
 
   proof history.goes_on_from(state, key, controller)
   record(edit state, key, controller.next_step, controller.cut_short(cause, now))
+  prove if can_abort(old state, key, cause, now) {
+    history.may_abort(state, key, controller.next_step + 1, current.step_count, cause)
+  }
+
   abort_unsent(edit state, key, controller.next_step + 1, current.step_count, cause)
 
   current.phase = :ended(ending(state, key, max(controller.clock, now), morning))
@@ -238,9 +307,19 @@ pub fn abort(edit state: State, key: Key, cause: AbortCause, now: Moment, mornin
 
 // Aborts the steps whose indexes are in `first..end`, none of which has been sent.
 fn abort_unsent(edit state: State, key: Key, first: Int, end: Int, cause: AbortCause) {
+  claim history.has_aborted(old state, state, key, first, end, cause)
+  claim if history.may_abort(old state, key, first, end, cause) {
+    history.is_lawful_until(state, key, end)
+  }
+
   for index in first..end {
+    invariant history.has_aborted(old state, state, key, first, index, cause)
+      and identical(state.runs, old state.runs)
+
     record(edit state, key, index, StepResult { outcome: :aborted(cause) })
   }
+
+  proof history.more_are_aborted(old state, state, key, first, end, cause)
 }
 
 // An engineer's abort mustn't take the place of a result that's already due.
@@ -248,7 +327,12 @@ spec fn can_abort(state: State, key: Key, cause: AbortCause, now: Moment) -> Boo
   is_sound(state) and (cause is not :engineer or is_up_to_date(state, key, now))
 }
 
-spec fn is_kept_or_aborted(before: State, after: State, at: StepKey, cause: AbortCause) -> Bool {
+spec fn is_kept_or_aborted(before: State, after: State, at: StepKey) -> Bool {
+  (was, now) = (before.steps.row(at)?.result, after.steps.row(at)?.result)
+  now == was or (was is none and now?.outcome is some(:aborted(_)))
+}
+
+spec fn is_kept_or_aborted_by(before: State, after: State, at: StepKey, cause: AbortCause) -> Bool {
   (was, now) = (before.steps.row(at)?.result, after.steps.row(at)?.result)
   now == was or (was is none and now?.outcome == :aborted(cause))
 }
