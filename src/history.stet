@@ -6,6 +6,7 @@ import server/store
 import ./channel { AbortCause, StepResult }
 import ./controller { Controller }
 import ./instrument { Address, is_a_wait }
+import ./limits
 import ./run { Run, RunStep, Verdict }
 import ./sequence { Step }
 import ./state { Key, State, StepKey }
@@ -117,11 +118,13 @@ spec fn is_lawful(earlier: [RunStep], row: RunStep) -> Bool {
     return result.outcome is :timed_out and timing.ended_at == deadline
   }
 
-  timing.ended_at == done_at and match row.step.command {
-    :wait_to_continue => result.outcome == :passed(none)
-    :ask_if_complete => result.outcome == :passed("1")
-    else => result.outcome is not :timed_out
-  }
+  timing.ended_at == done_at
+    and limits.is_judged(row.step, result.outcome)
+    and match row.step.command {
+      :wait_to_continue => result.outcome == :passed(none)
+      :ask_if_complete => result.outcome == :passed("1")
+      else => result.outcome is not :timed_out
+    }
 }
 
 // Whether a step for this instrument could be aborted for that cause, after the steps before it.

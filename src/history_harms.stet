@@ -70,6 +70,40 @@ pub proof fn nothing_follows_a_timeout(steps: [RunStep], first: Size, later: Siz
   }
 }
 
+// A step never passes with a number in its reply that's past one of its limits, or with no reply.
+pub proof fn no_pass_out_of_limits(steps: [RunStep], index: Size) {
+  require all_are_lawful(steps) and index < steps.size
+
+  spec step = steps[index].step
+  claim if steps[index].result?.outcome is some(:passed(reply))
+      and (step.min_volts is not none or step.max_volts is not none) {
+    reply is some(text) and every part in text.parts(',') {
+      any millivolts: Int {
+        part == fixed_point_text(millivolts, 3)
+          and (step.min_volts?.units else millivolts)
+            <= millivolts
+            <= (step.max_volts?.units else millivolts)
+      }
+    }
+  }
+}
+
+// Nor is a good reading ever called out of limits.
+pub proof fn no_false_alarm(steps: [RunStep], index: Size) {
+  require all_are_lawful(steps) and index < steps.size
+
+  spec step = steps[index].step
+  claim if steps[index].result?.outcome is some(:out_of_limits(text)) {
+    any part in text.parts(',') {
+      any millivolts: Int {
+        part == fixed_point_text(millivolts, 3)
+          and (millivolts < (step.min_volts?.units else millivolts)
+            or millivolts > (step.max_volts?.units else millivolts))
+      }
+    }
+  }
+}
+
 // Once a critical step has ended without passing, no later step is sent to any instrument.
 pub proof fn nothing_follows_a_critical_step(steps: [RunStep], critical: Size, later: Size) {
   require all_are_lawful(steps) and critical < later < steps.size

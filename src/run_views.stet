@@ -64,6 +64,19 @@ pub fn detail(id: Str, run: Run, steps: [RunStep]) -> RunView {
       and (view.result == "passed") == (steps[i].result?.outcome is some(:passed(_)))
   }
 
+  // A reading is shown as it was judged, beside the limits that it was judged by.
+  claim result.steps is some(shown) and shown.size == steps.size and every i, view in shown {
+    view.min_volts == steps[i].step.min_volts
+      and view.max_volts == steps[i].step.max_volts
+      and match steps[i].result?.outcome {
+        some(:passed(reply)) => view.reply == reply and view.error is none
+        some(:out_of_limits(reply)) => {
+          view.result == "failed" and view.reply == reply and view.error == "out of limits"
+        }
+        else => view.reply is none
+      }
+  }
+
   RunView { ..summary(id, run), steps: List.filled_by(steps.size, i => step_view(i + 1, steps[i])) }
 }
 
