@@ -4,7 +4,7 @@ An HTTP service that runs long test sequences on a rack of 30 simulated bus inst
 
 ## Running it
 
-**This server belongs on the lab's own network. Don't put it on the internet.** Anyone who can reach it and confirm an email address is an engineer, and there are no admins to remove them or abort their runs. One account can hold every instrument for weeks, and fill about 200 MB of the server's memory. Once the memory is full, everyone's uploads are refused.
+**This server belongs on the lab's own network. Don't put it on the internet.** Anyone who can reach it and confirm an email address is an engineer, and there are no admins to remove them or abort their runs. One account can hold every instrument for weeks, and fill about 250 MB of the server's memory. Once the memory is full, everyone's uploads are refused.
 
     stet build
     SMTP=log MAIL_FROM=rack@example.com tmp/main
@@ -27,7 +27,8 @@ Join with the CODE that's mailed to you, which gives you a TOKEN. Then upload a 
     curl 127.0.0.1:8080/sequences -H 'Authorization: Bearer TOKEN' --json '{"name": "soak", "steps": [
       {"role": "source", "command": "SETTLE 5,2"},
       {"role": "source", "command": "*WAI", "timeout_seconds": 10},
-      {"role": "source", "command": "MEAS?"}]}'
+      {"role": "source", "command": "MEAS?", "min_volts": 4.9, "max_volts": 5.1, "critical": true},
+      {"role": "source", "command": "*RST"}]}'
     curl 127.0.0.1:8080/runs -H 'Authorization: Bearer TOKEN' --json '{"sequence_id": "SEQUENCE", "instruments": {"source": 5}}'
     curl 127.0.0.1:8080/runs/RUN/report -H 'Authorization: Bearer TOKEN'
 
@@ -37,7 +38,7 @@ Join with the CODE that's mailed to you, which gives you a TOKEN. Then upload a 
 | `POST /sequences`, `GET /sequences`, `GET` or `DELETE /sequences/:id` | Your sequences |
 | `GET /instruments` | The rack's addresses, 1 to 30, and how busy each is |
 | `POST /runs`, `GET /runs` | Queues a run, or lists yours |
-| `GET /runs/:id` | Its status, its email's status, and each step's command, reply and times |
+| `GET /runs/:id` | Its status, its email's status, and each step's command, limits, reply and times |
 | `GET /runs/:id/report` | The email's text, as soon as the run has ended |
 | `POST /runs/:id/abort` | Ends it now, and returns it with its status. It's still reported |
 | `DELETE /runs/:id` | Removes it, once its email has gone or been given up |
@@ -64,6 +65,18 @@ An overlapped step passes as soon as it has started its operation, so put the ti
 
 Every `SETTLE` and `SWEEP` needs a later `*WAI`, `*OPC?` or `*RST` on the same role, or the run could end and throw the operation away. One such step covers all of its role's earlier operations. An upload without it gets 400 and the error `no_wait`, whose message names the step and its role. So does starting a run of such a sequence that was saved before this rule.
 
+## Limits and critical steps
+
+A `MEAS?` or `FETCH?` step may have `min_volts`, `max_volts` or both, as in the example above. Every number in its reply must be within them, and one that equals a limit is. Otherwise the step is `failed`, with its `reply` and the `error` "out of limits", and the sequence goes on. The report gives the limits after the reading:
+
+    passed, reply 5.000, limits 4.900 to 5.100
+    FAILED, reply 5.000, at least 5.001
+    FAILED, reply 5.000, at most 4.999
+
+Any step may have `"critical": true`. If it fails, times out, or is aborted after a timeout on its instrument, the run ends there, as `timed_out` if any step timed out and otherwise as `failed`. No later step is sent to any instrument, not even a `*RST`. Each has `aborted_by` set to `critical_step`, and reads "ABORTED after critical step N".
+
+If any step failed or timed out, the report's heading says which, as in "Look at steps: 5, 6".
+
 ## What's proved, and what's tested
 
 Proved of every saved run, whichever route or job changes it (src/history.stet and src/state.stet):
@@ -71,6 +84,8 @@ Proved of every saved run, whichever route or job changes it (src/history.stet a
 - `*OPC?` replies only at such a time, and the reply is 1.
 - A step times out just when its instrument isn't done within that step's own timeout, unless its engineer aborts the run before that deadline, or the server does after a fault. Every later step on that instrument is then aborted without being sent.
 - An engineer's abort cuts short only a step that has neither finished nor timed out, however late the server is in looking.
+- A step with limits passes only if it has a reply whose every number is within them, and is out of limits only if one isn't. That those numbers are written to three places is checked on every such reading.
+- Once a critical step has ended without passing, its run has ended too, and no later step is sent to any instrument. If it failed, timed out or was aborted after a timeout, the verdict is `failed` or `timed_out`, and every later step is aborted in its name. No step is aborted in the name of one that passed, or that isn't critical.
 - No step is added to a run, rewritten, or removed without the run, and each is for one of the run's own instruments. A run that has ended has a result for every step.
 - A run's verdict is the one that its saved steps call for, and is "passed" only if every one of them passed. A saved result or verdict never changes.
 - A run is queued only if each of its settles and sweeps has a later wait or `*RST` on its instrument. If such a run passes, each of those operations had its full time, or was stopped by the run's own `*RST`. Runs that an older build queued may lack the wait.
@@ -81,6 +96,7 @@ Proved of the functions that do the work:
 - The check for `no_wait` refuses a sequence just when it has a settle or a sweep with no later `*WAI`, `*OPC?` or `*RST` on its role, and it finds the first such step.
 - A run is queued with its sequence's steps, in order, and an instrument is given each step's own command.
 - An abort ends the run, sends no further command and keeps the results so far. Apart from the step that had been sent, it gives none any result but aborted.
+- The API shows each of a run's steps with its own limits and reply. One that's out of limits is shown as `failed`, with the error "out of limits".
 - A report ends with a line for each saved step, in order. Each has its step's number, role and command, and then says "passed", "FAILED", "TIMED OUT" or "ABORTED", as that step's result is. The subject begins "Run passed" only if the run did, and the API gives that status only to a run or a step that did.
 - Marking a report for sending adds one job. Each try of that job hands the mailer at most one mail, with that run's report, and it's saved as sent just when the mailer says that the relay took it.
 - What you're shown of one sequence, run or report, or the refusal that you get, doesn't depend on anyone else's data. This trusts each route to pass on who is signed in.
@@ -88,15 +104,18 @@ Proved of the functions that do the work:
 Where the proofs stop:
 - They take the store's word for what it saves, and are about the simulated instruments and the times that are saved.
 - They don't say that a run gets anywhere, or that a turn never panics. A change that panics saves nothing.
-- The rules on waits, timeouts and verdicts are proved from an empty store onward. Nothing checks them on rows that an older build saved.
+- The rules on waits, timeouts, limits, critical steps and verdicts are proved from an empty store onward. Nothing checks them on rows that an older build saved.
 
 Checked on every change: a run starts only on instruments that are free, two runs are never running on one instrument, and the quotas hold.
 
 Only tested:
 - That an upload gets the check for `no_wait`, that other refusals come before it, and what its message says.
+- That an upload with bad limits is refused, and that its limits and `critical` are saved and shown as they were sent.
+- That a late abort leaves the verdict alone when a timeout had already cut off a critical step that the server hadn't reached.
+- That data from before there were limits still opens, and reads as it did.
 - That the time when a report is due is in the morning, and that the email goes out then, to its engineer alone.
 - That it arrives once. It can come again, with the same Message-ID, if the relay's answer is lost with the connection or before the server has saved it (see NOTES.md). The simulated faults that can't do that leave exactly one.
-- The rest of the report: its heading, totals, replies and times.
+- The rest of the report: its heading, totals, steps to look at, replies, limits and times, and why it says a step was aborted.
 - That runs go on after a crash, a power failure or a full disk, and take their turns for workers and instruments.
 - That a run whose turn panics is aborted and reported, and frees its worker and instruments. If its worker is stopped anywhere else, the run is queued for another within a minute.
 - That no other reply, such as a list, tells you anything of another engineer's sequences and runs. `GET /instruments` and a run's wait in line do show how busy each instrument is.
