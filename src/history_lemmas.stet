@@ -161,13 +161,6 @@ pub proof fn more_are_aborted(
   if may_abort(before, key, first, end, cause) {
     (was, now) = (steps_in(before, key), steps_in(after, key))
     prove now[..first] == was[..first]
-    prove every i in first..end {
-      now[i] == RunStep { ..was[i], result: StepResult { outcome: :aborted(cause) } }
-    }
-
     prove every i in first..end { may_go_unsent(now[..i], now[i].address, cause) }
-    prove every i in first..end { is_lawful(now[..i], now[i]) }
-    prove every i in 0..first { now[..i] == was[..i] and now[i] == was[i] }
-    prove every i in end..now.size { now[i] == was[i] }
   }
 }

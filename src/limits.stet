@@ -43,13 +43,8 @@ pub fn judge(step: Step, take outcome: Outcome) -> Outcome {
   if step.min_volts is none and step.max_volts is none { return outcome }
 
   :passed(some(reply)) = outcome else return outcome
-  parts = reply.split(',').list()
-  for done, part in parts {
-    invariant every i in 0..done { reads_as(step, parts[i], true) }
-
-    volts = read_number(part)
-    prove reads_as(step, part, is_within(step, volts))
-    if not is_within(step, volts) { return :out_of_limits(reply) }
+  for part in reply.split(',').list() {
+    if not is_within(step, read_number(part)) { return :out_of_limits(reply) }
   }
 
   outcome

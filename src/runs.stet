@@ -183,8 +183,12 @@ pub fn stop(edit state: State, key: Key, now: Moment, morning: Morning) -> Excha
   }
 
   last_turn = catch_up(edit state, key, now, morning)
+
+  // The run is still there after its last turn. The search is slow unless it's told so.
   prove (state.runs.row(key) is none) == ((old state).runs.row(key) is none)
   end_if_critical_step_is_cut_off(edit state, key, now, morning)
+
+  // And after that.
   prove (state.runs.row(key) is none) == ((old state).runs.row(key) is none)
   abort(edit state, key, :engineer, now, morning)
   last_turn
