@@ -26,7 +26,7 @@ fn for_each_record(run_id: Str, exchange: Exchange, log: fn(LogRecord)) {
     some(:passed(some(reply)) | :out_of_limits(reply)) => log_text("reply", :info, reply, step, log)
     some(:failed(error)) => log_text("error reply", :warn, error, step, log)
     some(:timed_out) => log(LogRecord("timeout", :warn, step))
-    none | some(:passed(none) | :aborted(_)) => {}
+    none | some(:passed(none) | :aborted(_) | :skipped) => {}
   }
 }
 

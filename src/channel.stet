@@ -21,12 +21,14 @@ pub type Outcome =
   | timed_out
   | aborted(AbortCause)
   | out_of_limits(reply: Text)
+  | skipped
 
 pub table Outcome.word(self) -> Str {
   :passed(_)                      => "passed"
   :failed(_) or :out_of_limits(_) => "failed"
   :timed_out                      => "timed_out"
   :aborted(_)                     => "aborted"
+  :skipped                        => "skipped"
 }
 
 claim every outcome: Outcome { (outcome.word() == "passed") == (outcome is :passed(_)) }
@@ -35,7 +37,7 @@ pub fn Outcome.is_failure(self) -> Bool { self is :failed(_) | :out_of_limits(_)
 
 pub data Timing { sent_at: Moment, ended_at: Moment }
 
-// A step that was aborted before it was sent has no timing.
+// A step that was skipped, or aborted before it was sent, has no timing.
 pub data StepResult { outcome: Outcome, timing: Timing? = none }
 
 pub data Sent { command: Command, at: Moment, deadline: Moment }

@@ -147,6 +147,20 @@ pub fn Controller.advance(edit self, step: Step, address: Address, now: Moment) 
   Turn { was_sent, ended }
 }
 
+// Goes past the step numbered `next_step`, which the engineer asked to skip.
+pub fn Controller.skip(edit self, address: Address, now: Moment) -> Turn {
+  claim not result.was_sent and identical(@channels, old @channels)
+
+  @clock = max(@clock, now)
+  @next_step += 1
+  Turn { ended: @unsent_result(address) }
+}
+
+// The result of a step that the run comes to and doesn't send. A timeout outranks a skip.
+pub fn Controller.unsent_result(self, address: Address) -> StepResult {
+  StepResult { outcome: if @has_dropped(address) { :aborted(:earlier_timeout) } else { :skipped } }
+}
+
 // The result of the step numbered `next_step`, if the run is aborted now.
 pub fn Controller.cut_short(self, cause: AbortCause, now: Moment) -> StepResult {
   claim result.outcome == :aborted(cause)

@@ -13,7 +13,7 @@ pub spec fn is_judged(step: Step, outcome: Outcome) -> Bool {
         or (reply is some(text) and every part in text.parts(',') { reads_as(step, part, true) })
     }
     :out_of_limits(text) => any part in text.parts(',') { reads_as(step, part, false) }
-    :failed(_) | :timed_out | :aborted(_) => true
+    :failed(_) | :timed_out | :aborted(_) | :skipped => true
   }
 }
 

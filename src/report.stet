@@ -33,6 +33,8 @@ fn write(run_id: Str, run: Run, ending: Ending, steps: [RunStep], local: Zone) -
   failed = outcomes.count(it => it.is_failure())
   timed_out = outcomes.count(it => it is :timed_out)
   aborted = outcomes.count(it => it is :aborted(_))
+  skipped = outcomes.count(it => it is :skipped)
+  and_skipped = if skipped > 0 { ", {skipped} skipped" } else { "" }
   instruments = run.instruments.map((role, address) => "{role} at address {address}")
   started = if run.started_at is some(at) { local.format(time_pattern, at) } else { "never" }
 
@@ -42,7 +44,7 @@ fn write(run_id: Str, run: Run, ending: Ending, steps: [RunStep], local: Zone) -
       Sequence: {run.name}
       Run: {run_id}
       Result: {verdict}
-      Totals: {passed} passed, {failed} failed, {timed_out} timed out, {aborted} aborted
+      Totals: {passed} passed, {failed} failed, {timed_out} timed out, {aborted} aborted{and_skipped}
       {look_at_line(outcomes)}Instruments: {instruments.join(", ")}
       Started: {started}
       Ended: {local.format(time_pattern, ending.at)}
@@ -96,6 +98,7 @@ fn step_line(number: Int, row: RunStep, local: Zone) -> Text {
     == (row.result?.outcome is some(:failed(_) | :out_of_limits(_)))
   claim result.starts_with(label + "TIMED OUT") == (row.result?.outcome is some(:timed_out))
   claim result.starts_with(label + "ABORTED") == (row.result?.outcome is some(:aborted(_)))
+  claim result.starts_with(label + "SKIPPED") == (row.result?.outcome is some(:skipped))
 
   timing = match row.result?.timing {
     some(it) => "sent {local.format(time_pattern, it.sent_at)}, took {it.ended_at - it.sent_at}"
@@ -119,6 +122,7 @@ fn describe(step: Step, outcome: Outcome) -> Text {
     :aborted(:engineer) => "ABORTED by the engineer"
     :aborted(:server_fault) => "ABORTED by a fault in the server"
     :aborted(:critical_step(number)) => "ABORTED after critical step {number}"
+    :skipped => "SKIPPED"
   }
 }
 

@@ -88,3 +88,13 @@ test "the heading points to the first 20 steps that failed or timed out, and cou
   expect lines[3].starts_with("Totals: ") and lines[4] == line
   expect lines.count(it => it.starts_with("Step ")) == count + 2
 }
+
+test "skipped steps are listed and counted, and aren't held against the run" {
+  skipped = ended(:measure, :skipped, none)
+  report = report_of([skipped, ended(:reset, :passed(none), 0s), skipped])
+  lines = report.text.lines()
+  expect report.subject == "Run passed: soak"
+  expect lines[3] == "Totals: 1 passed, 0 failed, 0 timed out, 0 aborted, 2 skipped"
+  expect lines[4].starts_with("Instruments: ")
+  expect lines.last() == "Step 3 | source | MEAS? | SKIPPED | not sent"
+}

@@ -30,7 +30,14 @@ pub data Run {
 }
 
 // A run has its own copy of each step, so it outlives its sequence.
-pub data RunStep { step: Step, address: Address, result: StepResult? = none }
+pub data RunStep {
+  step: Step,
+  address: Address,
+  result: StepResult? = none,
+
+  // Whether the engineer asked to leave it out of this run. It may still end up aborted.
+  skip: Bool = false,
+}
 
 // This is for the steps of a run that has ended.
 pub fn RunStep.outcome(self) -> Outcome { @result?.outcome else panic("the step has ended") }
@@ -59,7 +66,7 @@ pub fn Run.due_at(self) -> Moment? {
 
 // A run's verdict is the worst thing that happened in it.
 pub fn verdict(outcomes: [Outcome]) -> Verdict {
-  claim (result is :passed) == every outcome in outcomes { outcome is :passed(_) }
+  claim (result is :passed) == every outcome in outcomes { outcome is :passed(_) | :skipped }
   claim (result is :aborted)
     == any outcome in outcomes { outcome is :aborted(:engineer | :server_fault) }
   claim if result is not :aborted {
@@ -68,16 +75,22 @@ pub fn verdict(outcomes: [Outcome]) -> Verdict {
 
   if outcomes.any(it => it is :aborted(:engineer | :server_fault)) { return :aborted }
   if outcomes.any(it => it is :timed_out) { return :timed_out }
-  if outcomes.all(it => it is :passed(_)) { :passed } else { :failed }
+  if outcomes.all(it => it is :passed(_) | :skipped) { :passed } else { :failed }
 }
 
-// Gives each step its instrument. Fails unless each role has one to itself.
-pub fn assign_instruments(sequence: Sequence, instruments: Map<Role, Address>) -> List<RunStep> {
+// Gives each step its instrument, and marks those whose numbers are in `skip`. Fails unless each
+// role has an instrument to itself.
+pub fn plan_steps(
+  sequence: Sequence,
+  instruments: Map<Role, Address>,
+  skip: Set<Int>,
+) -> List<RunStep> {
   claim if succeeds {
     result.size == sequence.steps.size and every i, row in result {
       row.step == sequence.steps[i]
         and instruments.get(row.step.role) == row.address
         and row.result is none
+        and row.skip == skip.has(i + 1)
     }
   }
 
@@ -93,7 +106,9 @@ pub fn assign_instruments(sequence: Sequence, instruments: Map<Role, Address>) -
     code: "shared_instrument",
   )
 
-  sequence.steps.map(step => {
-    RunStep { step, address: instruments.get(step.role) else panic("every role has an instrument") }
+  List.filled_by(sequence.steps.size, i => {
+    step = sequence.steps[i]
+    address = instruments.get(step.role) else panic("every role has an instrument")
+    RunStep { step, address, skip: skip.has(i + 1) }
   })
 }

@@ -104,7 +104,7 @@ fn reply_of(outcome: Outcome?) -> Text? {
   match try outcome {
     :passed(reply) => reply
     :out_of_limits(reply) => reply
-    :failed(_) | :timed_out | :aborted(_) => none
+    :failed(_) | :timed_out | :aborted(_) | :skipped => none
   }
 }
 
@@ -112,6 +112,6 @@ fn error_of(outcome: Outcome?) -> Text? {
   match try outcome {
     :failed(error) => error
     :out_of_limits(_) => "out of limits"
-    :passed(_) | :timed_out | :aborted(_) => none
+    :passed(_) | :timed_out | :aborted(_) | :skipped => none
   }
 }

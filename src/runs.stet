@@ -15,20 +15,22 @@ pub fn enqueue(
   sequence: Sequence,
   instruments: Map<Role, Address>,
   now: Moment,
+  skip: Set<Int> = Set(),
 ) -> Run {
   claim if succeeds and is_sound(old state) { is_sound(state) }
 
   // The run has the sequence's steps, in order, each on the instrument that was chosen for its
-  // role.
+  // role. Just those that were named are to be skipped.
   claim if succeeds {
     state.runs.row(key)?.step_count == sequence.steps.size and every i, step in sequence.steps {
       state.steps.row((key.0, key.1, i)) is some(row)
         and row.step == step
         and instruments.get(step.role) == row.address
+        and row.skip == skip.has(i + 1)
     }
   }
 
-  steps = run.assign_instruments(sequence, instruments)
+  steps = run.plan_steps(sequence, instruments, skip)
   for index, step in steps {
     invariant every i in 0..index { state.steps.row((key.0, key.1, i)) == some(steps[i]) }
 
@@ -84,11 +86,13 @@ pub fn advance(edit state: State, key: Key, now: Moment, morning: Morning) -> Ex
     result?.turn.was_sent == false
   }
 
-  // The controller is handed the saved step that it's at, and that step's instrument.
+  // The controller is handed the saved step that it's at, and that step's instrument. It's
+  // never asked to send one that's to be skipped.
   claim before Controller.advance(controller, step, address, _) {
     (old state).steps.row((key.0, key.1, controller.next_step)) is some(row)
       and step == row.step
       and address == row.address
+      and not row.skip
   }
 
   var current = try state.runs.get(key)
@@ -110,7 +114,11 @@ pub fn advance(edit state: State, key: Key, now: Moment, morning: Morning) -> Ex
 
   // The controller is as the saved steps left it.
   prove if is_sound(state) { history.is_after(controller, done, next) }
-  turn = controller.advance(row.step, row.address, now)
+  turn = if row.skip {
+    controller.skip(row.address, now)
+  } else {
+    controller.advance(row.step, row.address, now)
+  }
 
   // So its turn fits those steps.
   prove if is_sound(state) { history.is_sound_turn(controller, done, next, turn.ended) }
@@ -118,7 +126,8 @@ pub fn advance(edit state: State, key: Key, now: Moment, morning: Morning) -> Ex
   proof history.goes_on_after(old state, state, key, index, controller, turn.ended)
 
   // The run ends in the change that saves a critical step's result, so no restart can come between.
-  stops = row.step.critical and turn.ended is some(ended) and ended.outcome is not :passed(_)
+  stops =
+    row.step.critical and turn.ended is some(ended) and ended.outcome is not :passed(_) | :skipped
   prove if is_sound(old state) {
     stops == history.stops_run(history.steps_in(state, key)[index])
   }

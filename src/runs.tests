@@ -92,11 +92,14 @@ fn Planned.step(self, has_critical_steps: Bool) -> Step {
 }
 
 fn results_of_plan(plan: Plan, has_critical_steps: Bool) -> (List<StepResult>, Text) {
-  steps = plan.map(it => it.step(has_critical_steps))
+  results_of_steps(plan.map(it => it.step(has_critical_steps)))
+}
+
+fn results_of_steps(steps: [Step], skip: Set<Int> = Set()) -> (List<StepResult>, Text) {
   instruments = Map<Role, Address>.of(steps, it => (it.role, if it.role == "a" { 1 } else { 2 }))
   key: Key = ("ann", "1")
   var state = State {}
-  _ = enqueue(edit state, key, Sequence { name: "soak", steps }, instruments, start)
+  _ = enqueue(edit state, key, Sequence { name: "soak", steps }, instruments, start, skip)
   finish(edit state, key)
   (steps_of(state, key).filter_map(row => row.result), run_of(state, key).status())
 }
@@ -114,4 +117,28 @@ test "a run goes as it would with no critical steps, until one of them doesn't p
   }
 
   expect results_of_plan(plan, true) == (expected, status)
+}
+
+type PlanWithSkips = List<(Planned, Bool)> where 1 <= it.size <= 12
+
+test "a run with skipped steps goes as a shortened copy would" (plan: PlanWithSkips) {
+  steps = plan.map(((planned, _)) => planned.step(false))
+  numbers = List.filled_by(plan.size, i => i + 1)
+  skip = Set.of(numbers.filter(number => plan[number - 1].1))
+  kept = numbers.filter(number => not skip.has(number))
+  if kept.is_empty() { return }
+
+  (results, status) = results_of_steps(steps, skip)
+  expect (kept.map(number => results[number - 1]), status)
+    == results_of_steps(kept.map(number => steps[number - 1]))
+
+  var timed_out = Set<Role>()
+  for i, step in steps {
+    if results[i].outcome is :timed_out { timed_out.add(step.role) }
+    if not skip.has(i + 1) { continue }
+
+    expect results[i].timing is none
+    expect results[i].outcome
+      == if timed_out.has(step.role) { :aborted(:earlier_timeout) } else { :skipped }
+  }
 }

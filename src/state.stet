@@ -73,7 +73,7 @@ pub State is saved_state.Stored {
       "a step comes and goes with its run, and only its result is filled in",
       steps.all_changes(before.steps, ((owner, id, index), was, now) => {
         match (was, now) {
-          (some(first), some(last)) => last.step == first.step and last.address == first.address
+          (some(first), some(last)) => RunStep { ..last, result: first.result } == first
           (none, _) => {
             not before.runs.has((owner, id))
               and 0 <= index < (runs.get((owner, id))?.step_count else 0)

@@ -133,6 +133,10 @@ test "a step is never added to a run, taken from it or rewritten" {
   expect not is_allowed(before, user_id, state => {
     _ = state.steps.update(last, row => { row.address = 2 })
   })
+
+  expect not is_allowed(before, user_id, state => {
+    _ = state.steps.update(last, row => { row.skip = true })
+  })
 }
 
 test "a run is queued with just its steps" {
