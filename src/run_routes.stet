@@ -12,13 +12,18 @@ import ./report
 import ./run_views { RunView }
 import ./runs
 import ./sequence { Role }
+import ./skips
 import ./state { database, Key, State }
 import ./waits
 
 pub fn add_routes(edit router: http.Router<Text>) {
-  // These may go through every step of the longest sequence.
-  router.with(http.Options { cpu: 2s }, group => {
+  // There's room to skip nearly all of the longest sequence, even if the JSON is indented.
+  router.with(http.Options { max_body: 1 << 20, cpu: 2s }, group => {
     group.write("POST /runs", enqueue)
+  })
+
+  // These too may go through every step of the longest sequence.
+  router.with(http.Options { cpu: 2s }, group => {
     group.read("GET /runs/:id", show)
     group.read("GET /runs/:id/report", show_report)
     group.write("POST /runs/:id/abort", abort)
@@ -28,13 +33,14 @@ pub fn add_routes(edit router: http.Router<Text>) {
   router.read("GET /runs", list)
 }
 
-data NewRun is Json { sequence_id: Text, instruments: Map<Role, Address> }
+data NewRun is Json { sequence_id: Text, instruments: Map<Role, Address>, skip: List<Int> = [] }
 
 fn enqueue(caller: SignedIn<Text>, request: Request, new: NewRun) -> Response {
   database.write(request, caller, (state, tx) => {
     sequence = error.found(state.sequences.get((tx.user_id, new.sequence_id)))
+    skip = skips.numbers_of(new.skip, sequence.steps.size)
     id = tx.new_id()
-    queued = runs.enqueue(edit state, (tx.user_id, id), sequence, new.instruments, tx.now)
+    queued = runs.enqueue(edit state, (tx.user_id, id), sequence, new.instruments, tx.now, skip)
 
     // The sequence may be older than the rule on waits. Every other refusal comes first, and the
     // store only gives a full quota's as the change ends.

@@ -16,6 +16,7 @@ pub data RunView is Json {
   started_at: Moment?,
   ended_at: Moment?,
   report: ReportView?,
+  skip: List<Int>? = none,
   steps: List<StepView>? = none,
 }
 
@@ -77,7 +78,12 @@ pub fn detail(id: Str, run: Run, steps: [RunStep]) -> RunView {
       }
   }
 
-  RunView { ..summary(id, run), steps: List.filled_by(steps.size, i => step_view(i + 1, steps[i])) }
+  skip = List.filled_by(steps.size, i => i + 1).filter(number => steps[number - 1].skip)
+  RunView {
+    ..summary(id, run),
+    skip: if skip.is_empty() { none } else { skip },
+    steps: List.filled_by(steps.size, i => step_view(i + 1, steps[i])),
+  }
 }
 
 fn step_view(number: Int, row: RunStep) -> StepView {

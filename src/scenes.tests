@@ -69,13 +69,25 @@ pub fn upload(engineer: TestClient, lines: [Str], name: Str = "soak") -> Text {
   post_sequence(engineer, lines, name).text_at("id")
 }
 
-pub fn queue_run(engineer: TestClient, sequence_id: Str, instruments: Str) -> Reply {
-  engineer.post("/runs", "\{\"sequence_id\":\"{sequence_id}\",\"instruments\":{instruments}}")
+pub fn queue_run(
+  engineer: TestClient,
+  sequence_id: Str,
+  instruments: Str,
+  skip: Str? = none,
+) -> Reply {
+  var fields = "\"sequence_id\":\"{sequence_id}\",\"instruments\":{instruments}"
+  if skip is some(numbers) { fields.add(",\"skip\":{numbers}") }
+  engineer.post("/runs", "\{{fields}}")
 }
 
 // Queues a run of these lines, and returns its path.
-pub fn start_run(engineer: TestClient, lines: [Str], instruments: Str = `{"a":1}`) -> Text {
-  "/runs/{queue_run(engineer, upload(engineer, lines), instruments).text_at("id")}"
+pub fn start_run(
+  engineer: TestClient,
+  lines: [Str],
+  instruments: Str = `{"a":1}`,
+  skip: Str? = none,
+) -> Text {
+  "/runs/{queue_run(engineer, upload(engineer, lines), instruments, skip).text_at("id")}"
 }
 
 pub fn status_of(engineer: TestClient, run: Str) -> Text { engineer.get(run).text_at("status") }

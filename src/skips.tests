@@ -1,0 +1,173 @@
+import server/scenarios { checkpoint, kill, start, stored_rows, wait }
+import ./scenes {
+  queue_run, reported_results, results_of, sign_up, start_run, status_of, upload, with_server,
+}
+
+with scenarios
+
+const usual: List<Str> = [
+  "src SETTLE 1,0.1",
+  "src *WAI",
+  "src MEAS? min 0.9 max 1.1",
+  "src SETTLE 40,600",
+  "src *WAI",
+  "src MEAS? max 5",
+  "src SETTLE 3,0.1",
+  "src *WAI",
+  "src MEAS? min 2.9 max 3.1",
+]
+
+const source = `{"src":1}`
+
+fn report_lines(engineer: scenarios.TestClient, run: Str) -> List<Text> {
+  engineer.get("{run}/report").body.lines().map(line => "{line}")
+}
+
+test "a run goes past the steps that I name, which keep their numbers" {
+  with_server(() => {
+    ann = sign_up("ann")
+    since = checkpoint()
+    run = start_run(ann, usual, source, skip: "[6,4,5,4]")
+    wait(1s)
+
+    shown = ann.get(run)
+    expect shown.text_at("status") == "passed" and shown.json_at("skip") == "[4,5,6]"
+    expect shown.text_at("steps.8.reply") == "3.000"
+    for index in 3..6 {
+      expect shown.text_at("steps.{index}.result") == "skipped"
+      expect not shown.json_at("steps.{index}").contains("_at")
+    }
+
+    report = report_lines(ann, run)
+    expect report.has("Totals: 6 passed, 0 failed, 0 timed out, 0 aborted, 3 skipped")
+    expect report.has("Step 4 | src | SETTLE 40,600 | SKIPPED | not sent")
+    expect not report.any(line => line.starts_with("Look at steps"))
+
+    wait(25h)
+    expect since.log_lines().count(line => line.contains("info: command")) == 6
+    for number in 4..=6 { expect not since.was_logged("step={number}") }
+    expect since.outgoing_calls("MAIL").map(it => it.header("subject")) == ["Run passed: soak"]
+  })
+}
+
+test "the steps that I keep are judged as ever" {
+  with_server(() => {
+    ann = sign_up("ann")
+    run = start_run(ann, usual, source, skip: "[4,7]")
+    wait(1s)
+
+    shown = ann.get(run)
+    expect shown.text_at("status") == "failed"
+    expect (shown.text_at("steps.5.result"), shown.text_at("steps.5.reply")) == ("passed", "1.000")
+    expect (shown.text_at("steps.8.result"), shown.text_at("steps.8.reply")) == ("failed", "1.000")
+    expect report_lines(ann, run)[3..5]
+      == ["Totals: 6 passed, 1 failed, 0 timed out, 0 aborted, 2 skipped", "Look at steps: 9"]
+  })
+}
+
+test "what I skip in one run is left in the sequence, and in its other runs" {
+  with_server(() => {
+    ann = sign_up("ann")
+    sequence = upload(ann, usual)
+    before = ann.get("/sequences/{sequence}").body
+    _ = queue_run(ann, sequence, source, skip: "[6,4,5,4]")
+    _ = queue_run(ann, sequence, source, skip: "[4,7]")
+    run = "/runs/{queue_run(ann, sequence, source, skip: "[]").text_at("id")}"
+    wait(10s)
+    expect ann.post("{run}/abort", "").status() == 200
+
+    shown = ann.get(run)
+    expect shown.json_at("steps.3").contains("sent_at") and not shown.contains("skip")
+    expect report_lines(ann, run).has("Totals: 4 passed, 0 failed, 0 timed out, 5 aborted")
+    expect ann.get("/sequences/{sequence}").body == before
+  })
+}
+
+test "a skip that isn't a list of the sequence's step numbers, or leaves none, is refused" {
+  out_of_range = "must have only this sequence's step numbers, which are 1 to 9"
+  with_server(() => {
+    ann = sign_up("ann")
+    sequence = upload(ann, usual)
+    refusals: List<(Str, Str)> = [
+      ("[0]", out_of_range),
+      ("[10]", out_of_range),
+      ("[3,-1]", out_of_range),
+      ("[1.5]", "whole number"),
+      ("[99999999999999999999]", "out of range"),
+      (`["1"]`, "whole number"),
+      ("[null]", "is null"),
+      ("4", "must be a list"),
+      ("null", "is null"),
+      ("[9,8,7,6,5,4,3,2,1]", "must leave at least one step to run"),
+    ]
+
+    for (skip, reason) in refusals {
+      refusal = queue_run(ann, sequence, source, skip)
+      expect refusal.status() == 400 and refusal.text_at("error") == "bad_request"
+      expect refusal.text_at("field").starts_with("skip")
+      expect refusal.text_at("message").contains(reason)
+    }
+
+    expect ann.get("/runs").int_at("runs.size") == 0 and stored_rows("steps").is_empty()
+  })
+}
+
+test "a role needs its instrument even if all of its steps are skipped" {
+  with_server(() => {
+    ann = sign_up("ann")
+    sequence = upload(ann, ["a *IDN?", "b *IDN?"])
+    expect queue_run(ann, sequence, `{"a":1}`, skip: "[2]").text_at("error") == "wrong_roles"
+
+    // Repeats don't add up to every step.
+    expect queue_run(ann, sequence, `{"a":1,"b":2}`, skip: "[2,2]").status() == 202
+  })
+}
+
+test "an abort takes the steps that the run hadn't come to, even those it was to skip" {
+  with_server(() => {
+    ann = sign_up("ann")
+    run = start_run(ann, usual, source, skip: "[1,9]")
+    wait(10s)
+    expect results_of(ann, run)[8] == "pending"
+    expect ann.post("{run}/abort", "").text_at("status") == "aborted"
+
+    results = reported_results(ann, run)
+    expect results[0] == "SKIPPED" and results[2].starts_with("FAILED, reply 0.000")
+    expect results[4..].all(it => it == "ABORTED by the engineer")
+    expect report_lines(ann, run)
+      .has("Totals: 2 passed, 1 failed, 0 timed out, 5 aborted, 1 skipped")
+    expect ann.get(run).json_at("skip") == "[1,9]"
+  })
+}
+
+test "a step that I skip on an instrument that has timed out is aborted" {
+  with_server(() => {
+    ann = sign_up("ann")
+    lines: List<Str> = ["a SWEEP 600", "a *WAI within 0.1", "a MEAS?", "b *IDN?", "b MEAS?"]
+    run = start_run(ann, lines, `{"a":1,"b":2}`, skip: "[3,4]")
+    wait(1s)
+    expect status_of(ann, run) == "timed_out"
+    expect reported_results(ann, run)[2..]
+      == ["ABORTED after a timeout on this instrument", "SKIPPED", "passed, reply 0.000"]
+    expect report_lines(ann, run)
+      .has("Totals: 2 passed, 0 failed, 1 timed out, 1 aborted, 1 skipped")
+  })
+}
+
+test "whatever fails, a step that I skip is never sent" {
+  set_time_limit(5m)
+  with_server(() => {
+    ann = sign_up("ann")
+    since = checkpoint()
+    lines: List<Str> = ["a SETTLE 2,2", "a *WAI", "a SETTLE 9,0.1", "a *WAI", "a MEAS?"]
+    run = start_run(ann, lines, skip: "[3]")
+    wait(1s)
+    kill()
+    start([])
+    simulate(() => wait(2s))
+    expect scenarios.becomes_true(30m, () => status_of(ann, run) == "passed")
+
+    expect reported_results(ann, run)[2..] == ["SKIPPED", "passed", "passed, reply 2.000"]
+    expect not since.was_logged("step=3")
+  })
+}
