@@ -29,12 +29,14 @@ pub spec fn new_runs_wait(before: State, after: State) -> Bool {
   }
 }
 
-// Whether every settle and sweep has a later wait or reset on its instrument.
+// Whether every settle and sweep has a later wait or reset on its instrument. Steps that are to be
+// skipped don't count.
 spec fn waits_for_all(steps: [RunStep]) -> Bool {
   every i, row in steps {
-    if row.step.command is :settle(_, _) | :sweep(_) {
+    if not row.skip and row.step.command is :settle(_, _) | :sweep(_) {
       any j, later in steps {
         j > i
+          and not later.skip
           and later.address == row.address
           and (is_a_wait(later.step.command) or later.step.command is :reset)
       }

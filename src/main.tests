@@ -18,7 +18,7 @@ fn set_up_engineer(name: Str) -> Customer {
   sequence = upload(owner, lines, name)
   aborted = queue_run(owner, sequence, `{"source":1,"scope":2}`).text_at("id")
   _ = owner.post("/runs/{aborted}/abort", "")
-  _ = queue_run(owner, sequence, `{"source":3,"scope":4}`, skip: "[2]")
+  _ = queue_run(owner, sequence, `{"source":3,"scope":4}`, skip: "[2,2]")
   Customer { people: [owner], leavers: [(spare, spare.new_request("POST", "/logout", ""))] }
 }
 

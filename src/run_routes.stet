@@ -44,7 +44,7 @@ fn enqueue(caller: SignedIn<Text>, request: Request, new: NewRun) -> Response {
 
     // The sequence may be older than the rule on waits. Every other refusal comes first, and the
     // store only gives a full quota's as the change ends.
-    if state.fits_run_quota(tx.user_id) { waits.check(sequence.steps) }
+    if state.fits_run_quota(tx.user_id) { waits.check(sequence.steps, skip) }
     Accepted(run_views.summary(id, queued)).respond()
   })
 }

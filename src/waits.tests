@@ -104,6 +104,24 @@ test "the role that a refusal names isn't logged" {
   })
 }
 
+test "a run is refused if it skips all that waits for an operation, and isn't queued" {
+  with_server(() => {
+    ann = sign_up("ann")
+    sequence = upload(ann, ["b *IDN?", "a SWEEP 600", "a *WAI", "a *OPC?", "a *RST", "b *WAI"])
+    refusal = queue_run(ann, sequence, `{"a":1,"b":2}`, skip: "[1,3,4,5]")
+    expect refusal.status() == 400 and refusal.text_at("error") == "no_wait"
+    expect refusal.text_at("message")
+      == "nothing waits for step 2, on the role a: "
+        + "skip it too, or leave in a later *WAI, *OPC? or *RST for that role"
+    expect stored_rows("runs").is_empty() and stored_rows("steps").is_empty()
+
+    accepted: List<Str> = ["[2,3,4,5]", "[3,5]", "[4,5]"]
+    for skip in accepted {
+      expect queue_run(ann, sequence, `{"a":1,"b":2}`, skip).status() == 202
+    }
+  })
+}
+
 data OldUpload is Json { name: Name, steps: Steps }
 
 // Saves a sequence and queues a run of it, as the builds from before this rule would.
@@ -166,6 +184,15 @@ test "an old sequence that breaks the rule can be listed, read and deleted, but 
   })
 }
 
+test "it can be run without the operation that nothing waits for" {
+  with_old_data((ann, id) => {
+    expect queue_run(ann, id, `{"src":1}`, skip: "[1]").text_at("error") == "no_wait"
+    run = "/runs/{queue_run(ann, id, `{"src":1}`, skip: "[3]").text_at("id")}"
+    wait(1m)
+    expect results_of(ann, run) == ["passed", "passed", "skipped"]
+  })
+}
+
 test "its run that was already queued goes on, passes and is reported once" {
   with_old_data((ann, id) => {
     since = checkpoint()
@@ -195,14 +222,19 @@ test "a run that's over the quota is refused for that, before a missing wait" {
 type FewRoles = a | b | c
 
 test "the step that's found is the first with no later wait or reset on its role" (
-  planned: [(FewRoles, Command)],
+  planned: [(FewRoles, Command, Bool)],
+  skips_some: Bool,
 ) {
-  steps = planned.map(((role, command)) => Step { role: role.name, command })
-  expected = List.filled_by(steps.size, i => i).find_where(i => {
-    later = steps[i + 1..].filter(it => it.role == steps[i].role).map(it => "{it.command}")
+  steps = planned.map(((role, command, _)) => Step { role: role.name, command })
+  indexes = List.filled_by(steps.size, i => i)
+  skip = Set<Int>.of(indexes.filter(i => skips_some and planned[i].2).map(i => i + 1))
+  kept = indexes.filter(i => not skip.has(i + 1))
+  found = kept.find_where(i => {
+    later =
+      kept.filter(j => j > i and steps[j].role == steps[i].role).map(j => "{steps[j].command}")
     ["SETTLE", "SWEEP"].any(word => "{steps[i].command}".starts_with(word))
       and not ["*WAI", "*OPC?", "*RST"].any(word => later.has(word))
   })
 
-  expect first_unwaited(steps) == expected
+  expect first_unwaited(steps, skip) == found.map(at => kept[at])
 }
