@@ -20,11 +20,12 @@ pub spec fn is_sound(state: State) -> Bool {
 pub proof fn a_new_store_is_sound() { claim is_sound(State {}) }
 
 // This is only asked of a run as it's queued, since older builds queued runs that break it. Its
-// commands and instruments never change after that.
-pub spec fn new_runs_wait(before: State, after: State) -> Bool {
+// commands, instruments and skips never change after that.
+pub spec fn new_runs_are_safe(before: State, after: State) -> Bool {
   every key: Key {
     if before.runs.row(key) is none and after.runs.row(key) is not none {
-      waits_for_all(steps_in(after, key))
+      steps = steps_in(after, key)
+      waits_for_all(steps) and skips_no_guard(steps)
     }
   }
 }
@@ -40,6 +41,15 @@ spec fn waits_for_all(steps: [RunStep]) -> Bool {
           and later.address == row.address
           and (is_a_wait(later.step.command) or later.step.command is :reset)
       }
+    }
+  }
+}
+
+// Whether every step after a critical one that's to be skipped is to be skipped too.
+pub spec fn skips_no_guard(steps: [RunStep]) -> Bool {
+  every i, row in steps {
+    if row.skip and row.step.critical {
+      every j in i..steps.size { steps[j].skip }
     }
   }
 }

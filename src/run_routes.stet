@@ -41,6 +41,8 @@ fn enqueue(caller: SignedIn<Text>, request: Request, new: NewRun) -> Response {
     skip = skips.numbers_of(new.skip, sequence.steps.size)
     id = tx.new_id()
     queued = runs.enqueue(edit state, (tx.user_id, id), sequence, new.instruments, tx.now, skip)
+    steps = runs.steps_of(state, (tx.user_id, id))
+    skips.check_critical_steps(steps)
 
     // The sequence may be older than the rule on waits. Every other refusal comes first, and the
     // store only gives a full quota's as the change ends.

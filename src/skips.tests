@@ -171,3 +171,41 @@ test "whatever fails, a step that I skip is never sent" {
     expect not since.was_logged("step=3")
   })
 }
+
+test "a critical step can be skipped only along with all that it guards" {
+  with_server(() => {
+    ann = sign_up("ann")
+    lines: List<Str> = ["a *IDN?", "a MEAS? min 1 critical", "b SETTLE 40,1", "b *WAI", "a *RST"]
+    sequence = upload(ann, lines)
+    refused: List<Str> = ["[2]", "[2,3,4]", "[2,5]", "[1,2,4,5]"]
+    for skip in refused {
+      refusal = queue_run(ann, sequence, `{"a":1,"b":2}`, skip)
+      expect refusal.status() == 400 and refusal.text_at("error") == "bad_request"
+      expect refusal.text_at("field") == "skip"
+      expect refusal.text_at("message")
+        == "skip: step 2 is critical, so no later step can be sent unless it has passed: "
+          + "leave it in, or skip all of those too"
+    }
+
+    expect stored_rows("runs").is_empty() and stored_rows("steps").is_empty()
+    run = start_run(ann, lines, `{"a":1,"b":2}`, skip: "[2,3,4,5]")
+    wait(1s)
+    expect status_of(ann, run) == "passed"
+    expect results_of(ann, run) == ["passed", "skipped", "skipped", "skipped", "skipped"]
+  })
+}
+
+test "a critical step that ends the run aborts the steps that it was still to skip" {
+  (lines, skip, verdict): (List<Str>, Str, Str) = each(
+    (["a *RST", "a *RST", "a MEAS? min 1 critical", "a *IDN?"], "[4]", "failed"),
+    (["a SWEEP 5", "a *WAI within 1", "a MEAS? critical", "a *IDN?"], "[3,4]", "timed_out"),
+  )
+
+  with_server(() => {
+    ann = sign_up("ann")
+    run = start_run(ann, lines, `{"a":1}`, skip)
+    wait(2s)
+    expect status_of(ann, run) == verdict
+    expect reported_results(ann, run)[3] == "ABORTED after critical step 3"
+  })
+}

@@ -155,7 +155,7 @@ pub State is saved_state.Stored {
     fits_run_quota = after.fits_run_quota(tx.user_id)
     if not tx.skips_proof {
       proved require if history.is_sound(before) { history.is_sound(after) }
-      proved require if fits_run_quota { history.new_runs_wait(before, after) }
+      proved require if fits_run_quota { history.new_runs_are_safe(before, after) }
     }
 
     // The index `in_use` misses a run that starts and ends in one turn.
