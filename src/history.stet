@@ -25,7 +25,7 @@ pub spec fn new_runs_are_safe(before: State, after: State) -> Bool {
   every key: Key {
     if before.runs.row(key) is none and after.runs.row(key) is not none {
       steps = steps_in(after, key)
-      waits_for_all(steps) and skips_no_guard(steps)
+      waits_for_all(steps) and skips_no_guard(steps) and skips_no_needed_wait(steps)
     }
   }
 }
@@ -52,6 +52,51 @@ pub spec fn skips_no_guard(steps: [RunStep]) -> Bool {
       every j in i..steps.size { steps[j].skip }
     }
   }
+}
+
+pub spec fn skips_no_needed_wait(steps: [RunStep]) -> Bool {
+  every i in 0..steps.size { not overtakes_a_skipped_wait(steps, i) }
+}
+
+// Whether the step would be sent while its instrument is owed a wait, and isn't one.
+pub spec fn overtakes_a_skipped_wait(steps: [RunStep], index: Size) -> Bool {
+  steps.get(index) is some(row)
+    and not row.skip
+    and not is_a_wait(row.step.command)
+    and is_owed_a_wait(steps, row.address, index)
+}
+
+// Whether a wait before `end` is skipped while its instrument may be busy, and no other wait from
+// there to `end` takes its place.
+pub spec fn is_owed_a_wait(steps: [RunStep], address: Address, end: Int) -> Bool {
+  any i, row in steps {
+    i < end
+      and row.skip
+      and row.address == address
+      and is_a_wait(row.step.command)
+      and may_be_busy(steps, address, i)
+      and every j, later in steps {
+        not (i < j < end and is_kept_on(later, address) and is_a_wait(later.step.command))
+      }
+  }
+}
+
+// Whether a settle or a sweep before `end` has no wait or reset from there to `end`.
+pub spec fn may_be_busy(steps: [RunStep], address: Address, end: Int) -> Bool {
+  any i, row in steps {
+    i < end
+      and is_kept_on(row, address)
+      and row.step.command is :settle(_, _) | :sweep(_)
+      and every j, later in steps {
+        not (i < j < end
+          and is_kept_on(later, address)
+          and (is_a_wait(later.step.command) or later.step.command is :reset))
+      }
+  }
+}
+
+spec fn is_kept_on(row: RunStep, address: Address) -> Bool {
+  row.address == address and not row.skip
 }
 
 pub spec fn steps_in(state: State, key: Key) -> [RunStep] {

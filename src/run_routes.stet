@@ -44,9 +44,13 @@ fn enqueue(caller: SignedIn<Text>, request: Request, new: NewRun) -> Response {
     steps = runs.steps_of(state, (tx.user_id, id))
     skips.check_critical_steps(steps)
 
-    // The sequence may be older than the rule on waits. Every other refusal comes first, and the
-    // store only gives a full quota's as the change ends.
-    if state.fits_run_quota(tx.user_id) { waits.check(sequence.steps, skip) }
+    // The sequence may be older than the rule on waits, or its waits may be skipped. Every other
+    // refusal comes first, and the store only gives a full quota's as the change ends.
+    if state.fits_run_quota(tx.user_id) {
+      waits.check(sequence.steps, skip)
+      skips.check_waits(steps)
+    }
+
     Accepted(run_views.summary(id, queued)).respond()
   })
 }

@@ -1,6 +1,7 @@
 // The rules on which steps a run may leave out.
 import error
 import ./history
+import ./instrument { Address }
 import ./run { RunStep }
 
 // The step numbers that an engineer sent. Fails unless each is a step's, and they leave a step.
@@ -35,6 +36,39 @@ pub fn check_critical_steps(steps: [RunStep]) {
   fail refusal(
     "step {index + 1} is critical, so no later step can be sent unless it has passed: leave it in, or skip all of those too"
   )
+}
+
+// Skipping a wait mustn't let a command reach an instrument that's still busy.
+pub fn check_waits(steps: [RunStep]) {
+  claim succeeds == history.skips_no_needed_wait(steps)
+
+  // For each instrument that's left busy by a skipped wait, `owed` has that wait's number.
+  var busy = Set<Address>(), owed = Map<Address, Int>()
+  for index, row in steps {
+    invariant every address: Address {
+      busy.has(address) == history.may_be_busy(steps, address, index)
+        and owed.has(address) == history.is_owed_a_wait(steps, address, index)
+    }
+
+    invariant every i in 0..index { not history.overtakes_a_skipped_wait(steps, i) }
+
+    (address, command) = (row.address, row.step.command)
+    is_wait = command is :wait_to_continue | :ask_if_complete
+    if row.skip {
+      if is_wait and busy.has(address) { owed.put(address, index + 1) }
+    } else if is_wait {
+      busy.swap_remove(address)
+      owed.swap_remove(address)
+    } else if owed.get(address) is some(wait) {
+      fail refusal(
+        "without the wait at step {wait}, step {index + 1} could reach its instrument before a settle or a sweep has finished: leave that wait in, or skip what it waits for too"
+      )
+    } else if command is :reset {
+      busy.swap_remove(address)
+    } else if command is :settle(_, _) | :sweep(_) {
+      busy.add(address)
+    }
+  }
 }
 
 fn refusal(reason: error.Sentence) -> error.Error {

@@ -209,3 +209,38 @@ test "a critical step that ends the run aborts the steps that it was still to sk
     expect reported_results(ann, run)[3] == "ABORTED after critical step 3"
   })
 }
+
+test "a wait can't be skipped if the next command would find its instrument busy" {
+  (lines, skip, wait_at, later): (List<Str>, Str, Int, Int) = each(
+    (usual, "[2]", 2, 3),
+    (usual, "[5,6]", 5, 7),
+    (["src SWEEP 600", "src *OPC?", "src *RST"], "[2]", 2, 3),
+    (["src SWEEP 600", "src *RST", "src *WAI", "src *IDN?", "src *WAI"], "[2,3]", 3, 4),
+  )
+
+  with_server(() => {
+    ann = sign_up("ann")
+    refusal = queue_run(ann, upload(ann, lines), source, skip)
+    expect refusal.status() == 400 and refusal.text_at("error") == "bad_request"
+    expect refusal.text_at("field") == "skip"
+    expect refusal.text_at("message")
+      .starts_with("skip: without the wait at step {wait_at}, step {later} could reach its")
+    expect stored_rows("runs").is_empty() and stored_rows("steps").is_empty()
+  })
+}
+
+test "a wait can be skipped if it has nothing to wait for, or another takes its place" {
+  lines: List<Str> = each(
+    ["a SWEEP 1", "a *WAI", "a *WAI", "b *IDN?", "a FETCH?"],
+    ["a SWEEP 1", "a *RST", "a *WAI", "b *IDN?", "a MEAS?"],
+    ["b SWEEP 1", "a *IDN?", "a *WAI", "a MEAS?", "b *WAI"],
+    ["a *IDN?", "a SWEEP 1", "a *WAI", "b *IDN?", "a *OPC?", "a FETCH?"],
+  )
+
+  with_server(() => {
+    ann = sign_up("ann")
+    run = start_run(ann, lines, `{"a":1,"b":2}`, skip: "[3]")
+    wait(2s)
+    expect status_of(ann, run) == "passed" and results_of(ann, run)[2] == "skipped"
+  })
+}
