@@ -163,15 +163,16 @@ pub fn stop(edit state: State, key: Key, now: Moment, morning: Morning) -> Excha
   claim if is_sound(old state) and result is some(exchange) { not exchange.turn.was_sent }
   claim is_over(state, key)
 
-  // Any other step that gets a result is aborted, and by the engineer unless the run has a critical
-  // step.
+  // Any other step that gets a result is aborted, unless it was to be skipped and is. If it wasn't
+  // to be, the abort is the engineer's unless the run has a critical step.
   claim every at: StepKey {
-    is_step_of(result, key, at) or is_kept_or_aborted(old state, state, at)
+    is_step_of(result, key, at) or is_kept_or_unsent(old state, state, at)
   }
 
   claim every at: StepKey {
     is_step_of(result, key, at)
       or has_critical_step(old state, key)
+      or is_to_be_skipped(old state, at)
       or is_kept_or_aborted_by(old state, state, at, :engineer)
   }
 
@@ -195,7 +196,7 @@ pub fn stop(edit state: State, key: Key, now: Moment, morning: Morning) -> Excha
 
   // The run is still there after its last turn. The search is slow unless it's told so.
   prove (state.runs.row(key) is none) == ((old state).runs.row(key) is none)
-  end_if_critical_step_is_cut_off(edit state, key, now, morning)
+  end_if_nothing_is_left_to_send(edit state, key, now, morning)
 
   // And after that.
   prove (state.runs.row(key) is none) == ((old state).runs.row(key) is none)
@@ -231,23 +232,25 @@ fn catch_up(edit state: State, key: Key, now: Moment, morning: Morning) -> Excha
   advance(edit state, key, now, morning)
 }
 
-// Ends a run that has nothing left to send before a critical step whose instrument has timed out. A
-// worker that was on time would have done so at the timeout.
-fn end_if_critical_step_is_cut_off(edit state: State, key: Key, now: Moment, morning: Morning) {
+// Ends a run that has nothing left to send before a critical step whose instrument has timed out,
+// or that has only steps to skip. A worker that was on time would have done so already.
+fn end_if_nothing_is_left_to_send(edit state: State, key: Key, now: Moment, morning: Morning) {
   claim if can_abort(old state, key, :engineer, now) { can_abort(state, key, :engineer, now) }
-  claim every at: StepKey { is_kept_or_aborted(old state, state, at) }
-  claim has_critical_step(old state, key) or identical(state.steps, old state.steps)
+  claim every at: StepKey { is_kept_or_unsent(old state, state, at) }
+  claim has_critical_step(old state, key) or every at: StepKey {
+    is_to_be_skipped(old state, at) or state.steps.row(at) == (old state).steps.row(at)
+  }
 
   var current = state.runs.get(key) else return
   :running(controller) = current.phase else return
-  number = cut_off_critical_step(state, key, controller, current.step_count) else return
+  number = last_step_to_reach(state, key, controller, current.step_count) else return
 
   proof history.goes_on_from(state, key, controller)
-  prove if is_sound(state) {
-    history.may_abort(state, key, controller.next_step, number, :earlier_timeout)
+  for index in controller.next_step..number {
+    row = state.steps.get((key.0, key.1, index)) else panic("a run has all of its steps")
+    record(edit state, key, index, controller.unsent_result(row.address))
   }
 
-  abort_unsent(edit state, key, controller.next_step, number, :earlier_timeout)
   prove if is_sound(old state) {
     history.may_abort(state, key, number, current.step_count, :critical_step(number))
   }
@@ -258,24 +261,20 @@ fn end_if_critical_step_is_cut_off(edit state: State, key: Key, now: Moment, mor
   proof history.stays_sound(old state, state, key)
 }
 
-// The number of the next critical step, if it and the steps that are left before it are all for
-// instruments that have timed out.
-fn cut_off_critical_step(state: State, key: Key, controller: Controller, step_count: Size) -> Int? {
-  claim if result is some(number) {
-    controller.next_step < number <= step_count and every i in controller.next_step..number {
-      state.steps.row((key.0, key.1, i)) is some(row)
-        and controller.phase_of(row.address) is :dropped
-        and row.step.critical == (i + 1 == number)
-    }
-  }
-
+// The number of the step at which the run will end, if it gets there without sending anything. That
+// is the next critical step on an instrument that has timed out, or else the run's last step if
+// all that are left are to be skipped.
+fn last_step_to_reach(state: State, key: Key, controller: Controller, step_count: Size) -> Int? {
+  var skips_all = true
   for index in controller.next_step..step_count {
     row = state.steps.get((key.0, key.1, index)) else panic("a run has all of its steps")
-    if not controller.has_dropped(row.address) { return none }
-    if row.step.critical { return index + 1 }
+    is_cut_off = controller.has_dropped(row.address)
+    if not is_cut_off and not row.skip { return none }
+    if is_cut_off and row.step.critical { return index + 1 }
+    if not row.skip { skips_all = false }
   }
 
-  none
+  if skips_all { step_count } else { none }
 }
 
 // Ends a run at once, and aborts every step that hasn't ended. Does nothing if the run had ended.
@@ -344,6 +343,14 @@ spec fn is_kept_or_aborted(before: State, after: State, at: StepKey) -> Bool {
   (was, now) = (before.steps.row(at)?.result, after.steps.row(at)?.result)
   now == was or (was is none and now?.outcome is some(:aborted(_)))
 }
+
+spec fn is_kept_or_unsent(before: State, after: State, at: StepKey) -> Bool {
+  (was, now) = (before.steps.row(at)?.result, after.steps.row(at)?.result)
+  is_kept_or_aborted(before, after, at)
+    or (is_to_be_skipped(before, at) and was is none and now?.outcome is some(:skipped))
+}
+
+spec fn is_to_be_skipped(state: State, at: StepKey) -> Bool { state.steps.row(at)?.skip == true }
 
 spec fn is_kept_or_aborted_by(before: State, after: State, at: StepKey, cause: AbortCause) -> Bool {
   (was, now) = (before.steps.row(at)?.result, after.steps.row(at)?.result)

@@ -1,4 +1,6 @@
-import server/scenarios { checkpoint, kill, start, stored_rows, wait }
+import server/scenarios {
+  TestClient, becomes_true, checkpoint, kill, move_clock, start, stored_rows, wait,
+}
 import ./scenes {
   queue_run, reported_results, results_of, sign_up, start_run, status_of, upload, with_server,
 }
@@ -19,7 +21,7 @@ const usual: List<Str> = [
 
 const source = `{"src":1}`
 
-fn report_lines(engineer: scenarios.TestClient, run: Str) -> List<Text> {
+fn report_lines(engineer: TestClient, run: Str) -> List<Text> {
   engineer.get("{run}/report").body.lines().map(line => "{line}")
 }
 
@@ -165,7 +167,7 @@ test "whatever fails, a step that I skip is never sent" {
     kill()
     start([])
     simulate(() => wait(2s))
-    expect scenarios.becomes_true(30m, () => status_of(ann, run) == "passed")
+    expect becomes_true(30m, () => status_of(ann, run) == "passed")
 
     expect reported_results(ann, run)[2..] == ["SKIPPED", "passed", "passed, reply 2.000"]
     expect not since.was_logged("step=3")
@@ -242,5 +244,44 @@ test "a wait can be skipped if it has nothing to wait for, or another takes its 
     run = start_run(ann, lines, `{"a":1,"b":2}`, skip: "[3]")
     wait(2s)
     expect status_of(ann, run) == "passed" and results_of(ann, run)[2] == "skipped"
+  })
+}
+
+test "a late abort leaves the verdict alone if all that the run had left was to be skipped" {
+  (cut_off, by_engineer) = ("ABORTED after a timeout on this instrument", "ABORTED by the engineer")
+  (timeout, skip, delay, verdict, results): (Int, Str, Duration, Str, List<Text>) = each(
+    (3_000, "[3,4]", 1h, "passed", ["passed", "SKIPPED", "SKIPPED"]),
+    (600, "[3,4]", 1h, "timed_out", ["TIMED OUT", cut_off, "SKIPPED"]),
+    (3_000, "[3,4]", 1m, "aborted", [by_engineer, by_engineer, by_engineer]),
+    (3_000, "[3]", 1h, "aborted", ["passed", by_engineer, by_engineer]),
+    (600, "[4]", 1h, "aborted", ["TIMED OUT", by_engineer, by_engineer]),
+  )
+
+  with_server(() => {
+    ann = sign_up("ann")
+    lines: List<Str> = ["a SWEEP 3000", "a *WAI within {timeout}", "a *IDN?", "b *IDN?"]
+    run = start_run(ann, lines, `{"a":1,"b":2}`, skip)
+    wait(1s)
+    since = checkpoint()
+    move_clock(delay)
+    expect ann.post("{run}/abort", "").text_at("status") == verdict
+    wait(2m)
+    expect reported_results(ann, run)[1..] == results
+    expect not since.was_logged("command text=")
+  })
+}
+
+test "nor does a skipped step let a late abort hide that a critical step was cut off" {
+  with_server(() => {
+    ann = sign_up("ann")
+    lines: List<Str> = [
+      "a SWEEP 3000", "a *WAI within 600", "b *RST", "a MEAS? critical", "b *IDN?",
+    ]
+    run = start_run(ann, lines, `{"a":1,"b":2}`, skip: each("[3]", "[3,5]", "[3,4,5]"))
+    wait(1s)
+    move_clock(1h)
+    expect ann.post("{run}/abort", "").text_at("status") == "timed_out"
+    expect reported_results(ann, run)[2..]
+      == ["SKIPPED", "ABORTED after a timeout on this instrument", "ABORTED after critical step 4"]
   })
 }
