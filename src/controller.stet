@@ -151,6 +151,16 @@ pub fn Controller.advance(edit self, step: Step, address: Address, now: Moment) 
 pub fn Controller.skip(edit self, address: Address, now: Moment) -> Turn {
   claim not result.was_sent and identical(@channels, old @channels)
 
+  // What's saved of this turn fits what was saved of the steps before it.
+  claim every done: List<RunStep> {
+    every step: Step {
+      row = RunStep { step, address, skip: true }
+      if history.is_after(old self, done, row) {
+        history.is_sound_turn(self, done, row, result.ended)
+      }
+    }
+  }
+
   @clock = max(@clock, now)
   @next_step += 1
   Turn { ended: @unsent_result(address) }

@@ -139,7 +139,7 @@ pub spec fn is_verdict_on(steps: [RunStep], verdict: Verdict) -> Bool {
   }
 
   timed_out = any row in steps { row.result?.outcome is some(:timed_out) }
-  all_passed = every row in steps { row.result?.outcome is some(:passed(_)) }
+  all_passed = every row in steps { row.result?.outcome is some(:passed(_) | :skipped) }
   (verdict is :aborted) == was_aborted
     and (verdict is :timed_out) == (timed_out and not was_aborted)
     and (verdict is :passed) == all_passed
@@ -155,10 +155,13 @@ spec fn all_are_lawful(steps: [RunStep]) -> Bool {
 spec fn is_lawful(earlier: [RunStep], row: RunStep) -> Bool {
   opaque
   result = row.result else return false
-  timing = result.timing
-    else return result.outcome is :aborted(cause) and may_go_unsent(earlier, row.address, cause)
+  timing = result.timing else return match result.outcome {
+    :aborted(cause) => may_go_unsent(earlier, row.address, cause)
+    :skipped => row.skip and goes_on(earlier) and not is_cut_off(earlier, row.address)
+    else => false
+  }
 
-  if not goes_on(earlier) { return false }
+  if row.skip or result.outcome is :skipped or not goes_on(earlier) { return false }
   if is_cut_off(earlier, row.address) or not ended_by(earlier, timing.sent_at) { return false }
   if timing.ended_at < timing.sent_at { return false }
 
@@ -259,9 +262,13 @@ spec fn operation_end(row: RunStep) -> Moment? {
   }
 }
 
-// Whether the controller is as these steps left it, and has sent nothing since but `next`.
+// Whether the controller is as these steps left it, and has sent nothing since but `next`. It
+// hasn't sent even that, if it's to be skipped.
 pub spec fn is_after(controller: Controller, done: [RunStep], next: RunStep) -> Bool {
-  goes_on(done) and controller.is_at(next.step, next.address) and is_left_by(controller, done)
+  goes_on(done)
+    and controller.is_at(next.step, next.address)
+    and (not next.skip or controller.is_between_steps())
+    and is_left_by(controller, done)
 }
 
 // Whether the controller's instruments are as these steps left them.

@@ -8,10 +8,42 @@ pub proof fn nothing_overtakes_a_wait(steps: [RunStep], starter: Size, wait: Siz
   require all_are_lawful(steps) and starter < wait < later < steps.size
   require have_ended(steps[..later], later)
   require has_no_reset_between(steps, starter, wait) and is_a_wait(steps[wait].step.command)
-  require steps[later].address == steps[wait].address
+  require steps[later].address == steps[wait].address and not steps[wait].skip
   claim if operation_end(steps[starter]) is some(ends)
       and steps[later].result?.timing is some(timing) {
     timing.sent_at >= ends
+  }
+}
+
+// Nor does skipping the wait let anything but another wait be sent sooner.
+pub proof fn skipping_a_wait_hurries_nothing(
+  steps: [RunStep],
+  starter: Size,
+  wait: Size,
+  later: Size,
+) {
+  require all_are_lawful(steps)
+    and skips_no_needed_wait(steps)
+    and starter < wait < later < steps.size
+  require have_ended(steps[..later], later)
+  require has_no_reset_between(steps, starter, wait) and is_a_wait(steps[wait].step.command)
+  require steps[later].address == steps[wait].address and steps[wait].skip
+  claim if operation_end(steps[starter]) is some(ends)
+      and steps[later].result?.timing is some(timing)
+      and not is_a_wait(steps[later].step.command) {
+    timing.sent_at >= ends
+  }
+
+  if operation_end(steps[starter]) is some(ends)
+      and steps[later].result?.timing is some(timing)
+      and not is_a_wait(steps[later].step.command) {
+    prove not steps[starter].skip and not steps[later].skip
+    another_wait_comes_first(steps, starter, wait, later + 1)
+    prove every other in starter + 1..later {
+      if is_kept_wait_for(steps, starter, other) { timing.sent_at >= ends }
+    } by {
+      nothing_overtakes_a_wait(steps, starter, other, later)
+    }
   }
 }
 
@@ -31,7 +63,7 @@ pub proof fn no_early_completion(steps: [RunStep], starter: Size, query: Size) {
 // else one of its own steps reset the instrument.
 pub proof fn no_pass_with_work_left(run: Run, steps: [RunStep], starter: Size) {
   require is_sound_run(run, steps) and waits_for_all(steps) and starter < steps.size
-  require run.ending()?.verdict == :passed
+  require run.ending()?.verdict == :passed and not steps[starter].skip
   claim if steps[starter].step.command is :settle(_, time) | :sweep(time) {
     steps[starter].result?.timing is some(started) and any i, row in steps {
       i > starter
@@ -106,20 +138,25 @@ pub proof fn no_false_alarm(steps: [RunStep], index: Size) {
 
 // Once a critical step has ended without passing, no later step is sent to any instrument.
 pub proof fn nothing_follows_a_critical_step(steps: [RunStep], critical: Size, later: Size) {
-  require all_are_lawful(steps) and critical < later < steps.size
+  require all_are_lawful(steps) and skips_no_guard(steps) and critical < later < steps.size
   require steps[critical].step.critical
     and steps[critical].result is some(first)
     and first.outcome is not :passed(_)
   claim if steps[later].result is some(ended) {
-    ended.outcome is :aborted(_) and ended.timing is none
+    ended.timing is none
+      and (ended.outcome is :aborted(_)
+        or (ended.outcome is :skipped and steps[critical].result?.outcome is some(:skipped)))
   }
 }
 
 // Nor is its run left running, where a command could be out or a restart could take it up again.
+// If it was skipped, the run only has steps to skip.
 pub proof fn no_run_outlasts_a_critical_step(run: Run, steps: [RunStep], critical: Size) {
-  require is_sound_run(run, steps) and critical < steps.size and steps[critical].step.critical
+  require is_sound_run(run, steps) and skips_no_guard(steps)
+  require critical < steps.size and steps[critical].step.critical
   claim if steps[critical].result is some(ended) and ended.outcome is not :passed(_) {
     run.phase is :ended(_)
+      or (ended.outcome is :skipped and every i in critical..steps.size { steps[i].skip })
   }
 }
 
@@ -132,22 +169,39 @@ pub proof fn no_hidden_critical_step(run: Run, steps: [RunStep], critical: Size)
   }
 }
 
-// No step is thrown away for one that passed, or that wasn't critical.
+// No step is thrown away for one that passed, was skipped, or wasn't critical.
 pub proof fn no_needless_stop(steps: [RunStep], index: Size) {
   require all_are_lawful(steps) and index < steps.size
   claim if steps[index].result?.outcome is some(:aborted(:critical_step(number))) {
     1 <= number <= index
       and steps[number - 1].step.critical
       and steps[number - 1].result is some(ended)
-      and ended.outcome is not :passed(_)
+      and ended.outcome is not :passed(_) | :skipped
   }
 }
 
-// Whether two steps are for one instrument, and no step between them resets it.
+// A step that its engineer asked to skip has no times, and is never anything but skipped or
+// aborted.
+pub proof fn no_skipped_step_is_sent(steps: [RunStep], index: Size) {
+  require all_are_lawful(steps) and index < steps.size and steps[index].skip
+  claim if steps[index].result is some(ended) {
+    ended.timing is none and ended.outcome is :skipped | :aborted(_)
+  }
+}
+
+// No other step is skipped, so a run that passed has passed each of the others.
+pub proof fn no_other_step_is_skipped(run: Run, steps: [RunStep], index: Size) {
+  require is_sound_run(run, steps) and index < steps.size and not steps[index].skip
+  claim steps[index].result?.outcome is not some(:skipped)
+  claim if run.ending()?.verdict == :passed { steps[index].result?.outcome is some(:passed(_)) }
+}
+
+// Whether two steps are for one instrument, and no step between them resets it. One that's
+// skipped doesn't.
 spec fn has_no_reset_between(steps: [RunStep], first: Size, last: Size) -> Bool {
   first < last < steps.size
     and steps[first].address == steps[last].address
     and every i in first..last {
-      steps[i].address != steps[last].address or steps[i].step.command is not :reset
+      not is_kept_on(steps[i], steps[last].address) or steps[i].step.command is not :reset
     }
 }

@@ -164,3 +164,91 @@ pub proof fn more_are_aborted(
     prove every i in first..end { may_go_unsent(now[..i], now[i].address, cause) }
   }
 }
+
+// Whether the run's steps from the controller's next up to `end` had no results, and were given
+// those of steps that aren't sent, and no other step changed.
+pub spec fn has_gone_past(
+  before: State,
+  after: State,
+  key: Key,
+  controller: Controller,
+  end: Int,
+) -> Bool {
+  every at: StepKey {
+    if (at.0, at.1) == key and controller.next_step <= at.2 < end {
+      before.steps.row(at) is some(row)
+        and row.result is none
+        and after.steps.row(at) == RunStep { ..row, result: controller.unsent_result(row.address) }
+    } else {
+      identical(after.steps.row(at), before.steps.row(at))
+    }
+  }
+}
+
+// Whether the run has got as far as its controller, and would send nothing from there to `end`, nor
+// stop sooner.
+pub spec fn may_go_past(state: State, key: Key, controller: Controller, end: Int) -> Bool {
+  (steps, first) = (steps_in(state, key), controller.next_step)
+  first < end <= steps.size and is_as_far_as(state, key, controller) and every i in first..end {
+    if controller.phase_of(steps[i].address) is :dropped {
+      not steps[i].step.critical or i + 1 == end
+    } else {
+      steps[i].skip
+    }
+  }
+}
+
+pub proof fn more_are_gone_past(
+  before: State,
+  after: State,
+  key: Key,
+  controller: Controller,
+  end: Int,
+) {
+  require identical(after.runs, before.runs) and has_gone_past(before, after, key, controller, end)
+  claim if may_go_past(before, key, controller, end) { is_lawful_until(after, key, end) }
+
+  if may_go_past(before, key, controller, end) {
+    (was, now, first) = (steps_in(before, key), steps_in(after, key), controller.next_step)
+    prove now[..first] == was[..first]
+    prove every i in first..end { goes_on(now[..i]) }
+    prove every i in first..end {
+      is_cut_off(now[..i], now[i].address) == (controller.phase_of(now[i].address) is :dropped)
+    }
+
+    prove every i in first..end { is_lawful(now[..i], now[i]) }
+  }
+}
+
+// After a skipped wait for an operation, its instrument gets nothing until another wait covers it.
+proof fn another_wait_comes_first(steps: [RunStep], starter: Size, wait: Size, end: Size) {
+  require skips_no_needed_wait(steps) and starter < wait < end <= steps.size
+  require steps[starter].step.command is :settle(_, _) | :sweep(_) and not steps[starter].skip
+  require has_no_reset_between(steps, starter, wait)
+  require is_a_wait(steps[wait].step.command) and steps[wait].skip
+  decreases end
+  claim is_waited_for(steps, starter, end)
+    or every i in wait..end { not is_kept_on(steps[i], steps[wait].address) }
+
+  (last, address) = (end - 1, steps[wait].address)
+  if last > wait {
+    another_wait_comes_first(steps, starter, wait, last)
+    if not is_waited_for(steps, starter, last) and is_kept_on(steps[last], address) {
+      prove every i in starter + 1..wait { not is_kept_wait_for(steps, starter, i) }
+      prove may_be_busy(steps, address, wait)
+      prove is_owed_a_wait(steps, address, last)
+      prove not overtakes_a_skipped_wait(steps, last)
+      prove is_kept_wait_for(steps, starter, last)
+    }
+  }
+}
+
+spec fn is_waited_for(steps: [RunStep], starter: Size, end: Size) -> Bool {
+  any i in starter + 1..end { is_kept_wait_for(steps, starter, i) }
+}
+
+spec fn is_kept_wait_for(steps: [RunStep], starter: Size, wait: Size) -> Bool {
+  has_no_reset_between(steps, starter, wait)
+    and is_a_wait(steps[wait].step.command)
+    and not steps[wait].skip
+}

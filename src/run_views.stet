@@ -78,6 +78,13 @@ pub fn detail(id: Str, run: Run, steps: [RunStep]) -> RunView {
       }
   }
 
+  // `skip` has just the steps that are to be skipped, and a step is shown as skipped only if it
+  // was.
+  claim every i, row in steps { (result.skip else []).has(i + 1) == row.skip }
+  claim result.steps is some(shown) and shown.size == steps.size and every i, view in shown {
+    (view.result == "skipped") == (steps[i].result?.outcome is some(:skipped))
+  }
+
   skip = List.filled_by(steps.size, i => i + 1).filter(number => steps[number - 1].skip)
   RunView {
     ..summary(id, run),

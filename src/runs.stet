@@ -110,7 +110,7 @@ pub fn advance(edit state: State, key: Key, now: Moment, morning: Morning) -> Ex
   // The controller's claim is about lists that code could hold, and the search is slow without
   // this.
   prove if is_sound(state) { done.size <= sequence.max_steps }
-  spec next = RunStep { step: row.step, address: row.address }
+  spec next = RunStep { ..row, result: none }
 
   // The controller is as the saved steps left it.
   prove if is_sound(state) { history.is_after(controller, done, next) }
@@ -246,11 +246,7 @@ fn end_if_nothing_is_left_to_send(edit state: State, key: Key, now: Moment, morn
   number = last_step_to_reach(state, key, controller, current.step_count) else return
 
   proof history.goes_on_from(state, key, controller)
-  for index in controller.next_step..number {
-    row = state.steps.get((key.0, key.1, index)) else panic("a run has all of its steps")
-    record(edit state, key, index, controller.unsent_result(row.address))
-  }
-
+  go_past_unsent(edit state, key, controller, number)
   prove if is_sound(old state) {
     history.may_abort(state, key, number, current.step_count, :critical_step(number))
   }
@@ -265,8 +261,33 @@ fn end_if_nothing_is_left_to_send(edit state: State, key: Key, now: Moment, morn
 // is the next critical step on an instrument that has timed out, or else the run's last step if
 // all that are left are to be skipped.
 fn last_step_to_reach(state: State, key: Key, controller: Controller, step_count: Size) -> Int? {
+  claim if result is some(number) {
+    number <= step_count
+      and (controller.next_step < number or step_count <= controller.next_step)
+      and every i in controller.next_step..number {
+        state.steps.row((key.0, key.1, i)) is some(row) and {
+          is_cut_off = controller.phase_of(row.address) is :dropped
+          (is_cut_off or row.skip)
+            and if i + 1 < number {
+              not (is_cut_off and row.step.critical)
+            } else {
+              (is_cut_off and row.step.critical) or number == step_count
+            }
+        }
+      }
+  }
+
+  claim if result is not none and not has_critical_step(state, key) {
+    result == step_count
+      and every i in controller.next_step..step_count { is_to_be_skipped(state, (key.0, key.1, i)) }
+  }
+
   var skips_all = true
   for index in controller.next_step..step_count {
+    invariant if skips_all {
+      every i in controller.next_step..index { is_to_be_skipped(state, (key.0, key.1, i)) }
+    }
+
     row = state.steps.get((key.0, key.1, index)) else panic("a run has all of its steps")
     is_cut_off = controller.has_dropped(row.address)
     if not is_cut_off and not row.skip { return none }
@@ -275,6 +296,24 @@ fn last_step_to_reach(state: State, key: Key, controller: Controller, step_count
   }
 
   if skips_all { step_count } else { none }
+}
+
+// Gives their results to the steps from the controller's next up to `end`, none of which is sent.
+fn go_past_unsent(edit state: State, key: Key, controller: Controller, end: Int) {
+  claim history.has_gone_past(old state, state, key, controller, end)
+  claim if history.may_go_past(old state, key, controller, end) {
+    history.is_lawful_until(state, key, end)
+  }
+
+  for index in controller.next_step..end {
+    invariant history.has_gone_past(old state, state, key, controller, index)
+      and identical(state.runs, old state.runs)
+
+    row = state.steps.get((key.0, key.1, index)) else panic("a run has all of its steps")
+    record(edit state, key, index, controller.unsent_result(row.address))
+  }
+
+  proof history.more_are_gone_past(old state, state, key, controller, end)
 }
 
 // Ends a run at once, and aborts every step that hasn't ended. Does nothing if the run had ended.
