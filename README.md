@@ -37,8 +37,8 @@ Join with the CODE that's mailed to you, which gives you a TOKEN. Then upload a 
 | `POST /join-code`, `/join`, `/login`, `/logout` | Accounts. `/login` takes `email` and `password` |
 | `POST /sequences`, `GET /sequences`, `GET` or `DELETE /sequences/:id` | Your sequences |
 | `GET /instruments` | The rack's addresses, 1 to 30, and how busy each is |
-| `POST /runs`, `GET /runs` | Queues a run, or lists yours |
-| `GET /runs/:id` | Its status, its email's status, and each step's command, limits, reply and times |
+| `POST /runs`, `GET /runs` | Queues a run, which may skip some steps, or lists yours |
+| `GET /runs/:id` | Its status, its email's status, what it skips, and each step's command, limits, reply and times |
 | `GET /runs/:id/report` | The email's text, as soon as the run has ended |
 | `POST /runs/:id/abort` | Ends it now, and returns it with its status. It's still reported |
 | `DELETE /runs/:id` | Removes it, once its email has gone or been given up |
@@ -77,42 +77,66 @@ Any step may have `"critical": true`. If it fails, times out, or is aborted afte
 
 If any step failed or timed out, the report's heading says which, as in "Look at steps: 5, 6".
 
+## Skipping steps
+
+To leave some steps out of one run, give their numbers, counted from 1, as `skip`. Order and repeats don't matter. This runs a longer sequence without the settle, the wait and the measurement that are its steps 4 to 6:
+
+    curl 127.0.0.1:8080/runs -H 'Authorization: Bearer TOKEN' --json '{"sequence_id": "SEQUENCE", "instruments": {"source": 5}, "skip": [4, 5, 6]}'
+
+Every step keeps its number. A skipped step isn't sent or logged, has the result `skipped`, and doesn't count against the run. One that would have been aborted unsent anyway is aborted. `GET /runs/:id` shows `skip`, and the report has lines such as these:
+
+    Totals: 6 passed, 0 failed, 0 timed out, 0 aborted, 3 skipped
+    Step 4 | source | SETTLE 40,600 | SKIPPED | not sent
+
+Every role still needs its instrument, and skipped steps count toward your quota. The run gets 400, with a message that says why, and isn't queued, if `skip`:
+
+| Does this | Error |
+|-|-|
+| Isn't a list of the sequence's step numbers, or leaves no step | `bad_request` |
+| Has a critical step, but not every step after it | `bad_request` |
+| Leaves in a settle or a sweep, but no later `*WAI`, `*OPC?` or `*RST` on its role | `no_wait` |
+| Has a wait for a settle or a sweep that's left in, unless the next step that's left on that role is a wait too | `bad_request` |
+
 ## What's proved, and what's tested
 
 Proved of every saved run, whichever route or job changes it (src/history.stet and src/state.stet):
 - A step is sent only after the one before it has ended. A wait passes only once each operation that the run started on that instrument has had its full time, or been stopped by `*RST`. So nothing after the wait reaches the instrument sooner.
 - `*OPC?` replies only at such a time, and the reply is 1.
+- A step that's marked to be skipped is never sent, and has no times and no result but `skipped` or aborted. No other step is ever `skipped`, and no mark changes once its run is queued.
+- A run is queued only if each wait that it skips has nothing to wait for, or is followed on its instrument by another wait before anything else. So nothing but a wait reaches the instrument before the operations that a skipped wait was for have had their full time.
 - A step times out just when its instrument isn't done within that step's own timeout, unless its engineer aborts the run before that deadline, or the server does after a fault. Every later step on that instrument is then aborted without being sent.
 - An engineer's abort cuts short only a step that has neither finished nor timed out, however late the server is in looking.
 - A step with limits passes only if it has a reply whose every number is within them, and is out of limits only if one isn't. That those numbers are written to three places is checked on every such reading.
-- Once a critical step has ended without passing, its run has ended too, and no later step is sent to any instrument. If it failed, timed out or was aborted after a timeout, the verdict is `failed` or `timed_out`, and every later step is aborted in its name. No step is aborted in the name of one that passed, or that isn't critical.
+- Once a critical step has ended without passing, no later step is sent to any instrument. Its run has ended too, unless it was skipped, as all of the later steps then have to be. If it failed, timed out or was aborted after a timeout, the verdict is `failed` or `timed_out`, and every later step is aborted in its name. No step is aborted in the name of one that passed, was skipped or isn't critical.
 - No step is added to a run, rewritten, or removed without the run, and each is for one of the run's own instruments. A run that has ended has a result for every step.
-- A run's verdict is the one that its saved steps call for, and is "passed" only if every one of them passed. A saved result or verdict never changes.
-- A run is queued only if each of its settles and sweeps has a later wait or `*RST` on its instrument. If such a run passes, each of those operations had its full time, or was stopped by the run's own `*RST`. Runs that an older build queued may lack the wait.
+- A run's verdict is the one that its saved steps call for, and is "passed" only if every one of them passed or was skipped. A saved result or verdict never changes.
+- A run is queued only if each of its settles and sweeps has a later wait or `*RST` on its instrument, among the steps that it doesn't skip. If such a run passes, each of those operations had its full time, or was stopped by the run's own `*RST`. Runs that an older build queued may lack the wait.
 - Only a run's own engineer queues it, aborts it or deletes it, and no engineer changes another's run or sequence. The server itself may advance any run, or abort it after a fault.
 - A report is marked for sending at most once, after its run has ended and not before it's due. The run can't be deleted until the report has gone or been given up.
 
 Proved of the functions that do the work:
-- The check for `no_wait` refuses a sequence just when it has a settle or a sweep with no later `*WAI`, `*OPC?` or `*RST` on its role, and it finds the first such step.
-- A run is queued with its sequence's steps, in order, and an instrument is given each step's own command.
-- An abort ends the run, sends no further command and keeps the results so far. Apart from the step that had been sent, it gives none any result but aborted.
-- The API shows each of a run's steps with its own limits and reply. One that's out of limits is shown as `failed`, with the error "out of limits".
-- A report ends with a line for each saved step, in order. Each has its step's number, role and command, and then says "passed", "FAILED", "TIMED OUT" or "ABORTED", as that step's result is. The subject begins "Run passed" only if the run did, and the API gives that status only to a run or a step that did.
+- The check for `no_wait` refuses a sequence just when it has a settle or a sweep with no later `*WAI`, `*OPC?` or `*RST` on its role, and it finds the first such step. For a run, it leaves out the steps that are skipped.
+- Each of the three other checks on `skip` refuses just what its line in the table above says, given a list of whole numbers.
+- A run is queued with its sequence's steps, in order, and just those whose numbers it was given are marked to be skipped. An instrument is given each step's own command.
+- An abort ends the run, sends no further command and keeps the results so far. Apart from the step that had been sent, it gives none any result but aborted, or `skipped` if it was to be.
+- The API shows each of a run's steps with its own limits and reply. One that's out of limits is shown as `failed`, with the error "out of limits". A step's number is in `skip` just if it's marked, and it's shown as `skipped` just if it was.
+- A report ends with a line for each saved step, in order. Each has its step's number, role and command, and then says "passed", "FAILED", "TIMED OUT", "ABORTED" or "SKIPPED", as that step's result is. The subject begins "Run passed" only if the run did, and the API gives that status only to a run or a step that did.
 - Marking a report for sending adds one job. Each try of that job hands the mailer at most one mail, with that run's report, and it's saved as sent just when the mailer says that the relay took it.
 - What you're shown of one sequence, run or report, or the refusal that you get, doesn't depend on anyone else's data. This trusts each route to pass on who is signed in.
 
 Where the proofs stop:
 - They take the store's word for what it saves, and are about the simulated instruments and the times that are saved.
 - They don't say that a run gets anywhere, or that a turn never panics. A change that panics saves nothing.
-- The rules on waits, timeouts, limits, critical steps and verdicts are proved from an empty store onward. Nothing checks them on rows that an older build saved.
+- The rules on waits, timeouts, limits, critical steps, skips and verdicts are proved from an empty store onward. Nothing checks them on rows that an older build saved.
 
 Checked on every change: a run starts only on instruments that are free, two runs are never running on one instrument, and the quotas hold.
 
 Only tested:
 - That an upload gets the check for `no_wait`, that other refusals come before it, and what its message says.
 - That an upload with bad limits is refused, and that its limits and `critical` are saved and shown as they were sent.
-- That a late abort leaves the verdict alone when a timeout had already cut off a critical step that the server hadn't reached.
-- That data from before there were limits still opens, and reads as it did.
+- That a request's `skip` is the one that its run is given, that one which isn't a list of whole numbers is refused, what the refusals say, and that `skip` is shown in order. Also that a skipped step has nothing in the log.
+- That a late abort leaves the verdict alone when a timeout had already cut off a critical step that the server hadn't reached, or when all of the steps that are left are to be skipped.
+- That data from before there were limits, or skips, still opens, and reads as it did.
 - That the time when a report is due is in the morning, and that the email goes out then, to its engineer alone.
 - That it arrives once. It can come again, with the same Message-ID, if the relay's answer is lost with the connection or before the server has saved it (see NOTES.md). The simulated faults that can't do that leave exactly one.
 - The rest of the report: its heading, totals, steps to look at, replies, limits and times, and why it says a step was aborted.
