@@ -95,7 +95,7 @@ Every role still needs its instrument, and skipped steps count toward your quota
 | Isn't a list of the sequence's step numbers, or leaves no step | `bad_request` |
 | Has a critical step, but not every step after it | `bad_request` |
 | Leaves in a settle or a sweep, but no later `*WAI`, `*OPC?` or `*RST` on its role | `no_wait` |
-| Has a wait for a settle or a sweep that's left in, unless the next step that's left on that role is a wait too | `bad_request` |
+| Has a wait for a settle or a sweep that's left in, and the next step that's left on that role isn't a wait | `bad_request` |
 
 ## What's proved, and what's tested
 
