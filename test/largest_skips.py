@@ -71,5 +71,11 @@ try:
     time.sleep(5)
     assert call("POST", f"/runs/{run}/abort")["status"] == "passed"
     assert totals_of(run) == "Totals: 2 passed, 0 failed, 0 timed out, 0 aborted, 9998 skipped"
+
+    # Skipped steps count toward the quota, which has room for 25 such runs.
+    for _ in range(25 - 3):
+        start_run(queries, range(1, STEPS))
+    status, said = refusal_of(queries, range(1, STEPS))
+    assert status == 409 and "250,000 steps" in said["message"], said
 finally:
     server.kill()
