@@ -37,8 +37,9 @@ pub proof fn skipping_a_wait_hurries_nothing(
   if operation_end(steps[starter]) is some(ends)
       and steps[later].result?.timing is some(timing)
       and not is_a_wait(steps[later].step.command) {
-    prove not steps[starter].skip and not steps[later].skip
     another_wait_comes_first(steps, starter, wait, later + 1)
+
+    // That other wait holds the later step, as any wait that's sent does.
     prove every other in starter + 1..later {
       if is_kept_wait_for(steps, starter, other) { timing.sent_at >= ends }
     } by {

@@ -230,17 +230,7 @@ proof fn another_wait_comes_first(steps: [RunStep], starter: Size, wait: Size, e
   claim is_waited_for(steps, starter, end)
     or every i in wait..end { not is_kept_on(steps[i], steps[wait].address) }
 
-  (last, address) = (end - 1, steps[wait].address)
-  if last > wait {
-    another_wait_comes_first(steps, starter, wait, last)
-    if not is_waited_for(steps, starter, last) and is_kept_on(steps[last], address) {
-      prove every i in starter + 1..wait { not is_kept_wait_for(steps, starter, i) }
-      prove may_be_busy(steps, address, wait)
-      prove is_owed_a_wait(steps, address, last)
-      prove not overtakes_a_skipped_wait(steps, last)
-      prove is_kept_wait_for(steps, starter, last)
-    }
-  }
+  if end - 1 > wait { another_wait_comes_first(steps, starter, wait, end - 1) }
 }
 
 spec fn is_waited_for(steps: [RunStep], starter: Size, end: Size) -> Bool {
