@@ -93,55 +93,86 @@ Every role still needs its instrument, and skipped steps count toward your quota
 | Does this | Error |
 |-|-|
 | Isn't a list of the sequence's step numbers, or leaves no step | `bad_request` |
-| Has a critical step, but not every step after it | `bad_request` |
-| Leaves in a settle or a sweep, but no later `*WAI`, `*OPC?` or `*RST` on its role | `no_wait` |
-| Has a wait for a settle or a sweep that's left in, and the next step that's left on that role isn't a wait | `bad_request` |
+| Skips a critical step, but keeps a later step | `bad_request` |
+| Keeps a settle or a sweep, but no later `*WAI`, `*OPC?` or `*RST` on its role | `no_wait` |
+| Skips a wait that had a kept settle or sweep to wait for, and the next step kept on that role isn't another wait | `bad_request` |
 
 ## What's proved, and what's tested
 
-Proved of every saved run, whichever route or job changes it (src/history.stet and src/state.stet):
-- A step is sent only after the one before it has ended. A wait passes only once each operation that the run started on that instrument has had its full time, or been stopped by `*RST`. So nothing after the wait reaches the instrument sooner.
+Here a "wait" is a `*WAI` or an `*OPC?`, and an "operation" is a settle or a sweep.
+
+### Proved of every saved run
+
+These hold whichever route or job changes the run (src/history.stet and src/state.stet).
+
+Waits:
+- A step is sent only after the one before it has ended.
+- A wait passes only once each operation that the run started on that instrument has had its full time, or been stopped by `*RST`. Nothing after the wait reaches the instrument sooner.
 - `*OPC?` replies only at such a time, and the reply is 1.
-- A step that's marked to be skipped is never sent, and has no times and no result but `skipped` or aborted. No other step is ever `skipped`, and no mark changes once its run is queued.
-- A run is queued only if each wait that it skips has nothing to wait for, or is followed on its instrument by another wait before anything else. So nothing but a wait reaches the instrument before the operations that a skipped wait was for have had their full time.
-- A step times out just when its instrument isn't done within that step's own timeout, unless its engineer aborts the run before that deadline, or the server does after a fault. Every later step on that instrument is then aborted without being sent.
-- An engineer's abort cuts short only a step that has neither finished nor timed out, however late the server is in looking.
-- A step with limits passes only if it has a reply whose every number is within them, and is out of limits only if one isn't. That those numbers are written to three places is checked on every such reading.
-- Once a critical step has ended without passing, no later step is sent to any instrument. Its run has ended too, unless it was skipped, as all of the later steps then have to be. If it failed, timed out or was aborted after a timeout, the verdict is `failed` or `timed_out`, and every later step is aborted in its name. No step is aborted in the name of one that passed, was skipped or isn't critical.
-- No step is added to a run, rewritten, or removed without the run, and each is for one of the run's own instruments. A run that has ended has a result for every step.
-- A run's verdict is the one that its saved steps call for, and is "passed" only if every one of them passed or was skipped. A saved result or verdict never changes.
-- A run is queued only if each of its settles and sweeps has a later wait or `*RST` on its instrument, among the steps that it doesn't skip. If such a run passes, each of those operations had its full time, or was stopped by the run's own `*RST`. Runs that an older build queued may lack the wait.
-- Only a run's own engineer queues it, aborts it or deletes it, and no engineer changes another's run or sequence. The server itself may advance any run, or abort it after a fault.
-- A report is marked for sending at most once, after its run has ended and not before it's due. The run can't be deleted until the report has gone or been given up.
+- A run is queued only if each operation that it keeps has a later wait or `*RST` that it keeps too. If that run passes, each of those operations had its full time, or was stopped by the run's own `*RST`.
 
-Proved of the functions that do the work:
-- The check for `no_wait` refuses a sequence just when it has a settle or a sweep with no later `*WAI`, `*OPC?` or `*RST` on its role, and it finds the first such step. For a run, it leaves out the steps that are skipped.
-- Each of the three other checks on `skip` refuses just what its line in the table above says, given a list of whole numbers.
-- A run is queued with its sequence's steps, in order, and just those whose numbers it was given are marked to be skipped. An instrument is given each step's own command.
-- An abort ends the run, sends no further command and keeps the results so far. Apart from the step that had been sent, it gives none any result but aborted, or `skipped` if it was to be.
-- The API shows each of a run's steps with its own limits and reply. One that's out of limits is shown as `failed`, with the error "out of limits". A step's number is in `skip` just if it's marked, and it's shown as `skipped` just if it was.
-- A report ends with a line for each saved step, in order. Each has its step's number, role and command, and then says "passed", "FAILED", "TIMED OUT", "ABORTED" or "SKIPPED", as that step's result is. The subject begins "Run passed" only if the run did, and the API gives that status only to a run or a step that did.
-- Marking a report for sending adds one job. Each try of that job hands the mailer at most one mail, with that run's report, and it's saved as sent just when the mailer says that the relay took it.
-- What you're shown of one sequence, run or report, or the refusal that you get, doesn't depend on anyone else's data. This trusts each route to pass on who is signed in.
+Timeouts and aborts:
+- A step times out just when its instrument isn't done within the step's timeout, counted from when it's sent, unless the run is aborted first.
+- After a timeout, every later step on that instrument is aborted without being sent.
+- Your abort never hides that a step had finished or timed out, however late the server is in looking. An abort after a fault in the server may.
 
-Where the proofs stop:
+Limits and critical steps:
+- A step with limits passes only if it has a reply whose every number is within them. It's out of limits only if one isn't.
+- Once a critical step has ended without passing, no later step is sent to any instrument.
+- If a critical step fails, times out or is aborted after a timeout, its run ends there as `failed` or `timed_out`. Every later step is aborted in its name, and no step is aborted in the name of any other.
+
+Skipped steps:
+- A step that a run is to skip is never sent, has no times, and ends only as skipped or aborted.
+- No other step is skipped, and what a run is to skip never changes once it's queued.
+- Skipping a wait lets nothing but another wait reach the instrument before its operations have had their full time.
+
+Results and reports:
+- A run's steps are never added to or rewritten, and are removed only with the run. Each is for one of the run's own instruments.
+- A run that has ended has a result for every step, and the verdict that those results call for. It's `passed` only if every step passed or was skipped.
+- A saved result or verdict never changes.
+- A report is queued at most once, after its run has ended and not before it's due. The run can't be deleted until the report has gone or been given up.
+
+Other engineers:
+- Only you can queue, abort or delete your runs, and no other engineer can change your runs or sequences. The server itself may advance any run, or abort it after a fault.
+
+### Proved of the functions that do the work
+
+- The check for `no_wait` refuses just when an operation has no later wait or `*RST` on its role, and finds the first such step. For a run, skipped steps don't count.
+- Given a list of whole numbers, the other checks on `skip` refuse just what the table under "Skipping steps" says.
+- A run gets its sequence's steps in order, and is to skip just those whose numbers it was given. An instrument is sent each step's own command.
+- An abort ends the run, sends no further command and keeps the results so far. A step that hadn't been sent ends as aborted, or as skipped if it was to be.
+- `GET /runs/:id` shows each step's own limits and reply, and which steps the run is to skip. A step that's out of limits is shown as `failed`, with the error "out of limits".
+- The API shows a run or a step as `passed` only if it passed, and a step as `skipped` only if it was. A report's subject begins "Run passed" only if the run did.
+- A report ends with one line for each step, in order. The line has the step's number, role and command, and then its result: "passed", "FAILED", "TIMED OUT", "ABORTED" or "SKIPPED".
+- Each try at sending a report hands over at most one mail, which is that run's report. It's saved as sent just when the mail code says that the relay took it.
+- What you're shown of one sequence, run or report, or the refusal that you get, doesn't depend on anyone else's data.
+
+### Where the proofs stop
+
+- They start from what the server made of your request. Reading the request, and passing on what it asks for and who is signed in, is only tested.
 - They take the store's word for what it saves, and are about the simulated instruments and the times that are saved.
-- They don't say that a run gets anywhere, or that a turn never panics. A change that panics saves nothing.
-- The rules on waits, timeouts, limits, critical steps, skips and verdicts are proved from an empty store onward. Nothing checks them on rows that an older build saved.
+- They don't say that a run gets anywhere, or that the server never panics. A change that panics saves nothing.
+- The rules on waits, timeouts, limits, critical steps, skips and verdicts assume a data folder that this build started empty. Nothing checks that an older build's runs kept them, and if one didn't, the proof doesn't cover new runs in that folder either. A run that an older build queued may lack a wait.
 
-Checked on every change: a run starts only on instruments that are free, two runs are never running on one instrument, and the quotas hold.
+### Checked each time
 
-Only tested:
-- That an upload gets the check for `no_wait`, that other refusals come before it, and what its message says.
-- That an upload with bad limits is refused, and that its limits and `critical` are saved and shown as they were sent.
-- That a request's `skip` is the one that its run is given, that one which isn't a list of whole numbers is refused, what the refusals say, and that `skip` is shown in order. Also that a skipped step has nothing in the log.
-- That a late abort leaves the verdict alone when a timeout had already cut off a critical step that the server hadn't reached, or when all of the steps that are left are to be skipped.
+- On every change: a run starts only on instruments that are free, two runs are never running on one instrument, and the quotas hold.
+- On every reading that's judged against limits: its numbers are written to three places.
+
+### Only tested
+
+- That an upload's commands, timeouts, limits and `critical` are saved and shown as they were meant, and that bad ones are refused.
+- That an upload gets the check for `no_wait`, and that other refusals come before it.
+- That a run is given the `skip` that you sent, that one which isn't a list of whole numbers is refused, and that `skip` is shown in order.
+- What each refusal says.
+- The instruments' readings and errors, and that an error fails its step.
+- That a late abort leaves the verdict alone if only steps to skip were left, or if a timeout had already cut off a critical step.
 - That data from before there were limits, or skips, still opens, and reads as it did.
-- That the time when a report is due is in the morning, and that the email goes out then, to its engineer alone.
-- That it arrives once. It can come again, with the same Message-ID, if the relay's answer is lost with the connection or before the server has saved it (see NOTES.md). The simulated faults that can't do that leave exactly one.
+- That a report is due in the morning, and that the email goes out then, to its engineer alone.
+- That the email arrives once. It can come again, with the same Message-ID, if the relay's answer is lost with the connection or before the server has saved it (see NOTES.md).
 - The rest of the report: its heading, totals, steps to look at, replies, limits and times, and why it says a step was aborted.
 - That runs go on after a crash, a power failure or a full disk, and take their turns for workers and instruments.
-- That a run whose turn panics is aborted and reported, and frees its worker and instruments. If its worker is stopped anywhere else, the run is queued for another within a minute.
+- That a run is aborted and reported if the server panics over one of its steps, and frees its worker and instruments. If its worker is stopped anywhere else, the run is queued for another within a minute.
 - That no other reply, such as a list, tells you anything of another engineer's sequences and runs. `GET /instruments` and a run's wait in line do show how busy each instrument is.
-- That the log has each command and reply once, unless a turn is stopped between saving and logging (see NOTES.md).
-- Signing in, and the instruments' readings.
+- That the log has each command and reply once, and nothing for a skipped step. A crash can lose a line or two (see NOTES.md).
+- Signing in.
