@@ -285,3 +285,65 @@ test "nor does a skipped step let a late abort hide that a critical step was cut
       == ["SKIPPED", "ABORTED after a timeout on this instrument", "ABORTED after critical step 4"]
   })
 }
+
+const two_sweeps: List<Str> = [
+  "a SWEEP 0.1",
+  "a *WAI",
+  "a FETCH?",
+  "a SETTLE 9,0.1",
+  "a *WAI",
+  "a SWEEP 0.1",
+  "a *WAI",
+  "a FETCH? max 5",
+]
+
+test "a sweep can't be skipped if its fetch is kept, whatever lies between" {
+  (lines, skip, fetch, sweep): (List<Str>, Str, Int, Int) = each(
+    (two_sweeps, "[6,7]", 8, 6),
+    (two_sweeps, "[6]", 8, 6),
+    (two_sweeps, "[1,2]", 3, 1),
+    (two_sweeps, "[1,2,6,7]", 3, 1),
+    (["a SWEEP 0.1", "a *RST", "a FETCH?", "a FETCH?"], "[1,3]", 4, 1),
+    // This one has a settle that nothing waits for, too.
+    (["a SWEEP 0.1", "a *WAI", "a FETCH?", "a SETTLE 1,0.1", "a *WAI"], "[1,5]", 3, 1),
+  )
+
+  with_server(() => {
+    ann = sign_up("ann")
+    refusal = queue_run(ann, upload(ann, lines), `{"a":1}`, skip)
+    expect refusal.status() == 400 and refusal.text_at("error") == "bad_request"
+    expect refusal.text_at("field") == "skip"
+    expect refusal.text_at("message")
+      == "skip: step {fetch} fetches the data of the sweep at step {sweep}: "
+        + "leave that sweep in, or skip the fetch too"
+    expect ann.get("/runs").int_at("runs.size") == 0 and stored_rows("steps").is_empty()
+  })
+}
+
+test "a sweep can be skipped along with its fetch" {
+  (skip, verdict, totals, last) = each(
+    ("[6,7,8]", "passed", "5 passed, 0 failed", "SKIPPED"),
+    ("[1,2,3]", "failed", "4 passed, 1 failed", "FAILED, reply 9.000,9.000, at most 5.000"),
+  )
+
+  with_server(() => {
+    ann = sign_up("ann")
+    run = start_run(ann, two_sweeps, skip: skip)
+    wait(1s)
+    expect status_of(ann, run) == verdict and reported_results(ann, run)[7] == last
+    expect report_lines(ann, run).has("Totals: {totals}, 0 timed out, 0 aborted, 3 skipped")
+  })
+}
+
+test "a fetch doesn't need another role's sweep, and may have none" {
+  with_server(() => {
+    ann = sign_up("ann")
+    lines: List<Str> = ["a SWEEP 0.1", "b SWEEP 0.1", "a *WAI", "b *WAI", "a FETCH?"]
+    run = start_run(ann, lines, `{"a":1,"b":2}`, skip: "[2,4]")
+    sweepless = start_run(ann, ["a *IDN?", "a FETCH?"], skip: "[1]")
+    wait(1s)
+    expect status_of(ann, run) == "passed"
+    expect ann.get(run).text_at("steps.4.reply") == "0.000,0.000"
+    expect ann.get(sweepless).text_at("steps.1.error").starts_with("-230,")
+  })
+}
