@@ -25,7 +25,10 @@ pub spec fn new_runs_are_safe(before: State, after: State) -> Bool {
   every key: Key {
     if before.runs.row(key) is none and after.runs.row(key) is not none {
       steps = steps_in(after, key)
-      waits_for_all(steps) and skips_no_guard(steps) and skips_no_needed_wait(steps)
+      waits_for_all(steps)
+        and skips_no_guard(steps)
+        and skips_no_needed_wait(steps)
+        and skips_no_needed_sweep(steps)
     }
   }
 }
@@ -51,6 +54,27 @@ pub spec fn skips_no_guard(steps: [RunStep]) -> Bool {
     if row.skip and row.step.critical {
       every j in i..steps.size { steps[j].skip }
     }
+  }
+}
+
+pub spec fn skips_no_needed_sweep(steps: [RunStep]) -> Bool {
+  every fetch in 0..steps.size { not lacks_its_sweep(steps, fetch) }
+}
+
+// Whether the step is a fetch that's kept, and its sweep is to be skipped.
+pub spec fn lacks_its_sweep(steps: [RunStep], fetch: Size) -> Bool {
+  steps.get(fetch) is some(row)
+    and not row.skip
+    and row.step.command is :fetch
+    and any sweep in 0..fetch {
+      is_last_sweep(steps, sweep, row.address, fetch) and steps[sweep].skip
+    }
+}
+
+// Whether the step at `index` is the instrument's last sweep before `end`, skipped or not.
+pub spec fn is_last_sweep(steps: [RunStep], index: Int, address: Address, end: Int) -> Bool {
+  0 <= index < end <= steps.size and every i in index..end {
+    (steps[i].address == address and steps[i].step.command is :sweep(_)) == (i == index)
   }
 }
 

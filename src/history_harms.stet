@@ -197,6 +197,14 @@ pub proof fn no_other_step_is_skipped(run: Run, steps: [RunStep], index: Size) {
   claim if run.ending()?.verdict == :passed { steps[index].result?.outcome is some(:passed(_)) }
 }
 
+// A fetch reaches its instrument only if the sweep that it belongs to did.
+pub proof fn no_fetch_without_its_sweep(steps: [RunStep], sweep: Size, fetch: Size) {
+  require all_are_lawful(steps) and skips_no_needed_sweep(steps) and sweep < fetch < steps.size
+  require have_ended(steps[..fetch], fetch) and steps[fetch].step.command is :fetch
+  require is_last_sweep(steps, sweep, steps[fetch].address, fetch)
+  claim if steps[fetch].result?.timing is not none { steps[sweep].result?.timing is not none }
+}
+
 // Whether two steps are for one instrument, and no step between them resets it. One that's
 // skipped doesn't.
 spec fn has_no_reset_between(steps: [RunStep], first: Size, last: Size) -> Bool {
