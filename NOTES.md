@@ -22,6 +22,7 @@ The ticket on `skip` says that a run goes on past any step that I name. For some
 11. Once a critical step has ended without passing, no further command of its run reaches any instrument, even after a restart.
 12. A step that I asked to skip never reaches its instrument and is never reported as passed, even after a restart.
 13. Only the steps that I named are skipped, and only in that run.
+14. A run that I start never sends a `FETCH?` whose sweep I skipped. Runs that were queued before there was a refusal for that go on.
 
 ## Other rules
 
@@ -31,6 +32,7 @@ The ticket on `skip` says that a run goes on past any step that I name. For some
 - A run gets `no_wait` too if it keeps a settle or a sweep, and skips every later `*WAI`, `*OPC?` and `*RST` on its role.
 - If a run skips a wait that had a settle or a sweep to wait for, the next step that it keeps on that role has to be another wait. Otherwise it gets 400 `bad_request`, with the `field` `skip`. A `*RST` won't do, since it would stop the operation that the wait was to let finish.
 - A run may skip a critical step only if it skips every later step too. Otherwise it gets 400 `bad_request`, with the `field` `skip`.
+- The refusal of a `FETCH?` whose sweep is skipped names the first such fetch. It comes after the refusal of a skipped critical step, and before a quota's.
 - Anything else that's wrong with the request is refused before `no_wait`, and so is going over a quota. A skipped wait's `bad_request` isn't, and nor is a full disk or memory, which only shows when something is saved.
 - A `skip` of `null` isn't a list, so leave the field out instead. The body of `POST /runs` can be up to 1 MiB.
 - A step that's to be skipped is `pending` until the run comes to it. It's aborted instead if the run ends before then, or if its instrument has timed out.

@@ -94,6 +94,7 @@ Every role still needs its instrument, and skipped steps count toward your quota
 |-|-|
 | Isn't a list of the sequence's step numbers, or leaves no step | `bad_request` |
 | Skips a critical step, but keeps a later step | `bad_request` |
+| Keeps a `FETCH?`, but skips the nearest earlier `SWEEP` on its role, whatever lies between | `bad_request` |
 | Keeps a settle or a sweep, but no later `*WAI`, `*OPC?` or `*RST` on its role | `no_wait` |
 | Skips a wait that had a kept settle or sweep to wait for, and the next step kept on that role isn't another wait | `bad_request` |
 
@@ -125,6 +126,7 @@ Skipped steps:
 - A step that a run is to skip is never sent, has no times, and ends only as skipped or aborted.
 - No other step is skipped, and what a run is to skip never changes once it's queued.
 - Skipping a wait lets nothing but another wait reach the instrument before its operations have had their full time.
+- A `FETCH?` is sent only if the nearest earlier `SWEEP` on its instrument was, where there is one.
 
 Results and reports:
 - A run's steps are never added to or rewritten, and are removed only with the run. Each is for one of the run's own instruments.
@@ -152,7 +154,7 @@ Other engineers:
 - They start from what the server made of your request. Reading the request, and passing on what it asks for and who is signed in, is only tested.
 - They take the store's word for what it saves, and are about the simulated instruments and the times that are saved.
 - They don't say that a run gets anywhere, or that the server never panics. A change that panics saves nothing.
-- The rules on waits, timeouts, limits, critical steps, skips and verdicts assume a data folder that this build started empty. Nothing checks that an older build's runs kept them, and if one didn't, the proof doesn't cover new runs in that folder either. A run that an older build queued may lack a wait.
+- The rules on waits, timeouts, limits, critical steps, skips and verdicts assume a data folder that this build started empty. Nothing checks that an older build's runs kept them, and if one didn't, the proof doesn't cover new runs in that folder either. A run that an older build queued may lack a wait, or a fetch's sweep.
 
 ### Checked each time
 

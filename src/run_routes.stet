@@ -43,6 +43,7 @@ fn enqueue(caller: SignedIn<Text>, request: Request, new: NewRun) -> Response {
     queued = runs.enqueue(edit state, (tx.user_id, id), sequence, new.instruments, tx.now, skip)
     steps = runs.steps_of(state, (tx.user_id, id))
     skips.check_critical_steps(steps)
+    skips.check_fetches(steps)
 
     // The sequence may be older than the rule on waits, or its waits may be skipped. Every other
     // refusal comes first, and the store only gives a full quota's as the change ends.

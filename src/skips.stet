@@ -38,6 +38,35 @@ pub fn check_critical_steps(steps: [RunStep]) {
   )
 }
 
+// A fetch whose sweep is skipped could pass on an earlier sweep's data.
+pub fn check_fetches(steps: [RunStep]) {
+  claim succeeds == history.skips_no_needed_sweep(steps)
+
+  // For each instrument that has had a sweep, this has the index of the last.
+  var last_sweep = Map<Address, Size>()
+  for index, row in steps {
+    invariant every address: Address {
+      if last_sweep.get(address) is some(sweep) {
+        history.is_last_sweep(steps, sweep, address, index)
+      } else {
+        every i in 0..index {
+          steps[i].address != address or steps[i].step.command is not :sweep(_)
+        }
+      }
+    }
+
+    invariant every i in 0..index { not history.lacks_its_sweep(steps, i) }
+
+    if row.step.command is :sweep(_) { last_sweep.put(row.address, index) }
+    if row.skip or row.step.command is not :fetch { continue }
+    if last_sweep.get(row.address) is some(sweep) and steps[sweep].skip {
+      fail refusal(
+        "step {index + 1} fetches the data of the sweep at step {sweep + 1}: leave that sweep in, or skip the fetch too"
+      )
+    }
+  }
+}
+
 // Skipping a wait mustn't let a command reach an instrument that's still busy.
 pub fn check_waits(steps: [RunStep]) {
   claim succeeds == history.skips_no_needed_wait(steps)
