@@ -43,6 +43,21 @@ test "each role needs an instrument of its own, from the rack" {
   })
 }
 
+test "a sequence that never was, is deleted or is another's gets one refusal, with the field's name" {
+  with_server(() => {
+    ann = sign_up("ann")
+    deleted = upload(ann, ["a *RST"])
+    expect ann.delete("/sequences/{deleted}").status() == 204
+
+    for id in ["no-such-id", deleted, upload(sign_up("bo"), ["a *RST"])] {
+      refusal = queue_run(ann, id, `{"a":1}`)
+      expect refusal.status() == 404
+      expect refusal.body
+        == `{"error":"not_found","message":"sequence_id isn't the id of one of your sequences"}`
+    }
+  })
+}
+
 test "an abort keeps the results so far, and frees the worker and the instrument at once" {
   with_server(settings: ["WORKERS=1"], () => {
     (ann, bo) = (sign_up("ann"), sign_up("bo"))
