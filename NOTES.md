@@ -34,6 +34,7 @@ The ticket on `skip` says that a run goes on past any step that I name. For some
 - A run may skip a critical step only if it skips every later step too. Otherwise it gets 400 `bad_request`, with the `field` `skip`.
 - The refusal of a `FETCH?` whose sweep is skipped names the first such fetch. It comes after the refusal of a skipped critical step, and before a quota's.
 - Anything else that's wrong with the request is refused before `no_wait`, and so is going over a quota. A skipped wait's `bad_request` isn't, and nor is a full disk or memory, which only shows when something is saved.
+- Starting a run of a sequence that isn't one of mine gets 404 `not_found`, with a message that names `sequence_id`. It's the same whether the sequence never existed, was deleted or is another engineer's.
 - A `skip` of `null` isn't a list, so leave the field out instead. The body of `POST /runs` can be up to 1 MiB.
 - A step that's to be skipped is `pending` until the run comes to it. It's aborted instead if the run ends before then, or if its instrument has timed out.
 - An operation that's still going when its run ends, as after a timeout, an abort or a critical step, is stopped.

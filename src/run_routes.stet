@@ -37,7 +37,8 @@ data NewRun is Json { sequence_id: Text, instruments: Map<Role, Address>, skip: 
 
 fn enqueue(caller: SignedIn<Text>, request: Request, new: NewRun) -> Response {
   database.write(request, caller, (state, tx) => {
-    sequence = error.found(state.sequences.get((tx.user_id, new.sequence_id)))
+    sequence = state.sequences.get((tx.user_id, new.sequence_id))
+      else fail error.not_found("sequence_id isn't the id of one of your sequences")
     skip = skips.numbers_of(new.skip, sequence.steps.size)
     id = tx.new_id()
     queued = runs.enqueue(edit state, (tx.user_id, id), sequence, new.instruments, tx.now, skip)
