@@ -227,6 +227,37 @@ test "a report waits for its morning, even if the clock is set back" {
   })
 }
 
+test "a run that's aborted after a fast clock is put right ends then, and is reported at once" {
+  with_server(() => {
+    ann = sign_up("ann")
+    lines: List<Str> = ["a SETTLE 5,600", "a *WAI", "a MEAS?", "a SWEEP 600", "a *WAI", "a FETCH?"]
+    run = start_run(ann, lines)
+    next = start_run(ann, ["a SWEEP 600", "a *WAI"])
+    wait(5s)
+    move_clock(day * 7)
+    wait(2m)
+    move_clock(day * -7)
+    wait(day)
+
+    since = checkpoint()
+    aborted = ann.post("{run}/abort", "")
+    expect aborted.text_at("ended_at").starts_with("2027-03-02T09:02:")
+    wait(1s)
+    expect mails(since).size == 1
+    expect mails(since)[0].contains("Totals: 4 passed, 0 failed, 0 timed out, 2 aborted")
+    expect time_at(ann.get(next), "started_at") >= time_at(aborted, "ended_at")
+
+    // The steps keep the times that the fast clock gave them.
+    shown = ann.get(run)
+    expect shown.text_at("steps.4.ended_at").starts_with("2027-03-08T")
+    for i in 0..5 {
+      expect time_at(shown, "steps.{i}.sent_at") <= time_at(shown, "steps.{i}.ended_at")
+    }
+
+    expect ann.delete(run).status() == 204
+  })
+}
+
 test "runs that end together get exactly one email each" {
   with_server(() => {
     engineers = [sign_up("ann"), sign_up("bo")]
