@@ -258,6 +258,36 @@ test "a run that's aborted after a fast clock is put right ends then, and is rep
   })
 }
 
+// The store's own time stands still through a slip of up to a minute, and follows a longer one.
+test "however a run ends, its end and its email go by the machine's clock" {
+  slip = each(50s, day * 7)
+  (last_line, skip, is_aborted, verdict): (Str, Str, Bool, Str) = each(
+    ("a *IDN?", "[]", false, "passed"),
+    ("a *IDN?", "[12]", false, "passed"),
+    ("a FETCH? critical", "[]", false, "failed"),
+    ("a *IDN?", "[]", true, "aborted"),
+    ("a *IDN?", "[2,3,4,5,6,7,8,9,10,11,12]", true, "passed"),
+  )
+
+  with_server(() => {
+    ann = sign_up("ann")
+    since = checkpoint()
+    set_disk_fault(:slow(500ms))  // So the clock can be moved between turns that take no time.
+    run = start_run(ann, List<Str>.filled(11, "a *IDN?") + [last_line], skip: skip)
+    move_clock(slip)
+    wait(2s)
+    move_clock(-slip)
+
+    put_right_at = Clock.now()
+    if is_aborted { expect ann.post("{run}/abort", "").status() == 200 }
+    expect becomes_true(30s, () => status_of(ann, run) == verdict)
+    shown = ann.get(run)
+    expect put_right_at <= time_at(shown, "ended_at") <= Clock.now()
+    expect time_at(shown, "report.due_at") == time_at(shown, "ended_at")
+    expect becomes_true(10s, () => mails(since).size == 1)
+  })
+}
+
 test "runs that end together get exactly one email each" {
   with_server(() => {
     engineers = [sign_up("ann"), sign_up("bo")]

@@ -108,6 +108,15 @@ pub State is saved_state.Stored {
     )
     proved require ends_with_results
 
+    ends_by_now = tx.keeps_rule(
+      "a run doesn't end in the future",
+      runs.all_changes(before.runs, (_, was, now) => {
+        ending = now?.ending() else return true
+        was?.ending() is not none or ending.at <= tx.now
+      }),
+    )
+    proved require ends_by_now
+
     results_are_final = tx.keeps_rule(
       "a step's result never changes",
       steps.all_changes(

@@ -216,6 +216,17 @@ test "a run that has ended stays as it ended" {
   expect not is_allowed(before, "", state => set_phase(edit state, :queued))
 }
 
+test "a run doesn't end in the future" {
+  (ends_in, is_fair) = each((-1ms, true), (0ms, true), (1ms, false))
+  at = Moment.epoch() + ends_in
+  var before = State {}
+  add_runs(edit before, 1)
+  expect is_fair == is_allowed(before, "", state => {
+    set_outcome(edit state, :passed(none))
+    set_phase(edit state, :ended(Ending { at, verdict: :passed, report_due_at: at }))
+  })
+}
+
 test "two runs can't be running on one instrument" {
   var state = State {}
   add_runs(edit state, 2)
