@@ -23,6 +23,7 @@ The ticket on `skip` says that a run goes on past any step that I name. For some
 12. A step that I asked to skip never reaches its instrument and is never reported as passed, even after a restart.
 13. Only the steps that I named are skipped, and only in that run.
 14. A run that I start never sends a `FETCH?` whose sweep I skipped. Runs that were queued before there was a refusal for that go on.
+15. A run's end is never later than the machine's clock was when it ended.
 
 ## Other rules
 
@@ -57,8 +58,6 @@ The ticket on `skip` says that a run goes on past any step that I name. For some
 - An abort doesn't undo a step that had already finished or timed out. If that was the last step that I didn't skip, or a critical step that didn't pass, the run keeps its own verdict.
 - So does a run that had nothing left to send before a critical step on an instrument that had timed out, however late the server is in looking. A skipped step isn't something to send.
 - Operations go on while the server is down, and a wait is judged by when they finished. The next step is sent once the server is back.
-- Simulated time is the machine's clock. If that's set forward, operations end sooner. If it's set back, a run's next step that takes time waits until the clock has caught up.
-- A run ends when the server sees it end, by the machine's clock.
 - The morning is 07:00 until noon in the lab's time zone, unless it's set otherwise. A run that ends during it is reported at once.
 - If any step failed or timed out, the line after a report's totals is "Look at steps:" with their numbers in order. Past the first 20, it ends " and N more". Aborted and skipped steps aren't in it.
 - A report that missed its morning, because the server or the relay was down, goes as soon as it can, at any hour.

@@ -98,6 +98,14 @@ Every role still needs its instrument, and skipped steps count toward your quota
 | Keeps a settle or a sweep, but no later `*WAI`, `*OPC?` or `*RST` on its role | `no_wait` |
 | Skips a wait that had a kept settle or sweep to wait for, and the next step kept on that role isn't another wait | `bad_request` |
 
+## If the clock is changed
+
+Simulated time is the machine's clock, so setting that forward ends operations sooner. However a run ends, its `ended_at` is what the clock says when the server sees it end, and its email is due by that. There are limits to what putting the clock right can mend:
+
+- A run's steps never go back in time. So once the clock has been set back, their times may be later than the run's end, and so may its `started_at`.
+- A run's next step that takes time waits until a clock that was set back has caught up, even if that takes a week. You can abort the run instead.
+- A run that ended while the clock was wrong keeps its times, and its email is due by those.
+
 ## What's proved, and what's tested
 
 Here a "wait" is a `*WAI` or an `*OPC?`, and an "operation" is a settle or a sweep.
@@ -132,6 +140,7 @@ Results and reports:
 - A run's steps are never added to or rewritten, and are removed only with the run. Each is for one of the run's own instruments.
 - A run that has ended has a result for every step, and the verdict that those results call for. It's `passed` only if every step passed or was skipped.
 - A saved result or verdict never changes.
+- A run doesn't end later than the time of the change that ends it.
 - A report is queued at most once, after its run has ended and not before it's due. The run can't be deleted until the report has gone or been given up.
 
 Other engineers:
@@ -143,6 +152,7 @@ Other engineers:
 - Given a list of whole numbers, the other checks on `skip` refuse just what the table under "Skipping steps" says.
 - A run gets its sequence's steps in order, and is to skip just those whose numbers it was given. An instrument is sent each step's own command.
 - An abort ends the run, sends no further command and keeps the results so far. A step that hadn't been sent ends as aborted, or as skipped if it was to be.
+- The end that's worked out for a run is that change's time, or the machine's clock if that's earlier. Its report's due time is worked out from that end.
 - `GET /runs/:id` shows each step's own limits and reply, and which steps the run is to skip. A step that's out of limits is shown as `failed`, with the error "out of limits".
 - The API shows a run or a step as `passed` only if it passed, and a step as `skipped` only if it was. A report's subject begins "Run passed" only if the run did.
 - A report ends with one line for each step, in order. The line has the step's number, role and command, and then its result: "passed", "FAILED", "TIMED OUT", "ABORTED" or "SKIPPED".

@@ -278,7 +278,7 @@ test "however a run ends, its end and its email go by the machine's clock" {
     wait(2s)
     move_clock(-slip)
 
-    put_right_at = Clock.now()
+    put_right_at = Moment.from_ms(Clock.now().ms())  // The API shows whole milliseconds.
     if is_aborted { expect ann.post("{run}/abort", "").status() == 200 }
     expect becomes_true(30s, () => status_of(ann, run) == verdict)
     shown = ann.get(run)

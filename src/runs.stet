@@ -144,7 +144,7 @@ pub fn advance(edit state: State, key: Key, now: Moment, morning: Morning) -> Ex
   current.phase = if not stops and controller.next_step < current.step_count {
     :running(controller)
   } else {
-    :ended(ending(state, key, controller.clock, morning))
+    :ended(ending(state, key, now, morning))
   }
 
   state.runs.put(key, current)
@@ -186,7 +186,9 @@ pub fn stop(edit state: State, key: Key, now: Moment, morning: Morning) -> Excha
     identical(state.runs.row(key), (old state).runs.row(key))
   } else {
     state.runs.row(key) is some(stopped)
-      and stopped.ending()?.delivery == :scheduled
+      and stopped.ending() is some(ended)
+      and ended.delivery == :scheduled
+      and ended.at <= now
       and every index in 0..stopped.step_count {
         state.steps.row((key.0, key.1, index))?.result is not none
       }
@@ -252,7 +254,7 @@ fn end_if_nothing_is_left_to_send(edit state: State, key: Key, now: Moment, morn
   }
 
   abort_unsent(edit state, key, number, current.step_count, :critical_step(number))
-  current.phase = :ended(ending(state, key, max(controller.clock, now), morning))
+  current.phase = :ended(ending(state, key, now, morning))
   state.runs.put(key, current)
   proof history.stays_sound(old state, state, key)
 }
@@ -349,7 +351,7 @@ pub fn abort(edit state: State, key: Key, cause: AbortCause, now: Moment, mornin
 
   abort_unsent(edit state, key, controller.next_step + 1, current.step_count, cause)
 
-  current.phase = :ended(ending(state, key, max(controller.clock, now), morning))
+  current.phase = :ended(ending(state, key, now, morning))
   state.runs.put(key, current)
   prove if can_abort(old state, key, cause, now) { is_sound(state) } by {
     history.stays_sound(old state, state, key)
@@ -406,10 +408,14 @@ fn record(edit state: State, key: Key, index: Int, ended: StepResult) {
   proof history.one_more_has_ended(old state, state, key, index, ended)
 }
 
-fn ending(state: State, key: Key, at: Moment, morning: Morning) -> Ending {
+// A run ends by the machine's clock, even if its steps have later times.
+fn ending(state: State, key: Key, now: Moment, morning: Morning) -> Ending {
   claim history.is_verdict_on(history.steps_in(state, key), result.verdict)
-  claim result.at == at and result.report_due_at == morning.report_time(at)
+  claim last Clock.now returned read and result.at == min(now, read)
+  claim result.report_due_at == morning.report_time(result.at)
 
+  // A change's time is ahead of the clock for up to a minute after that's set back.
+  at = min(now, Clock.now())
   verdict = run.verdict(steps_of(state, key).map(row => row.outcome()))
   Ending { at, verdict, report_due_at: morning.report_time(at) }
 }
