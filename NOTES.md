@@ -61,7 +61,7 @@ The ticket on `skip` says that a run goes on past any step that I name. For some
 - The morning is 07:00 until noon in the lab's time zone, unless it's set otherwise. A run that ends during it is reported at once.
 - If any step failed or timed out, the line after a report's totals is "Look at steps:" with their numbers in order. Past the first 20, it ends " and N more". Aborted and skipped steps aren't in it.
 - A report that missed its morning, because the server or the relay was down, goes as soon as it can, at any hour.
-- A crash, or running out of memory just as a turn is saved, may lose up to two lines of the log. The run's saved steps still have that command and reply.
+- A crash, or running out of memory just as a turn is saved, may lose up to two lines of the log for each run that's under way. The run's saved steps still have that command and reply.
 - A report is marked `undelivered`, and logged as an error, if the relay refuses it for good or can't be reached for 30 days.
 - A sequence has up to 10,000 steps. Times are from 1 ms to a week, and voltages are within 1,000 V of zero, both to three places.
 - An engineer can keep 200 sequences, and 1,000 runs of 250,000 steps in all, counting those that are skipped. Nothing is deleted automatically.

@@ -44,7 +44,7 @@ Join with the CODE that's mailed to you, which gives you a TOKEN. Then upload a 
 | `DELETE /runs/:id` | Removes it, once its email has gone or been given up |
 | `GET /healthz` | Answers while the server is up |
 
-Lists are newest first, and take `limit`, and `from` with the `next` of the page before. The log, on standard error, has each command and reply with its run, step and instrument.
+Lists are newest first, and take `limit`, and `from` with the `next` of the page before. The log, on standard error, has each command and reply with its run, step and instrument. A crash can lose up to two of those lines for each run that's under way, so 60 if all 30 instruments are busy.
 
 ## Commands
 
@@ -156,6 +156,7 @@ Other engineers:
 - `GET /runs/:id` shows each step's own limits and reply, and which steps the run is to skip. A step that's out of limits is shown as `failed`, with the error "out of limits".
 - The API shows a run or a step as `passed` only if it passed, and a step as `skipped` only if it was. A report's subject begins "Run passed" only if the run did.
 - A report ends with one line for each step, in order. The line has the step's number, role and command, and then its result: "passed", "FAILED", "TIMED OUT", "ABORTED" or "SKIPPED".
+- A worker's turn of a run has at most two lines in the bus's log.
 - Each try at sending a report hands over at most one mail, which is that run's report. It's saved as sent just when the mail code says that the relay took it.
 - What you're shown of one sequence, run or report, or the refusal that you get, doesn't depend on anyone else's data.
 
@@ -186,5 +187,5 @@ Other engineers:
 - That runs go on after a crash, a power failure or a full disk, and take their turns for workers and instruments.
 - That a run is aborted and reported if the server panics over one of its steps, and frees its worker and instruments. If its worker is stopped anywhere else, the run is queued for another within a minute.
 - That no other reply, such as a list, tells you anything of another engineer's sequences and runs. `GET /instruments` and a run's wait in line do show how busy each instrument is.
-- That the log has each command and reply once, and nothing for a skipped step. A crash can lose a line or two (see NOTES.md).
+- That the log has each command and reply once, and nothing for a skipped step. A crash loses at most two lines of each run that's under way.
 - Signing in.

@@ -6,6 +6,9 @@ import ./runs { Exchange }
 
 // Logs a turn that has been saved.
 pub fn write(run_id: Str, exchange: Exchange) {
+  // A worker logs each turn before it takes the next, so a crash can lose no more of its run.
+  claim Log.record.calls.size <= 2
+
   for_each_record(run_id, exchange, record => Log.record(record))
 }
 

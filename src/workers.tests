@@ -251,6 +251,27 @@ test "whatever fails, no line is logged twice, and only a crash or a stopped tur
   })
 }
 
+test "with several runs under way, each crash or stopped turn loses at most two lines of each" {
+  set_time_limit(5m)
+  with_server(() => {
+    ann = sign_up("ann")
+    since = checkpoint()
+    lines: List<Str> = ["a SWEEP 2", "a *OPC?", "a *IDN?", "a *IDN?"]
+    paths = List.filled_by(3, i => start_run(ann, lines, "\{\"a\":{i + 1}}"))
+    wait(1s)
+    simulate(() => wait(2s))
+    expect becomes_true(30m, () => paths.all(run => status_of(ann, run) == "passed"))
+
+    restarts = since.output().count("ready")
+    for run in paths {
+      id = run.trim_prefix("/runs/")
+      logged = since.log_lines().filter(line => line.contains(id))
+      stops = logged.count(line => line.contains("its turn was stopped"))
+      expect 7 - 2 * (restarts + stops) <= logged.count(line => line.contains(" step=")) <= 7
+    }
+  })
+}
+
 // A log with a bug, which panics at each line that has one of these texts.
 data BuggyLog { texts: List<Text> }
 
