@@ -35,12 +35,13 @@ def log():
         return log_file.read()
 
 
-def call(method, path, body=None):
+def call(method, path, body=None, by=None, headers={}):
+    """`by` is an engineer's token. Without it, the caller is whoever last joined or logged in."""
     data = None if body is None else json.dumps(body, indent=4).encode()
-    request = urllib.request.Request(os.environ["URL"] + path, data, method=method)
+    request = urllib.request.Request(os.environ["URL"] + path, data, headers, method=method)
     request.add_header("Content-Type", "application/json")
-    if token:
-        request.add_header("Authorization", f"Bearer {token}")
+    if by or token:
+        request.add_header("Authorization", f"Bearer {by or token}")
     with urllib.request.urlopen(request, timeout=60) as reply:
         text = reply.read().decode()
         return json.loads(text) if "json" in reply.headers.get("Content-Type", "") else text
@@ -54,11 +55,13 @@ def wait_for(find):
     return found
 
 
-def join():
+def join(email=ANN["email"]):
     global token
-    call("POST", "/join-code", {"email": ANN["email"]})
-    code = wait_for(lambda: re.search(r"within an hour: ([\w-]{14})", log()))[1]
-    token = call("POST", "/join", ANN | {"code": code})["token"]
+    logged = len(log())
+    call("POST", "/join-code", {"email": email})
+    code = wait_for(lambda: re.search(r"within an hour: ([\w-]{14})", log()[logged:]))[1]
+    token = call("POST", "/join", ANN | {"email": email, "code": code})["token"]
+    return token
 
 
 def log_in():
