@@ -1,0 +1,74 @@
+#!/usr/bin/env python3
+"""Whatever fills the built server's memory, every accepted run can end, be emailed, aborted and deleted.
+
+Several engineers at once add one kind of thing until they're refused, while Ann's run holds the whole
+rack. So nearly every step is still to get its result when the memory is at its fullest.
+"""
+import itertools
+import os
+import tempfile
+from concurrent.futures import ThreadPoolExecutor
+
+from built_server import call, join, start
+from full_lab import add, listed, reported_runs
+
+ROLES = [f"instrument-with-a-long-name-{i:04}" for i in range(30)]
+RACK = {role: i + 1 for i, role in enumerate(ROLES)}
+
+
+def widest(step_count, first_steps=()):
+    """Every field is as long as it can be, and so is each step's result, which is an error."""
+    fields = {"command": "FETCH?", "timeout_seconds": 604799.999, "min_volts": -999.999, "max_volts": -999.999}
+    steps = list(first_steps) + [{"role": ROLES[i % 30]} | fields for i in range(len(first_steps), step_count)]
+    return {"name": "\U0001f600" * 100, "steps": steps}
+
+
+def runs_of(step_count):
+    def fill(engineer):
+        sequence = add(engineer, "/sequences", widest(step_count))
+        while sequence and add(engineer, "/runs", {"sequence_id": sequence, "instruments": RACK}):
+            pass
+
+    return fill
+
+
+def sequences(engineer):
+    while add(engineer, "/sequences", widest(2_000)):
+        pass
+
+
+def idempotency_keys(engineer):
+    """A key and its reply outlast the sequence."""
+    for i in itertools.count():
+        sequence = add(engineer, "/sequences", widest(1), {"Idempotency-Key": f"upload-{i}"})
+        if not sequence:
+            return
+        call("DELETE", f"/sequences/{sequence}", by=engineer, headers={"Idempotency-Key": f"delete-{i}"})
+
+
+for fill in [runs_of(5_000), runs_of(30), sequences, idempotency_keys]:
+    os.chdir(tempfile.mkdtemp(dir="."))
+    server = start(STET_MEMORY="48M")
+    try:
+        ann, *others = engineers = [join(f"engineer-{i}@example.com") for i in range(5)]
+        hold = [{"role": ROLES[0], "command": command} for command in ["SWEEP 3000", "*WAI"]]
+        holding, waiting = [
+            add(ann, "/runs", {"sequence_id": add(ann, "/sequences", steps), "instruments": RACK})
+            for steps in [widest(10_000, hold), widest(10_000)]
+        ]
+
+        with ThreadPoolExecutor() as pool:
+            list(pool.map(fill, others))
+
+        assert call("POST", f"/runs/{holding}/abort", by=ann)["status"] == "aborted"
+        assert reported_runs(ann) == {holding: "aborted", waiting: "failed"}
+        for engineer in others:
+            assert set(reported_runs(engineer).values()) <= {"failed"}
+
+        for engineer, kind in itertools.product(engineers, ["runs", "sequences"]):
+            for each in listed(engineer, kind):
+                call("DELETE", f"/{kind}/{each['id']}", by=engineer)
+        assert add(ann, "/sequences", widest(100))
+    finally:
+        server.kill()
+        server.wait()
