@@ -24,6 +24,7 @@ The ticket on `skip` says that a run goes on past any step that I name. For some
 13. Only the steps that I named are skipped, and only in that run.
 14. A run that I start never sends a `FETCH?` whose sweep I skipped. Runs that were queued before there was a refusal for that go on.
 15. A run's end is never later than the machine's clock was when it ended.
+16. Nobody's uploads or runs can fill the memory so that my accepted run can't end, be emailed, be aborted or be deleted.
 
 ## Other rules
 
@@ -34,7 +35,7 @@ The ticket on `skip` says that a run goes on past any step that I name. For some
 - If a run skips a wait that had a settle or a sweep to wait for, the next step that it keeps on that role has to be another wait. Otherwise it gets 400 `bad_request`, with the `field` `skip`. A `*RST` won't do, since it would stop the operation that the wait was to let finish.
 - A run may skip a critical step only if it skips every later step too. Otherwise it gets 400 `bad_request`, with the `field` `skip`.
 - The refusal of a `FETCH?` whose sweep is skipped names the first such fetch. It comes after the refusal of a skipped critical step, and before a quota's.
-- Anything else that's wrong with the request is refused before `no_wait`, and so is going over a quota. A skipped wait's `bad_request` isn't, and nor is a full disk or memory, which only shows when something is saved.
+- Anything else that's wrong with the request is refused before `no_wait`, and so is going over a quota. A skipped wait's `bad_request` isn't, and nor is the 507 for a full lab, disk or memory, which comes last.
 - Starting a run of a sequence that isn't one of mine gets 404 `not_found`, with a message that names `sequence_id`. It's the same whether the sequence never existed, was deleted or is another engineer's.
 - A `skip` of `null` isn't a list, so leave the field out instead. The body of `POST /runs` can be up to 1 MiB.
 - A step that's to be skipped is `pending` until the run comes to it. It's aborted instead if the run ends before then, or if its instrument has timed out.

@@ -4,7 +4,7 @@ An HTTP service that runs long test sequences on a rack of 30 simulated bus inst
 
 ## Running it
 
-**This server belongs on the lab's own network. Don't put it on the internet.** Anyone who can reach it and confirm an email address is an engineer, and there are no admins to remove them or abort their runs. One account can hold every instrument for weeks, and fill about 250 MB of the server's memory. Once the memory is full, everyone's uploads are refused.
+**This server belongs on the lab's own network. Don't put it on the internet.** Anyone who can reach it and confirm an email address is an engineer, and there are no admins to remove them or abort their runs. One account can hold every instrument for weeks, and take up all of the lab's room, so that everyone's uploads and new runs are refused.
 
     stet build
     SMTP=log MAIL_FROM=rack@example.com tmp/main
@@ -17,6 +17,7 @@ An HTTP service that runs long test sequences on a rack of 30 simulated bus inst
 | `TIME_ZONE` | The lab's zone, such as `Europe/Berlin` | UTC |
 | `MORNING_HOUR` | When the morning starts, from 0 to 11. It ends at noon | 7 |
 | `WORKERS` | How many runs go at once, from 1 to 30. With 30, a run waits only for its instruments | 30 |
+| `STET_MEMORY` | The server's memory limit, such as `1G`, which sets the lab's room | the container's, or the machine's |
 | `HOST`, `PORT`, `DATA` | Where it listens, and its data folder | 127.0.0.1, 8080, `data` |
 
 Join with the CODE that's mailed to you, which gives you a TOKEN. Then upload a sequence, and run it by its id:
@@ -98,6 +99,21 @@ Every role still needs its instrument, and skipped steps count toward your quota
 | Keeps a settle or a sweep, but no later `*WAI`, `*OPC?` or `*RST` on its role | `no_wait` |
 | Skips a wait that had a kept settle or sweep to wait for, and the next step kept on that role isn't another wait | `bad_request` |
 
+## The lab's room
+
+Everything is kept in memory, so the whole lab has one limit: **2,500 steps for each MiB of `STET_MEMORY` past the first 16.** It counts the steps of every saved sequence and run, whether or not the run has ended, and 100 more for each sequence and each run.
+
+| `STET_MEMORY` | Steps | Sequences and runs of 10,000 steps |
+|-|-|-|
+| `128M` | 280,000 | 27 |
+| `1G` | 2,520,000 | 249 |
+
+An upload or a new run that would go over it gets 507, and saves nothing. That leaves room for every accepted run to end and be emailed, and for aborts and deletes. Deleting a sequence or a reported run makes room again.
+
+The refusal comes sooner if other things have taken the memory, such as a day's worth of `Idempotency-Key` replies, or with less than about `48M`. That's once the memory in use, with what the accepted runs' results will add and 16 MiB to work in, would be over 70% of `STET_MEMORY`. So give it at least `32M`.
+
+Data that's already too big for the memory, because it's from before this limit or `STET_MEMORY` was lowered, may stall its runs and refuse aborts and deletes. Restart the server with more memory, and it goes on.
+
 ## If the clock is changed
 
 Simulated time is the machine's clock, so setting that forward ends operations sooner. However a run ends, its `ended_at` is what the clock says when the server sees it end, and its email is due by that. There are limits to what putting the clock right can mend:
@@ -170,6 +186,7 @@ Other engineers:
 ### Checked each time
 
 - On every change: a run starts only on instruments that are free, two runs are never running on one instrument, and the quotas hold.
+- On every upload and new run: the lab has room for it.
 - On every reading that's judged against limits: its numbers are written to three places.
 
 ### Only tested
@@ -185,6 +202,7 @@ Other engineers:
 - That the email arrives once. It can come again, with the same Message-ID, if the relay's answer is lost with the connection or before the server has saved it (see NOTES.md).
 - The rest of the report: its heading, totals, steps to look at, replies, limits and times, and why it says a step was aborted.
 - That runs go on after a crash, a power failure or a full disk, and take their turns for workers and instruments.
+- That the lab's limit leaves enough memory for accepted runs to end and be emailed, aborted and deleted. It rests on measured sizes, and is tried on the built server with the widest rows.
 - That a run is aborted and reported if the server panics over one of its steps, and frees its worker and instruments. If its worker is stopped anywhere else, the run is queued for another within a minute.
 - That no other reply, such as a list, tells you anything of another engineer's sequences and runs. `GET /instruments` and a run's wait in line do show how busy each instrument is.
 - That the log has each command and reply once, and nothing for a skipped step. A crash loses at most two lines of each run that's under way.

@@ -55,6 +55,15 @@ pub fn Run.ending(self) -> Ending? {
   ending
 }
 
+// How many of its steps have no result yet.
+pub fn Run.steps_left(self) -> Size {
+  match @phase {
+    :queued => @step_count
+    :running(controller) => @step_count - controller.next_step
+    :ended(_) => 0
+  }
+}
+
 // Whether the server is through with the run, and with its email.
 pub fn Run.is_reported(self) -> Bool { @ending()?.delivery is some(:sent | :undelivered) }
 

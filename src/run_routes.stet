@@ -9,6 +9,7 @@ import ./instrument { Address }
 import ./morning { Morning }
 import ./paging
 import ./report
+import ./room
 import ./run_views { RunView }
 import ./runs
 import ./sequence { Role }
@@ -36,6 +37,7 @@ pub fn add_routes(edit router: http.Router<Text>) {
 data NewRun is Json { sequence_id: Text, instruments: Map<Role, Address>, skip: List<Int> = [] }
 
 fn enqueue(caller: SignedIn<Text>, request: Request, new: NewRun) -> Response {
+  memory = room.measure()
   database.write(request, caller, (state, tx) => {
     sequence = state.sequences.get((tx.user_id, new.sequence_id))
       else fail error.not_found("sequence_id isn't the id of one of your sequences")
@@ -51,6 +53,7 @@ fn enqueue(caller: SignedIn<Text>, request: Request, new: NewRun) -> Response {
     if state.fits_run_quota(tx.user_id) {
       waits.check(sequence.steps, skip)
       skips.check_waits(steps)
+      room.check(state, memory)
     }
 
     Accepted(run_views.summary(id, queued)).respond()

@@ -5,6 +5,7 @@ import server/http { Created, Reply, Request, Response, SignedIn }
 import server/verbs { Verbs }
 import ./command { Command, Seconds, Volts }
 import ./paging
+import ./room
 import ./sequence { Name, Sequence, Step, Steps }
 import ./state { database, State }
 import ./waits
@@ -30,12 +31,17 @@ data Upload is Json { name: Name, steps: Steps }
 
 fn upload(caller: SignedIn<Text>, request: Request, sent: Upload) -> Response {
   sequence = Sequence { name: sent.name, steps: sent.steps }
+  memory = room.measure()
   database.write(request, caller, (state, tx) => {
     id = tx.new_id()
     state.sequences.insert((tx.user_id, id), sequence)
 
     // A full quota's refusal comes first, and the store only gives that as the change ends.
-    if state.fits_sequence_quota(tx.user_id) { waits.check(sequence.steps) }
+    if state.fits_sequence_quota(tx.user_id) {
+      waits.check(sequence.steps)
+      room.check(state, memory)
+    }
+
     Created(summary(id, sequence)).respond()
   })
 }

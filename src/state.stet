@@ -12,12 +12,24 @@ pub type Key = (Text, Text)
 // A run's key, and then the step's index, which counts from 0.
 pub type StepKey = (Text, Text, Int)
 
+// A total for the whole lab is kept under this key.
+pub const whole_lab = 0
+
+pub data SequenceIndexes { steps: store.Index<Int> }
+
+pub SequenceIndexes is store.Indexes<Key, Sequence> {
+  fn add_keys(edit self, _key: Key, sequence: Sequence) {
+    @steps.add_amount(whole_lab, sequence.steps.size)
+  }
+}
+
 // `line` has the runs that haven't ended, for each instrument, oldest first. `in_use` makes the
 // store refuse a change that would leave two runs on one instrument.
 pub data RunIndexes {
   line: store.Index<(Int, Text)>,
   in_use: store.Index<Int>,
   report_due: store.Due,
+  steps_left: store.Index<Int>,
 }
 
 pub RunIndexes is store.Indexes<Key, Run> {
@@ -30,11 +42,13 @@ pub RunIndexes is store.Indexes<Key, Run> {
     if run.phase is :ended(ending) and ending.delivery is :scheduled {
       @report_due.add(ending.report_due_at)
     }
+
+    if run.phase is not :ended(_) { @steps_left.add_amount(whole_lab, run.steps_left()) }
   }
 }
 
 pub type State {
-  pub sequences: store.Table<Key, Sequence> = store.Table(),
+  pub sequences: store.Table<Key, Sequence, store.InMemory, SequenceIndexes> = store.Table(),
   pub runs: store.Table<Key, Run, store.InMemory, RunIndexes> = store.Table(),
   pub steps: store.Table<StepKey, RunStep> = store.Table(),
 }

@@ -17,5 +17,13 @@ try:
 
     assert call("POST", f"/runs/{twelfth}/abort", by=ann)["status"] == "aborted"
     assert reported_runs(ann) == dict.fromkeys(runs, "passed") | {twelfth: "aborted"}
+
+    # The lab is as full after a restart, until one sequence makes room for one more.
+    server.kill()
+    server.wait()
+    server = start(STET_MEMORY="200M")
+    assert not add(bo, "/sequences", long(1))
+    call("DELETE", f"/sequences/{sequence}", by=ann)
+    assert add(bo, "/sequences", long(1)) and not add(bo, "/sequences", long(1))
 finally:
     server.kill()
