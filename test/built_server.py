@@ -37,7 +37,7 @@ def log():
 
 def call(method, path, body=None, by=None, headers={}):
     """`by` is an engineer's token. Without it, the caller is whoever last joined or logged in."""
-    data = None if body is None else json.dumps(body, indent=4).encode()
+    data = body if body is None or isinstance(body, bytes) else json.dumps(body, indent=4).encode()
     request = urllib.request.Request(os.environ["URL"] + path, data, headers, method=method)
     request.add_header("Content-Type", "application/json")
     if by or token:

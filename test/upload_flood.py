@@ -1,0 +1,43 @@
+#!/usr/bin/env python3
+"""Ann aborts and deletes long runs in a full lab, while Bo sends it many large uploads at once."""
+import json
+import threading
+from concurrent.futures import ThreadPoolExecutor
+
+from built_server import call, join, start
+from full_lab import add, long, queue, reported_runs
+
+UPLOADERS = 16
+
+server = start(STET_MEMORY="64M")
+try:
+    ann, bo = join("ann@example.com"), join("bo@example.com")
+    sequence = add(ann, "/sequences", long(3000))
+    runs = [queue(ann, sequence, address) for address in range(1, 6)]
+    while add(bo, "/sequences", long(1)):
+        pass
+
+    upload = json.dumps(long(1)).encode()  # Encoded once, so that the uploads overlap.
+    is_over = threading.Event()
+
+    def flood():
+        # `add` fails unless an upload is accepted or gets 507.
+        while not is_over.is_set():
+            add(bo, "/sequences", upload)
+
+    with ThreadPoolExecutor(UPLOADERS) as pool:
+        floods = [pool.submit(flood) for _ in range(UPLOADERS)]
+        try:
+            is_over.wait(2)
+            for run in runs:
+                call("POST", f"/runs/{run}/abort", by=ann)
+            assert reported_runs(ann) == dict.fromkeys(runs, "aborted")
+            for run in runs:
+                call("DELETE", f"/runs/{run}", by=ann)
+        finally:
+            is_over.set()
+
+    for each in floods:
+        each.result()
+finally:
+    server.kill()
