@@ -17,6 +17,7 @@ import ./morning { Morning }
 import ./privacy
 import ./rack_routes
 import ./report_mail
+import ./room
 import ./run_routes
 import ./sequence_routes
 import ./state { database }
@@ -62,7 +63,9 @@ fn main() {
 
   // Check the settings first, since opening the data may upgrade it, and that can't be undone.
   http_config.validate(host)
-  with mail.Transport = mailer.relay_from_settings(), settings.Given = settings.give(lab_morning) {
+  with mail.Transport = mailer.relay_from_settings(),
+      settings.Given = settings.give(lab_morning),
+      room.Admissions = room.new_admissions() {
     with saved_state.Store = database.open(saved_state.Options { members: accounts.options }) {
       http.serve(
         host,

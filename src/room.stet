@@ -2,6 +2,9 @@
 // end and be emailed, aborted or deleted.
 import error
 import runtime
+import semaphore
+import tasks
+import server/http { Response }
 import ./state { State, whole_lab }
 
 const mib = 1 << 20
@@ -25,8 +28,19 @@ const fullest_percent = 70
 // In bytes. `in_use` is what outlasts a request.
 pub data Memory { limit: Int, in_use: Int }
 
-// Returns none if the server has no memory limit. A change can't call this, so call it just before.
-pub fn measure() -> Memory? {
+pub shared port Admissions = semaphore.Semaphore
+
+pub fn new_admissions() -> semaphore.Semaphore { semaphore.Semaphore.new(1) }
+
+// Runs a request that adds a sequence or a run, and tells it of the memory if that has a limit.
+// They go one at a time, since each takes megabytes to read and changes what the next one measures.
+pub fn admit(add: fn(Memory?) -> Response fails error.Error) -> Response {
+  semaphore.with_permit(Admissions, () => add(measure())) catch tasks.CancelReason(_) {
+    fail error.unavailable("it was canceled while it waited for its turn")
+  }
+}
+
+fn measure() -> Memory? {
   Memory { limit: try runtime.read(:memory_limit), in_use: try runtime.read(:memory_long_lived) }
 }
 

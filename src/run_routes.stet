@@ -36,8 +36,11 @@ pub fn add_routes(edit router: http.Router<Text>) {
 
 data NewRun is Json { sequence_id: Text, instruments: Map<Role, Address>, skip: List<Int> = [] }
 
-fn enqueue(caller: SignedIn<Text>, request: Request, new: NewRun) -> Response {
-  memory = room.measure()
+fn enqueue(caller: SignedIn<Text>, request: Request, body: http.Later<NewRun>) -> Response {
+  room.admit(memory => save(caller, request, body.read(), memory))
+}
+
+fn save(caller: SignedIn<Text>, request: Request, new: NewRun, memory: room.Memory?) -> Response {
   database.write(request, caller, (state, tx) => {
     sequence = state.sequences.get((tx.user_id, new.sequence_id))
       else fail error.not_found("sequence_id isn't the id of one of your sequences")

@@ -29,9 +29,12 @@ fn summary(id: Str, sequence: Sequence) -> Summary {
 
 data Upload is Json { name: Name, steps: Steps }
 
-fn upload(caller: SignedIn<Text>, request: Request, sent: Upload) -> Response {
+fn upload(caller: SignedIn<Text>, request: Request, body: http.Later<Upload>) -> Response {
+  room.admit(memory => save(caller, request, body.read(), memory))
+}
+
+fn save(caller: SignedIn<Text>, request: Request, sent: Upload, memory: room.Memory?) -> Response {
   sequence = Sequence { name: sent.name, steps: sent.steps }
-  memory = room.measure()
   database.write(request, caller, (state, tx) => {
     id = tx.new_id()
     state.sequences.insert((tx.user_id, id), sequence)
