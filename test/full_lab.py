@@ -4,6 +4,20 @@ import urllib.error
 
 from built_server import call, join, log, wait_for
 
+ROLES = [f"instrument-with-a-long-name-{i:04}" for i in range(30)]
+RACK = {role: i + 1 for i, role in enumerate(ROLES)}
+
+
+def widest(step_count, first_steps=()):
+    """Every field is as long as it can be, and so is each step's result, which is an error."""
+    fields = {"command": "FETCH?", "timeout_seconds": 604799.999, "min_volts": -999.999, "max_volts": -999.999}
+    steps = list(first_steps) + [{"role": ROLES[i % 30]} | fields for i in range(len(first_steps), step_count)]
+    return {"name": "\U0001f600" * 100, "steps": steps}
+
+
+def holding_the_rack():
+    return widest(10_000, [{"role": ROLES[0], "command": command} for command in ["SWEEP 3000", "*WAI"]])
+
 
 def long(seconds):
     commands = [f"SWEEP {seconds}", "*WAI"] + ["*IDN?"] * 9_998

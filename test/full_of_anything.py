@@ -10,17 +10,7 @@ import tempfile
 from concurrent.futures import ThreadPoolExecutor
 
 from built_server import call, join, start
-from full_lab import add, listed, reported_runs
-
-ROLES = [f"instrument-with-a-long-name-{i:04}" for i in range(30)]
-RACK = {role: i + 1 for i, role in enumerate(ROLES)}
-
-
-def widest(step_count, first_steps=()):
-    """Every field is as long as it can be, and so is each step's result, which is an error."""
-    fields = {"command": "FETCH?", "timeout_seconds": 604799.999, "min_volts": -999.999, "max_volts": -999.999}
-    steps = list(first_steps) + [{"role": ROLES[i % 30]} | fields for i in range(len(first_steps), step_count)]
-    return {"name": "\U0001f600" * 100, "steps": steps}
+from full_lab import RACK, add, holding_the_rack, listed, reported_runs, widest
 
 
 def runs_of(step_count):
@@ -51,10 +41,9 @@ for fill in [runs_of(5_000), runs_of(30), sequences, idempotency_keys]:
     server = start(STET_MEMORY="48M")
     try:
         ann, *others = engineers = [join(f"engineer-{i}@example.com") for i in range(5)]
-        hold = [{"role": ROLES[0], "command": command} for command in ["SWEEP 3000", "*WAI"]]
         holding, waiting = [
             add(ann, "/runs", {"sequence_id": add(ann, "/sequences", steps), "instruments": RACK})
-            for steps in [widest(10_000, hold), widest(10_000)]
+            for steps in [holding_the_rack(), widest(10_000)]
         ]
 
         with ThreadPoolExecutor() as pool:

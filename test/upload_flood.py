@@ -5,19 +5,19 @@ import threading
 from concurrent.futures import ThreadPoolExecutor
 
 from built_server import call, join, start
-from full_lab import add, long, queue, reported_runs
+from full_lab import RACK, add, holding_the_rack, long, reported_runs
 
-UPLOADERS = 16
+UPLOADERS = 64
 
 server = start(STET_MEMORY="64M")
 try:
     ann, bo = join("ann@example.com"), join("bo@example.com")
-    sequence = add(ann, "/sequences", long(3000))
-    runs = [queue(ann, sequence, address) for address in range(1, 6)]
+    sequence = add(ann, "/sequences", holding_the_rack())
+    runs = [add(ann, "/runs", {"sequence_id": sequence, "instruments": RACK}) for _ in range(5)]
     while add(bo, "/sequences", long(1)):
         pass
 
-    upload = json.dumps(long(1)).encode()  # Encoded once, so that the uploads overlap.
+    upload = json.dumps(holding_the_rack()).encode()  # Encoded once, so that the uploads overlap.
     is_over = threading.Event()
 
     def flood():
