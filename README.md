@@ -101,16 +101,18 @@ Every role still needs its instrument, and skipped steps count toward your quota
 
 ## The lab's room
 
-Everything is kept in memory, so the whole lab has one limit: **2,500 steps for each MiB of `STET_MEMORY` past the first 16.** It counts the steps of every saved sequence and run, whether or not the run has ended, and 100 more for each sequence and each run.
+Everything is kept in memory, so the whole lab has one limit: **2,600 steps for each MiB of `STET_MEMORY` past the first 24.** It counts the steps of every saved sequence and run, whether or not the run has ended, and 100 more for each sequence and each run.
 
 | `STET_MEMORY` | Steps | Sequences and runs of 10,000 steps |
 |-|-|-|
-| `128M` | 280,000 | 27 |
-| `1G` | 2,520,000 | 249 |
+| `128M` | 270,400 | 26 |
+| `1G` | 2,600,000 | 257 |
 
 An upload or a new run that would go over it gets 507, and saves nothing. That leaves room for every accepted run to end and be emailed, and for aborts and deletes. Deleting a sequence or a reported run makes room again.
 
-The refusal comes sooner if other things have taken the memory, such as a day's worth of `Idempotency-Key` replies, or with less than about `48M`. That's once the memory in use, with what the accepted runs' results will add and 16 MiB to work in, would be over 70% of `STET_MEMORY`. So give it at least `32M`.
+The refusal may come sooner if other things have taken the memory, such as a day's worth of `Idempotency-Key` replies, or if there's less than `128M` of it. That's once the memory in use, with what the accepted runs' results will add and 24 MiB to work in, would be over 70% of `STET_MEMORY`. So give it at least `64M`.
+
+Work that's under way is kept within that room too. Uploads, and the starting, aborting and deleting of runs, go one at a time. One report is sent at once for each 64 MiB, from one to eight. Large bodies and replies share a sixteenth of the memory, past which an upload waits, and a read gets 503 and can be tried again.
 
 Data that's already too big for the memory, because it's from before this limit or `STET_MEMORY` was lowered, may stall its runs and refuse aborts and deletes. Restart the server with more memory, and it goes on.
 
@@ -202,7 +204,7 @@ Other engineers:
 - That the email arrives once. It can come again, with the same Message-ID, if the relay's answer is lost with the connection or before the server has saved it (see NOTES.md).
 - The rest of the report: its heading, totals, steps to look at, replies, limits and times, and why it says a step was aborted.
 - That runs go on after a crash, a power failure or a full disk, and take their turns for workers and instruments.
-- That the lab's limit leaves enough memory for accepted runs to end and be emailed, aborted and deleted. It rests on measured sizes, and is tried on the built server with the widest rows.
+- That the lab's limit leaves enough memory for accepted runs to end and be emailed, aborted and deleted. It rests on measured sizes, and is tried on the built server with the widest rows, a burst of uploads and a slow relay.
 - That a run is aborted and reported if the server panics over one of its steps, and frees its worker and instruments. If its worker is stopped anywhere else, the run is queued for another within a minute.
 - That no other reply, such as a list, tells you anything of another engineer's sequences and runs. `GET /instruments` and a run's wait in line do show how busy each instrument is.
 - That the log has each command and reply once, and nothing for a skipped step. A crash loses at most two lines of each run that's under way.

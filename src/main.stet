@@ -59,13 +59,17 @@ fn main() {
   worker_count = settings.int("WORKERS", 1, instrument.last_address) else instrument.last_address
   sender = Mailer.from_settings()
   lab_morning = Morning.from_settings()
-  http_config = http.Config { max_body: 65_536, logged_params: ["id"] }
+  http_config = http.Config {
+    max_body: 65_536,
+    max_body_memory: room.body_bytes(),
+    logged_params: ["id"],
+  }
 
   // Check the settings first, since opening the data may upgrade it, and that can't be undone.
   http_config.validate(host)
   with mail.Transport = mailer.relay_from_settings(),
       settings.Given = settings.give(lab_morning),
-      room.Admissions = room.new_admissions() {
+      room.LargeWrites = room.new_large_writes() {
     with saved_state.Store = database.open(saved_state.Options { members: accounts.options }) {
       http.serve(
         host,

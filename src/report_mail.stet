@@ -11,6 +11,7 @@ import ./history
 import ./mailer { Mailer }
 import ./morning { Morning }
 import ./report
+import ./room
 import ./run { Delivery }
 import ./state { database, Key, State }
 
@@ -30,7 +31,8 @@ const retries = jobs.Options { give_up: :after(720h), try_timeout: mail.try_time
 pub fn add_background_work(edit router: http.Router<Text>, mailer: Mailer) {
   router.background(() => jobs.when_due(database, s => s.runs.times(it => it.report_due), queue))
   router.background(() => {
-    Reports {}.run(database, :one_peer, job => send(job, mailer), save, options: retries)
+    options = jobs.Options { ..retries, max_concurrent: room.reports_at_once() }
+    Reports {}.run(database, :one_peer, job => send(job, mailer), save, options: options)
   })
 }
 

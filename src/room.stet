@@ -14,33 +14,48 @@ const mib = 1 << 20
 const overhead = 100
 
 // A stored step takes up to about 190 bytes, so these take under half of a MiB.
-const steps_per_mib = 2_500
+const steps_per_mib = 2_600
 
 // A run's step grows by up to this many bytes as it gets its result.
 const result_bytes = 120
 
-// This is for requests and reports that go through every step of the longest run.
-const working_mib = 16
+// This is for a write and a report that each have the most steps, and for the uploads that wait.
+const working_mib = 24
 
 // The store refuses changes from 75%, and large requests are stopped.
 const fullest_percent = 70
 
+// There's room for the longest sequence, even if its JSON is indented.
+pub const max_upload_bytes = 4 * mib
+
 // In bytes. `in_use` is what outlasts a request.
 pub data Memory { limit: Int, in_use: Int }
 
-pub shared port Admissions = semaphore.Semaphore
+// A report of the most steps holds about 7 MB until the relay has answered.
+pub fn reports_at_once() -> Int {
+  usual = 8
+  ((runtime.read(:memory_limit) else return usual) / (64 * mib)).clamp(1, usual)
+}
 
-pub fn new_admissions() -> semaphore.Semaphore { semaphore.Semaphore.new(1) }
+// What large bodies and replies may take together. Further uploads wait unread.
+pub fn body_bytes() -> Size? {
+  Size(max((try runtime.read(:memory_limit)) / 16, max_upload_bytes))
+}
 
-// Runs a request that adds a sequence or a run, and tells it of the memory if that has a limit.
-// They go one at a time, since each takes megabytes to read and changes what the next one measures.
-pub fn admit(add: fn(Memory?) -> Response fails error.Error) -> Response {
-  semaphore.with_permit(Admissions, () => add(measure())) catch tasks.CancelReason(_) {
-    fail error.unavailable("it was canceled while it waited for its turn")
+pub shared port LargeWrites = semaphore.Semaphore
+
+pub fn new_large_writes() -> semaphore.Semaphore { semaphore.Semaphore.new(1) }
+
+// Runs a write that may hold every step of a sequence, which takes megabytes until it's saved.
+pub fn one_at_a_time(write: fn() -> Response fails error.Error) -> Response {
+  semaphore.with_permit(LargeWrites, write) catch tasks.CancelReason(_) {
+    fail error.unavailable("it was canceled while it waited for other writes")
   }
 }
 
-fn measure() -> Memory? {
+// Returns none if the memory has no limit. A change can't call this, so call it just before the
+// change, and inside `one_at_a_time` so that nothing is added in between.
+pub fn measure() -> Memory? {
   Memory { limit: try runtime.read(:memory_limit), in_use: try runtime.read(:memory_long_lived) }
 }
 

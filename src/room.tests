@@ -24,13 +24,13 @@ fn fits(state: State, memory: Memory?) -> Bool {
   true
 }
 
-test "the lab has 2,500 steps for each MiB past 16, and a sequence or a run counts for 100 more" {
-  memory = Memory { limit: 24 << 20, in_use: 0 }
-  (last, is_within) = each((8_700, true), (8_701, false))
+test "the lab has 2,600 steps for each MiB past 24, and a sequence or a run counts for 100 more" {
+  memory = Memory { limit: 40 << 20, in_use: 0 }
+  (last, is_within) = each((100, true), (101, false))
   var state = State {}
   add_run(edit state, 1_000)
-  state.sequences.put(("bo", "2"), resets(10_000))
-  state.sequences.put(("cy", "3"), resets(last))
+  for id in ["2", "3", "4", "5"] { state.sequences.put(("bo", id), resets(9_975)) }
+  state.sequences.put(("cy", "6"), resets(last))
   expect fits(state, memory) == is_within and fits(state, none)
 
   // An abort makes no room, and takes none. Deleting either kind makes room.
@@ -41,8 +41,8 @@ test "the lab has 2,500 steps for each MiB past 16, and a sequence or a run coun
 }
 
 test "whatever else is in memory, room is kept for each step that has no result yet" {
-  // Of 100 MiB, the server may fill 70, and 16 of those are for its work.
-  memory = Memory { limit: 100 << 20, in_use: (54 << 20) - 2 * 120 }
+  // Of 100 MiB, the server may fill 70, and 24 of those are for its work.
+  memory = Memory { limit: 100 << 20, in_use: (46 << 20) - 2 * 120 }
   var state = State {}
   add_run(edit state, 3)
   expect not fits(state, memory)
@@ -50,7 +50,7 @@ test "whatever else is in memory, room is kept for each step that has no result 
   expect fits(state, memory) and not fits(state, Memory { ..memory, in_use: memory.in_use + 1 })
 
   runs.abort(edit state, key, :engineer, Moment.epoch(), Morning {})
-  expect fits(state, Memory { ..memory, in_use: 54 << 20 })
+  expect fits(state, Memory { ..memory, in_use: 46 << 20 })
 }
 
 test "no room is the last reason to refuse, and saves nothing" with scenarios {

@@ -37,10 +37,11 @@ pub fn add_routes(edit router: http.Router<Text>) {
 data NewRun is Json { sequence_id: Text, instruments: Map<Role, Address>, skip: List<Int> = [] }
 
 fn enqueue(caller: SignedIn<Text>, request: Request, body: http.Later<NewRun>) -> Response {
-  room.admit(memory => save(caller, request, body.read(), memory))
+  room.one_at_a_time(() => save(caller, request, body.read()))
 }
 
-fn save(caller: SignedIn<Text>, request: Request, new: NewRun, memory: room.Memory?) -> Response {
+fn save(caller: SignedIn<Text>, request: Request, new: NewRun) -> Response {
+  memory = room.measure()
   database.write(request, caller, (state, tx) => {
     sequence = state.sequences.get((tx.user_id, new.sequence_id))
       else fail error.not_found("sequence_id isn't the id of one of your sequences")
@@ -86,7 +87,7 @@ pub fn detail_for(state: State, viewer: Str, id: Str) -> RunView {
 
 fn abort(caller: SignedIn<Text>, request: Request, id: Str) -> Response {
   morning = settings.Given<Morning>.get()
-  database.write(request, caller, (state, tx) => {
+  room.one_at_a_time(() => database.write(request, caller, (state, tx) => {
     key: Key = (tx.user_id, id)
     if error.found(state.runs.get(key)).phase is :ended(_) {
       fail error.conflict("the run has already ended", code: "ended")
@@ -97,7 +98,7 @@ fn abort(caller: SignedIn<Text>, request: Request, id: Str) -> Response {
     }
 
     http.json_of(200, run_views.summary(id, error.found(state.runs.get(key))))
-  })
+  }))
 }
 
 fn show_report(caller: SignedIn<Text>, request: Request, id: Str) -> Response {
@@ -114,7 +115,7 @@ pub fn report_for(state: State, viewer: Str, id: Str, morning: Morning) -> Text 
 }
 
 fn delete(caller: SignedIn<Text>, request: Request, id: Str) -> Response {
-  database.write(request, caller, (state, tx) => {
+  room.one_at_a_time(() => database.write(request, caller, (state, tx) => {
     key: Key = (tx.user_id, id)
     if not error.found(state.runs.get(key)).is_reported() {
       fail error.conflict("a run is kept until its report has gone", code: "not_reported")
@@ -122,5 +123,5 @@ fn delete(caller: SignedIn<Text>, request: Request, id: Str) -> Response {
 
     runs.remove(edit state, key)
     http.empty(204)
-  })
+  }))
 }

@@ -11,8 +11,7 @@ import ./state { database, State }
 import ./waits
 
 pub fn add_routes(edit router: http.Router<Text>) {
-  // There's room for the longest sequence, even if its JSON is indented.
-  router.with(http.Options { max_body: 4 << 20, cpu: 2s }, group => {
+  router.with(http.Options { max_body: room.max_upload_bytes, cpu: 2s }, group => {
     group.write("POST /sequences", upload)
   })
 
@@ -30,11 +29,12 @@ fn summary(id: Str, sequence: Sequence) -> Summary {
 data Upload is Json { name: Name, steps: Steps }
 
 fn upload(caller: SignedIn<Text>, request: Request, body: http.Later<Upload>) -> Response {
-  room.admit(memory => save(caller, request, body.read(), memory))
+  room.one_at_a_time(() => save(caller, request, body.read()))
 }
 
-fn save(caller: SignedIn<Text>, request: Request, sent: Upload, memory: room.Memory?) -> Response {
+fn save(caller: SignedIn<Text>, request: Request, take sent: Upload) -> Response {
   sequence = Sequence { name: sent.name, steps: sent.steps }
+  memory = room.measure()
   database.write(request, caller, (state, tx) => {
     id = tx.new_id()
     state.sequences.insert((tx.user_id, id), sequence)

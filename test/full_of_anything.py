@@ -28,7 +28,8 @@ def sequences(engineer):
 
 
 def idempotency_keys(engineer):
-    """A key and its reply outlast the sequence."""
+    """A key and its reply outlast the sequence. A long sequence first leaves less for them to fill."""
+    add(engineer, "/sequences", widest(10_000))
     for i in itertools.count():
         sequence = add(engineer, "/sequences", widest(1), {"Idempotency-Key": f"upload-{i}"})
         if not sequence:
@@ -38,7 +39,7 @@ def idempotency_keys(engineer):
 
 for fill in [runs_of(5_000), runs_of(30), sequences, idempotency_keys]:
     os.chdir(tempfile.mkdtemp(dir="."))
-    server = start(STET_MEMORY="48M")
+    server = start(STET_MEMORY="64M")
     try:
         ann, *others = engineers = [join(f"engineer-{i}@example.com") for i in range(5)]
         holding, waiting = [

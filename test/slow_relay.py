@@ -51,7 +51,7 @@ relay.daemon_threads = True
 threading.Thread(target=relay.serve_forever, daemon=True).start()
 
 smtp = f"127.0.0.1:{relay.server_address[1]}"
-server = start(STET_MEMORY="64M", SMTP=smtp, SSL_CERT_FILE=os.path.abspath("cert.pem"))
+server = start(STET_MEMORY="80M", SMTP=smtp, SSL_CERT_FILE=os.path.abspath("cert.pem"))
 try:
     ann = join()
     sequence = add(ann, "/sequences", long(3000))

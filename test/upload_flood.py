@@ -25,15 +25,13 @@ try:
         while not is_over.is_set():
             add(bo, "/sequences", upload)
 
-    with ThreadPoolExecutor(UPLOADERS) as pool:
+    with ThreadPoolExecutor(UPLOADERS + len(runs)) as pool:
         floods = [pool.submit(flood) for _ in range(UPLOADERS)]
         try:
             is_over.wait(2)
-            for run in runs:
-                call("POST", f"/runs/{run}/abort", by=ann)
+            list(pool.map(lambda run: call("POST", f"/runs/{run}/abort", by=ann), runs))
             assert reported_runs(ann) == dict.fromkeys(runs, "aborted")
-            for run in runs:
-                call("DELETE", f"/runs/{run}", by=ann)
+            list(pool.map(lambda run: call("DELETE", f"/runs/{run}", by=ann), runs))
         finally:
             is_over.set()
 
