@@ -54,12 +54,23 @@ def reported_runs(engineer):
     return verdicts
 
 
-def queue_for_five(seconds):
-    """Five engineers each try to queue 25 long runs. Returns the accepted runs of each."""
+def serve_five(seconds):
+    """Five engineers each try to queue 25 long runs, and all that are accepted must pass and be emailed.
+
+    Those are then deleted, which must make room for another. Returns how many each had accepted.
+    """
     accepted = {join(f"engineer-{i}@example.com"): [] for i in range(5)}
     for i, (engineer, runs) in enumerate(accepted.items()):
         if sequence := add(engineer, "/sequences", long(seconds)):
             runs += filter(None, [queue(engineer, sequence, (25 * i + j) % 30 + 1) for j in range(25)])
             call("DELETE", f"/sequences/{sequence}", by=engineer)
         assert listed(engineer, "sequences") == []
-    return accepted
+
+    for engineer, runs in accepted.items():
+        assert reported_runs(engineer) == dict.fromkeys(runs, "passed")
+    for engineer, runs in accepted.items():
+        for run in runs:
+            call("DELETE", f"/runs/{run}", by=engineer)
+
+    assert queue(engineer, add(engineer, "/sequences", long(20)), 1)
+    return [len(runs) for runs in accepted.values()]

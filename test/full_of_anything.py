@@ -5,6 +5,7 @@ Several engineers at once add one kind of thing until they're refused, while Ann
 rack. So nearly every step is still to get its result when the memory is at its fullest.
 """
 import itertools
+import multiprocessing
 import os
 import tempfile
 from concurrent.futures import ThreadPoolExecutor
@@ -37,7 +38,12 @@ def idempotency_keys(engineer):
         call("DELETE", f"/sequences/{sequence}", by=engineer, headers={"Idempotency-Key": f"delete-{i}"})
 
 
-for fill in [runs_of(5_000), runs_of(30), sequences, idempotency_keys]:
+FILLS = [runs_of(5_000), runs_of(30), sequences, idempotency_keys]
+
+
+def try_fill(index):
+    fill, port = FILLS[index], int(os.environ["PORT"]) + index
+    os.environ.update(PORT=str(port), URL=f"http://127.0.0.1:{port}")
     os.chdir(tempfile.mkdtemp(dir="."))
     server = start(STET_MEMORY="64M")
     try:
@@ -61,4 +67,12 @@ for fill in [runs_of(5_000), runs_of(30), sequences, idempotency_keys]:
         assert add(ann, "/sequences", widest(100))
     finally:
         server.kill()
-        server.wait()
+
+
+# Each kind has its own process, folder and server.
+trials = [multiprocessing.get_context("fork").Process(target=try_fill, args=[i]) for i in range(len(FILLS))]
+for trial in trials:
+    trial.start()
+for trial in trials:
+    trial.join()
+assert not any(trial.exitcode for trial in trials)

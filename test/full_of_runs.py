@@ -1,20 +1,14 @@
 #!/usr/bin/env python3
-"""Five engineers queue more long runs than the built server's memory has room for."""
-from built_server import call, start
-from full_lab import add, long, queue, queue_for_five, reported_runs
+"""Five engineers queue more long runs than the built server's memory has room for.
 
-server = start(STET_MEMORY="128M")
+slow/five_engineers.py does this with more memory.
+"""
+from built_server import start
+from full_lab import serve_five
+
+server = start(STET_MEMORY="80M")
 try:
-    accepted = queue_for_five(seconds=2)
-    first = next(iter(accepted))
-    assert len(accepted[first]) == 25
-
-    for engineer, runs in accepted.items():
-        assert reported_runs(engineer) == dict.fromkeys(runs, "passed")
-    for engineer, runs in accepted.items():
-        for run in runs:
-            call("DELETE", f"/runs/{run}", by=engineer)
-
-    assert queue(first, add(first, "/sequences", long(20)), 1)
+    # The lab has room for 14 of the longest, and the sequence is one of them.
+    assert serve_five(seconds=2) == [13, 0, 0, 0, 0]
 finally:
     server.kill()
