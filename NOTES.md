@@ -2,17 +2,14 @@
 
 ## Open questions about the spec
 
-The ticket on `skip` says that a run goes on past any step that I name. For some steps that would break a rule below, which the ticket doesn't lift, so such a run is refused:
-
-1. May I skip a critical step and still have later steps sent? For now I can't, since that step would have ended without passing (rule 11).
-2. May I skip the wait after a settle or a sweep that I keep, so that the next command reaches the instrument while it's busy? For now I can't, even if another wait comes further on (rule 1). `*OPC?` is treated like `*WAI`.
+None.
 
 ## What must always hold
 
 1. Nothing after my wait-to-continue reaches the instrument until all of its overlapped operations have finished.
 2. The operation-complete query answers 1 only when the instrument has nothing pending.
 3. A step that timed out is never reported as passed, and the rest of my sequence on that instrument is aborted.
-4. I get one email for each run, in the morning after it has ended or been aborted. It may come twice, with the same Message-ID, if the relay's answer is lost.
+4. I get one email for each run, in the morning after it has ended or been aborted. It may come twice, with the same Message-ID, if the relay's answer is lost, or the server stops before it has saved that answer.
 5. That email lists every step once.
 6. Nobody else's run uses my instruments while mine is running.
 7. Only I can see or change my sequences and runs.
@@ -32,13 +29,14 @@ The ticket on `skip` says that a run goes on past any step that I name. For some
 - An upload that breaks this gets 400 `no_wait`, and saves nothing. The message gives the first such step as "step N", counted from 1, with its role and what to add.
 - A saved sequence that breaks it can be listed, read and deleted, but starting a run of it gets the same refusal, unless the run skips each such settle and sweep. Its runs that were already queued go on, and are reported.
 - A run gets `no_wait` too if it keeps a settle or a sweep, and skips every later `*WAI`, `*OPC?` and `*RST` on its role.
-- If a run skips a wait that had a settle or a sweep to wait for, the next step that it keeps on that role has to be another wait. Otherwise it gets 400 `bad_request`, with the `field` `skip`. A `*RST` won't do, since it would stop the operation that the wait was to let finish.
-- A run may skip a critical step only if it skips every later step too. Otherwise it gets 400 `bad_request`, with the `field` `skip`.
+- If a run skips a wait that had a settle or a sweep to wait for, the next step that it keeps on that role has to be another wait, even if one comes further on (rule 1). A wait is a `*WAI` or an `*OPC?`. Otherwise it gets 400 `bad_request`, with the `field` `skip`. A `*RST` won't do, since it would stop the operation that the wait was to let finish.
+- A run may skip a critical step only if it skips every later step too (rule 11). Otherwise it gets 400 `bad_request`, with the `field` `skip`.
 - The refusal of a `FETCH?` whose sweep is skipped names the first such fetch. It comes after the refusal of a skipped critical step, and before a quota's.
 - Anything else that's wrong with the request is refused before `no_wait`, and so is going over a quota. A skipped wait's `bad_request` isn't, and nor is the 507 for a full lab, disk or memory, which comes last.
 - Starting a run of a sequence that isn't one of mine gets 404 `not_found`, with a message that names `sequence_id`. It's the same whether the sequence never existed, was deleted or is another engineer's.
 - A `skip` of `null` isn't a list, so leave the field out instead. The body of `POST /runs` can be up to 1 MiB.
 - A step that's to be skipped is `pending` until the run comes to it. It's aborted instead if the run ends before then, or if its instrument has timed out.
+- Going past a skipped step may take a moment, during which the instruments' operations go on.
 - An operation that's still going when its run ends, as after a timeout, an abort or a critical step, is stopped.
 - A run starts when it's the oldest that wants each of its instruments, and a worker is free. There's a worker for each of the 30 instruments, unless `WORKERS` is set lower.
 - A run keeps all of its instruments until it ends, and two of its roles can't share one.
@@ -63,7 +61,8 @@ The ticket on `skip` says that a run goes on past any step that I name. For some
 - If any step failed or timed out, the line after a report's totals is "Look at steps:" with their numbers in order. Past the first 20, it ends " and N more". Aborted and skipped steps aren't in it.
 - A report that missed its morning, because the server or the relay was down, goes as soon as it can, at any hour.
 - A crash, or running out of memory just as a turn is saved, may lose up to two lines of the log for each run that's under way. The run's saved steps still have that command and reply.
-- A report is marked `undelivered`, and logged as an error, if the relay refuses it for good or can't be reached for 30 days.
+- Lines of the log may be dropped while nothing reads them.
+- A report is marked `undelivered`, and logged as an error, if the relay refuses it for good or can't be reached for 30 days. It isn't sent again.
 - A sequence has up to 10,000 steps. Times are from 1 ms to a week, and voltages are within 1,000 V of zero, both to three places.
 - An engineer can keep 200 sequences, and 1,000 runs of 250,000 steps in all, counting those that are skipped. Nothing is deleted automatically.
 - A sequence can't be edited, and deleting it doesn't affect its runs.

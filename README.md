@@ -45,7 +45,7 @@ Join with the CODE that's mailed to you, which gives you a TOKEN. Then upload a 
 | `DELETE /runs/:id` | Removes it, once its email has gone or been given up |
 | `GET /healthz` | Answers while the server is up |
 
-Lists are newest first, and take `limit`, and `from` with the `next` of the page before. The log, on standard error, has each command and reply with its run, step and instrument. A crash can lose up to two of those lines for each run that's under way, so 60 if all 30 instruments are busy.
+Lists are newest first, and take `limit`, and `from` with the `next` of the page before. The log, on standard error, has each command and reply with its run, step and instrument. A crash can lose up to two of those lines for each run that's under way, so 60 if all 30 instruments are busy. Lines may also be dropped while nothing reads them.
 
 ## Commands
 
