@@ -29,7 +29,7 @@ None.
 - An upload that breaks this gets 400 `no_wait`, and saves nothing. The message gives the first such step as "step N", counted from 1, with its role and what to add.
 - A saved sequence that breaks it can be listed, read and deleted, but starting a run of it gets the same refusal, unless the run skips each such settle and sweep. Its runs that were already queued go on, and are reported.
 - A run gets `no_wait` too if it keeps a settle or a sweep, and skips every later `*WAI`, `*OPC?` and `*RST` on its role.
-- If a run skips a wait that had a settle or a sweep to wait for, the next step that it keeps on that role has to be another wait, even if one comes further on (rule 1). A wait is a `*WAI` or an `*OPC?`. Otherwise it gets 400 `bad_request`, with the `field` `skip`. A `*RST` won't do, since it would stop the operation that the wait was to let finish.
+- If a run skips a wait (`*WAI` or `*OPC?`) that had a settle or a sweep to wait for, the next step that it keeps on that role has to be another wait, even if one comes further on (rule 1). Otherwise it gets 400 `bad_request`, with the `field` `skip`. A `*RST` won't do, since it would stop the operation that the wait was to let finish.
 - A run may skip a critical step only if it skips every later step too (rule 11). Otherwise it gets 400 `bad_request`, with the `field` `skip`.
 - The refusal of a `FETCH?` whose sweep is skipped names the first such fetch. It comes after the refusal of a skipped critical step, and before a quota's.
 - Anything else that's wrong with the request is refused before `no_wait`, and so is going over a quota. A skipped wait's `bad_request` isn't, and nor is the 507 for a full lab, disk or memory, which comes last.

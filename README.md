@@ -174,7 +174,7 @@ Other engineers:
 - `GET /runs/:id` shows each step's own limits and reply, and which steps the run is to skip. A step that's out of limits is shown as `failed`, with the error "out of limits".
 - The API shows a run or a step as `passed` only if it passed, and a step as `skipped` only if it was. A report's subject begins "Run passed" only if the run did.
 - A report ends with one line for each step, in order. The line has the step's number, role and command, and then its result: "passed", "FAILED", "TIMED OUT", "ABORTED" or "SKIPPED".
-- A worker's turn of a run has at most two lines in the bus's log.
+- Logging what a worker has just done with a step takes at most two lines.
 - Each try at sending a report hands over at most one mail, which is that run's report. It's saved as sent just when the mail code says that the relay took it.
 - What you're shown of one sequence, run or report, or the refusal that you get, doesn't depend on anyone else's data.
 
@@ -200,6 +200,7 @@ Other engineers:
 - The instruments' readings and errors, and that an error fails its step.
 - That a late abort leaves the verdict alone if only steps to skip were left, or if a timeout had already cut off a critical step.
 - That data from before there were limits, or skips, still opens, and reads as it did.
+- That a run's `ended_at`, however it ends, is the end that was worked out from the machine's clock.
 - That a report is due in the morning, and that the email goes out then, to its engineer alone.
 - That the email arrives once. It can come again, with the same Message-ID, if the relay's answer is lost with the connection or before the server has saved it (see NOTES.md).
 - The rest of the report: its heading, totals, steps to look at, replies, limits and times, and why it says a step was aborted.
