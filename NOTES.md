@@ -1,9 +1,5 @@
 # Notes
 
-## Open questions about the spec
-
-None.
-
 ## What must always hold
 
 1. Nothing after my wait-to-continue reaches the instrument until all of its overlapped operations have finished.
@@ -25,47 +21,63 @@ None.
 
 ## Other rules
 
-- Every `SETTLE` and `SWEEP` needs a later `*WAI`, `*OPC?` or `*RST` on its role, and one of those covers all of the role's earlier operations. No other command counts, and nor does the time that other steps take. Being critical excuses nothing.
-- An upload that breaks this gets 400 `no_wait`, and saves nothing. The message gives the first such step as "step N", counted from 1, with its role and what to add.
-- A saved sequence that breaks it can be listed, read and deleted, but starting a run of it gets the same refusal, unless the run skips each such settle and sweep. Its runs that were already queued go on, and are reported.
-- A run gets `no_wait` too if it keeps a settle or a sweep, and skips every later `*WAI`, `*OPC?` and `*RST` on its role.
-- If a run skips a wait (`*WAI` or `*OPC?`) that had a settle or a sweep to wait for, the next step that it keeps on that role has to be another wait, even if one comes further on (rule 1). Otherwise it gets 400 `bad_request`, with the `field` `skip`. A `*RST` won't do, since it would stop the operation that the wait was to let finish.
-- A run may skip a critical step only if it skips every later step too (rule 11). Otherwise it gets 400 `bad_request`, with the `field` `skip`.
-- The refusal of a `FETCH?` whose sweep is skipped names the first such fetch. It comes after the refusal of a skipped critical step, and before a quota's.
-- Anything else that's wrong with the request is refused before `no_wait`, and so is going over a quota. A skipped wait's `bad_request` isn't, and nor is the 507 for a full lab, disk or memory, which comes last.
-- Starting a run of a sequence that isn't one of mine gets 404 `not_found`, with a message that names `sequence_id`. It's the same whether the sequence never existed, was deleted or is another engineer's.
-- A `skip` of `null` isn't a list, so leave the field out instead. The body of `POST /runs` can be up to 1 MiB.
-- A step that's to be skipped is `pending` until the run comes to it. It's aborted instead if the run ends before then, or if its instrument has timed out.
-- Going past a skipped step may take a moment, during which the instruments' operations go on.
-- An operation that's still going when its run ends, as after a timeout, an abort or a critical step, is stopped.
-- A run starts when it's the oldest that wants each of its instruments, and a worker is free. There's a worker for each of the 30 instruments, unless `WORKERS` is set lower.
-- A run keeps all of its instruments until it ends, and two of its roles can't share one.
-- Steps go in one order over all roles, so a wait on one instrument also holds the later steps for the others.
-- `*OPC?` never answers 0. It holds its answer until it can say 1, or the step times out.
-- Every run finds its instruments reset.
-- The bus carries one message at a time, and takes no time to do so. An instrument that's holding a wait doesn't block it for other runs.
-- An unknown command, or several joined by `;`, is refused at the upload. Case doesn't matter.
-- An instrument's error fails that step, and the sequence goes on unless the step is critical. A second settle or sweep, while the first of its kind is running, is such an error.
-- An upload gets 400 `bad_request`, with a `field` that begins with the step's `steps[i]`, if a limit isn't a voltage, isn't on `MEAS?` or `FETCH?`, or `min_volts` is above `max_volts`. A limit of `null` isn't a voltage, so leave the field out instead.
-- A reading that's out of limits is logged like any other reply.
-- A step with limits that gets no reading, through an error, a timeout or an abort, isn't judged, and its line in the report doesn't give the limits.
-- A step that's done exactly at its deadline passes.
-- After a timeout, the steps for the run's other instruments go on, until a critical step ends the run.
-- A critical step on an instrument that has timed out ends the run when its place in the order comes, and not at the timeout.
-- Every step after the critical step that ended a run is put down to that step, even on an instrument that had timed out.
-- A run's verdict is the first of these that applies: `aborted` by its engineer or by a fault in the server, `timed_out`, `failed`, `passed`. Skipped steps don't count. So a run that a critical step ended is `timed_out` or `failed`.
-- An abort doesn't undo a step that had already finished or timed out. If that was the last step that I didn't skip, or a critical step that didn't pass, the run keeps its own verdict.
-- So does a run that had nothing left to send before a critical step on an instrument that had timed out, however late the server is in looking. A skipped step isn't something to send.
-- Operations go on while the server is down, and a wait is judged by when they finished. The next step is sent once the server is back.
-- The morning is 07:00 until noon in the lab's time zone, unless it's set otherwise. A run that ends during it is reported at once.
-- If any step failed or timed out, the line after a report's totals is "Look at steps:" with their numbers in order. Past the first 20, it ends " and N more". Aborted and skipped steps aren't in it.
-- A report that missed its morning, because the server or the relay was down, goes as soon as it can, at any hour.
-- A crash, or running out of memory just as a turn is saved, may lose up to two lines of the log for each run that's under way. The run's saved steps still have that command and reply.
-- Lines of the log may be dropped while nothing reads them.
-- A report is marked `undelivered`, and logged as an error, if the relay refuses it for good or can't be reached for 30 days. It isn't sent again.
-- A sequence has up to 10,000 steps. Times are from 1 ms to a week, and voltages are within 1,000 V of zero, both to three places.
-- An engineer can keep 200 sequences, and 1,000 runs of 250,000 steps in all, counting those that are skipped. Nothing is deleted automatically.
-- A sequence can't be edited, and deleting it doesn't affect its runs.
-- Anyone who can reach the server and confirm an email address is an engineer. There are no admins, so nobody can abort another engineer's run.
+These are the rules that neither SPEC.md nor README.md gives.
+
+### Accounts and quotas
+
 - Mail goes to an engineer's address with A to Z in lower case, however they wrote it.
 - An account can't be deleted, and its address and password can't be changed.
+- An engineer can keep 200 sequences, and 1,000 runs of 250,000 steps in all. Nothing is deleted automatically.
+
+### Sequences
+
+- A sequence has up to 10,000 steps. Times are from 1 ms to a week, and voltages are within 1,000 V of zero, both to three places.
+- An unknown command, or several joined by `;`, is refused at the upload. Case doesn't matter.
+- A limit has to be a voltage on a `MEAS?` or a `FETCH?`, and `min_volts` can't be above `max_volts`. Otherwise the upload gets 400 `bad_request`, with a `field` that begins with the step's `steps[i]`.
+- A sequence can't be edited, and deleting it doesn't affect its runs.
+
+### Refusals
+
+- An upload or a new run that's refused saves nothing. It gets the first of these that applies, and an upload can only get 1, 7, 8 and 10:
+  1. 400 `bad_request` for a body that isn't of the right form. A `null` is neither a limit nor a `skip`, so leave the field out instead. The body of `POST /runs` can be up to 1 MiB, and gets 413 past that.
+  2. 404 `not_found`, with a message that names `sequence_id`. It's the same whether the sequence never existed, was deleted or is another engineer's.
+  3. 400 for a `skip` that has a number which isn't a step's, or that leaves no step.
+  4. 400 `wrong_roles` unless `instruments` names just the sequence's roles, and then 400 `shared_instrument` if two roles share one.
+  5. 400 for a skipped critical step.
+  6. 400 for a `FETCH?` whose sweep is skipped, which names the first such fetch.
+  7. 409 for going over a quota.
+  8. 400 `no_wait`, which names the first such step.
+  9. 400 for a skipped wait.
+  10. 507 for a full lab, disk or memory.
+- Refusals 3, 5, 6 and 9 have the `field` `skip`.
+- A sequence that was saved before there was a `no_wait` refusal can be run if the run skips each settle and sweep that nothing waits for.
+
+### While a run goes on
+
+- A run starts when it's the oldest that wants each of its instruments, and a worker is free. It finds them reset, and keeps all of them until it ends.
+- Steps go in one order over all roles, so a wait on one instrument also holds the later steps for the others.
+- The bus carries one message at a time, and takes no time to do so. An instrument that's holding a wait doesn't block it for other runs.
+- `*OPC?` never answers 0. It holds its answer until it can say 1, or the step times out.
+- A step that's done exactly at its deadline passes.
+- An instrument's error fails that step, and the sequence goes on unless the step is critical. A second settle or sweep, while the first of its kind is running, is such an error.
+- After a timeout, the steps for the run's other instruments go on. A critical step on the instrument that timed out ends the run when its place in the order comes, and not at the timeout.
+- A step that's to be skipped is `pending` until the run comes to it. Going past it may take a moment, during which the instruments' operations go on.
+- Operations go on while the server is down, and a wait is judged by when they finished. The next step is sent once the server is back.
+
+### How a run ends
+
+- A run's verdict is the first of these that applies: `aborted` by its engineer or by a fault in the server, `timed_out`, `failed`, `passed`.
+- An abort doesn't undo a step that had already finished or timed out, however late the server is in looking. The run keeps its own verdict if that was a critical step that didn't pass, or if all the steps after it were to be skipped, or if it had nothing left to send before a critical step on an instrument that had timed out.
+- An operation that's still going when its run ends, as after a timeout, an abort or a critical step, is stopped.
+
+### Reports
+
+- A run that ends during the morning is reported at once.
+- A report that missed its morning, because the server or the relay was down, goes as soon as it can, at any hour.
+- A report is marked `undelivered`, and logged as an error, if the relay refuses it for good or can't be reached for 30 days. It isn't sent again.
+- "Look at steps:" is the line after the totals. It gives the first 20 numbers in order, and then ends " and N more".
+- A step with limits that gets no reading, through an error, a timeout or an abort, isn't judged, and its line in the report doesn't give the limits.
+
+### The log
+
+- Running out of memory just as a turn is saved may lose lines of the log, as a crash may. Either way, the run's saved steps still have that command and reply.
