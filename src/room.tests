@@ -1,4 +1,4 @@
-import server/scenarios { checkpoint, stored_rows, wait }
+import server/scenarios { checkpoint, set_disk_fault, stored_rows, wait }
 import ./morning { Morning }
 import ./runs
 import ./scenes { post_sequence, queue_run, sign_up, start_run, upload, with_server }
@@ -69,6 +69,25 @@ test "no room is the last reason to refuse, and saves nothing" with scenarios {
     expect queue_run(ann, "missing", `{"a":1}`).status() == 404
     expect upload(retrying, ["a SWEEP 1", "a *WAI"]) == sequence
     expect stored_rows("sequences").size == 1 and stored_rows("runs").is_empty()
+  })
+}
+
+test "a full quota is told of before a full memory or disk" with scenarios {
+  with_server(() => {
+    ann = sign_up("ann")
+    for _ in 0..200 { _ = upload(ann, ["a *RST"]) }
+    if each("memory", "disk") == "memory" {
+      runtime.simulate_memory_shortage(true)
+    } else {
+      set_disk_fault(:full, optional: true)
+    }
+
+    since = checkpoint()
+    refusal = post_sequence(ann, ["a *RST"])
+    expect refusal.status() == 409
+    expect refusal.body
+      == `{"error":"conflict","message":"You can keep 200 sequences. Delete one first."}`
+    expect since.was_logged("refused a change: an engineer has at most 200 sequences")
   })
 }
 

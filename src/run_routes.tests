@@ -58,6 +58,78 @@ test "a sequence that never was, is deleted or is another's gets one refusal, wi
   })
 }
 
+test "a run that's wrong in several ways gets the first refusal that applies" {
+  with_server(() => {
+    ann = sign_up("ann")
+    sequence = upload(ann, [
+      "a SWEEP 0.1",
+      "a *WAI",
+      "a FETCH?",
+      "a MEAS? critical",
+      "a SETTLE 1,1",
+      "a *WAI",
+      "a *IDN?",
+      "a SWEEP 1",
+      "a *WAI",
+    ])
+
+    refusals: List<(Str, Str, Str, Str)> = [
+      (`{"b":1}`, "[4]", "wrong_roles", "each of the sequence's roles"),
+      (`{"a":1}`, "[1,4,6,9]", "bad_request", "step 4 is critical"),
+      (`{"a":1}`, "[1,6,9]", "bad_request", "step 3 fetches the data of the sweep at step 1"),
+      (`{"a":1}`, "[6,9]", "no_wait", "nothing waits for step 5"),
+      (`{"a":1}`, "[6]", "bad_request", "without the wait at step 6, step 7"),
+    ]
+
+    for (instruments, skip, code, reason) in refusals {
+      refusal = queue_run(ann, sequence, instruments, skip)
+      expect refusal.status() == 400 and refusal.text_at("error") == code
+      expect refusal.text_at("message").contains(reason)
+    }
+  })
+}
+
+test "a number to skip that isn't a step's is refused before a shared instrument" {
+  with_server(() => {
+    ann = sign_up("ann")
+    sequence = upload(ann, ["a *RST", "b *RST"])
+    sharing = queue_run(ann, sequence, `{"a":1,"b":1}`)
+    expect sharing.status() == 400 and sharing.text_at("error") == "shared_instrument"
+
+    both = queue_run(ann, sequence, `{"a":1,"b":1}`, skip: "[3]")
+    expect both.status() == 400 and both.text_at("error") == "bad_request"
+    expect both.text_at("field") == "skip"
+  })
+}
+
+test "runs are listed newest first, 50 to a page unless I ask for 1 to 200" {
+  with_server(() => {
+    ann = sign_up("ann")
+    sequence = upload(ann, ["a *RST"])
+    var queued = List<Text>()
+    for _ in 0..51 {
+      queued.push(queue_run(ann, sequence, `{"a":1}`).text_at("id"))
+    }
+
+    newest_first = queued.reversed()
+
+    first_page = ann.get("/runs")
+    expect listed_ids(first_page) == newest_first[..50]
+    last_page = ann.get("/runs?from={first_page.text_at("next")}")
+    expect listed_ids(last_page) == newest_first[50..] and not last_page.body.contains(`"next"`)
+    expect listed_ids(ann.get("/runs?limit=200")) == newest_first
+
+    for limit in [0, 201] {
+      refusal = ann.get("/runs?limit={limit}")
+      expect refusal.status() == 400 and refusal.text_at("field") == "limit"
+    }
+  })
+}
+
+fn listed_ids(page: scenarios.Reply) -> List<Text> {
+  List.filled_by(page.int_at("runs.size"), i => page.text_at("runs.{i}.id"))
+}
+
 test "an abort keeps the results so far, and frees the worker and the instrument at once" {
   with_server(settings: ["WORKERS=1"], () => {
     (ann, bo) = (sign_up("ann"), sign_up("bo"))
@@ -206,5 +278,25 @@ test "a run can be deleted, with its steps, only once its report has gone" {
     wait(1h)
     expect ann.delete(run).status() == 204 and ann.get(run).status() == 404
     expect stored_rows("steps").size == 1
+  })
+}
+
+fn expect_conflict(refusal: scenarios.Reply, code: Str) {
+  expect refusal.status() == 409 and refusal.text_at("error") == code
+}
+
+test "a report, an abort or a delete that comes at the wrong time is told why" {
+  with_server(() => {
+    ann = sign_up("ann")
+    move_clock(9h)  // It's now the evening.
+    run = start_run(ann, ["a SWEEP 600", "a *WAI"])
+    wait(1s)
+    expect_conflict(ann.get("{run}/report"), "not_ended")
+    expect_conflict(ann.delete(run), "not_reported")
+
+    expect ann.post("{run}/abort", "").status() == 200
+    expect_conflict(ann.post("{run}/abort", ""), "ended")
+    wait(12h)
+    expect_conflict(ann.delete(run), "not_reported")
   })
 }

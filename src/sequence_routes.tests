@@ -35,6 +35,22 @@ test "a bad sequence is refused" {
   })
 }
 
+test "a name can have 100 characters, a role 32 and a sequence 10,000 steps, and no more" {
+  with_server(() => {
+    ann = sign_up("ann")
+    expect post_sequence(ann, ["a *RST"], "é".repeat(100)).status() == 201
+    expect post_sequence(ann, ["{"a".repeat(32)} *RST"]).status() == 201
+
+    for (refusal, field) in [
+      (post_sequence(ann, ["a *RST"], "é".repeat(101)), "name"),
+      (post_sequence(ann, ["{"a".repeat(33)} *RST"]), "steps[0].role"),
+      (post_sequence(ann, List<Str>.filled(10_001, "a *RST")), "steps"),
+    ] {
+      expect refusal.status() == 400 and refusal.text_at("field") == field
+    }
+  })
+}
+
 test "sequences are listed newest first, shown and deleted" {
   with_server(() => {
     ann = sign_up("ann")

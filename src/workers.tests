@@ -46,6 +46,29 @@ test "a timeout aborts the rest on one instrument, and nothing more is sent to i
   })
 }
 
+test "a second settle or sweep fails while the first is running, and its error is logged" {
+  with_server(() => {
+    ann = sign_up("ann")
+    since = checkpoint()
+    run = start_run(ann, ["a SETTLE 1,600", "a SETTLE 2,1", "a SWEEP 600", "a SWEEP 1", "a *RST"])
+    wait(1s)
+
+    expect status_of(ann, run) == "failed"
+    expect ann.get("{run}/report").body.lines()[3..5]
+      == ["Totals: 3 passed, 2 failed, 0 timed out, 0 aborted", "Look at steps: 2, 4"]
+    results = reported_results(ann, run)
+    expect results[1] == `FAILED, error -221,"Settings conflict"`
+    expect results[3] == `FAILED, error -213,"Init ignored"`
+
+    warnings = since.log_lines().filter(line => line.contains("error reply"))
+    expect warnings.size == 2
+    for i, number in [2, 4] {
+      expect warnings[i].contains("warn: error reply")
+      expect warnings[i].contains("run=\"{run.trim_prefix("/runs/")}\" step={number} ")
+    }
+  })
+}
+
 const two_roles = `{"a":1,"b":2}`
 
 fn overvoltage_check(measurement: Str) -> List<Str> {
