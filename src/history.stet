@@ -8,6 +8,7 @@ import ./controller { Controller }
 import ./instrument { Address, is_a_wait }
 import ./limits
 import ./run { Run, RunStep, Verdict }
+import ./runs { Unsent }
 import ./sequence { Step }
 import ./state { Key, State, StepKey }
 

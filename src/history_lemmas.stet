@@ -115,22 +115,21 @@ pub proof fn one_more_has_ended(
   }
 }
 
-// Whether the run's steps in `first..end` had no results, and were aborted without being sent, and
-// no other step changed.
-pub spec fn has_aborted(
+// Whether the run's steps in `first..end` had no results, and were given those of steps that aren't
+// sent for that reason, and no other step changed.
+pub spec fn has_left_unsent(
   before: State,
   after: State,
   key: Key,
   first: Int,
   end: Int,
-  cause: AbortCause,
+  why: Unsent,
 ) -> Bool {
   every at: StepKey {
     if (at.0, at.1) == key and first <= at.2 < end {
       before.steps.row(at) is some(row)
         and row.result is none
-        and after.steps.row(at)
-          == RunStep { ..row, result: StepResult { outcome: :aborted(cause) } }
+        and after.steps.row(at) == RunStep { ..row, result: why.result_on(row.address) }
     } else {
       identical(after.steps.row(at), before.steps.row(at))
     }
@@ -138,82 +137,53 @@ pub spec fn has_aborted(
 }
 
 // Whether the run has got to `first`, and the steps from there to `end` may go unsent for that
-// cause.
-pub spec fn may_abort(state: State, key: Key, first: Int, end: Int, cause: AbortCause) -> Bool {
+// reason. A controller has to have nothing to send among them, and mustn't end the run sooner.
+pub spec fn may_leave_unsent(state: State, key: Key, first: Int, end: Int, why: Unsent) -> Bool {
   steps = steps_in(state, key)
-  0 <= first <= end <= steps.size and is_lawful_until(state, key, first) and every i in first..end {
-    may_go_unsent(steps[..first], steps[i].address, cause)
-      and not (cause is :earlier_timeout and steps[i].step.critical and i + 1 < end)
+  0 <= first <= end <= steps.size and is_lawful_until(state, key, first) and match why {
+    :aborted(cause) => {
+      cause is not :earlier_timeout
+        and every i in first..end { may_go_unsent(steps[..first], steps[i].address, cause) }
+    }
+    :passed_over(controller) => {
+      first == controller.next_step
+        and is_as_far_as(state, key, controller)
+        and every i in first..end {
+          if controller.phase_of(steps[i].address) is :dropped {
+            not steps[i].step.critical or i + 1 == end
+          } else {
+            steps[i].skip
+          }
+        }
+    }
   }
 }
 
-pub proof fn more_are_aborted(
+pub proof fn more_are_unsent(
   before: State,
   after: State,
   key: Key,
   first: Int,
   end: Int,
-  cause: AbortCause,
+  why: Unsent,
 ) {
-  require identical(after.runs, before.runs) and has_aborted(before, after, key, first, end, cause)
-  claim if may_abort(before, key, first, end, cause) { is_lawful_until(after, key, end) }
+  require identical(after.runs, before.runs)
+  require has_left_unsent(before, after, key, first, end, why)
+  claim if may_leave_unsent(before, key, first, end, why) { is_lawful_until(after, key, end) }
 
-  if may_abort(before, key, first, end, cause) {
+  if may_leave_unsent(before, key, first, end, why) {
     (was, now) = (steps_in(before, key), steps_in(after, key))
     prove now[..first] == was[..first]
-    prove every i in first..end { may_go_unsent(now[..i], now[i].address, cause) }
-  }
-}
-
-// Whether the run's steps from the controller's next up to `end` had no results, and were given
-// those of steps that aren't sent, and no other step changed.
-pub spec fn has_gone_past(
-  before: State,
-  after: State,
-  key: Key,
-  controller: Controller,
-  end: Int,
-) -> Bool {
-  every at: StepKey {
-    if (at.0, at.1) == key and controller.next_step <= at.2 < end {
-      before.steps.row(at) is some(row)
-        and row.result is none
-        and after.steps.row(at) == RunStep { ..row, result: controller.unsent_result(row.address) }
-    } else {
-      identical(after.steps.row(at), before.steps.row(at))
-    }
-  }
-}
-
-// Whether the run has got as far as its controller, and would send nothing from there to `end`, nor
-// stop sooner.
-pub spec fn may_go_past(state: State, key: Key, controller: Controller, end: Int) -> Bool {
-  (steps, first) = (steps_in(state, key), controller.next_step)
-  first < end <= steps.size and is_as_far_as(state, key, controller) and every i in first..end {
-    if controller.phase_of(steps[i].address) is :dropped {
-      not steps[i].step.critical or i + 1 == end
-    } else {
-      steps[i].skip
-    }
-  }
-}
-
-pub proof fn more_are_gone_past(
-  before: State,
-  after: State,
-  key: Key,
-  controller: Controller,
-  end: Int,
-) {
-  require identical(after.runs, before.runs) and has_gone_past(before, after, key, controller, end)
-  claim if may_go_past(before, key, controller, end) { is_lawful_until(after, key, end) }
-
-  if may_go_past(before, key, controller, end) {
-    (was, now, first) = (steps_in(before, key), steps_in(after, key), controller.next_step)
-    prove now[..first] == was[..first]
-    prove every i in first..end { goes_on(now[..i]) }
-    prove every i in first..end {
-      is_cut_off(now[..i], now[i].address) == (controller.phase_of(now[i].address) is :dropped)
+    match why {
+      :aborted(cause) => {
+        prove every i in first..end { may_go_unsent(now[..i], now[i].address, cause) }
+      }
+      :passed_over(controller) => {
+        prove every i in first..end { goes_on(now[..i]) }
+        prove every i in first..end {
+          is_cut_off(now[..i], now[i].address) == (controller.phase_of(now[i].address) is :dropped)
+        }
+      }
     }
 
     prove every i in first..end { is_lawful(now[..i], now[i]) }

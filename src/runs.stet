@@ -134,10 +134,22 @@ pub fn advance(edit state: State, key: Key, now: Moment, morning: Morning) -> Ex
 
   if stops {
     prove if is_sound(old state) {
-      history.may_abort(state, key, index + 1, current.step_count, :critical_step(index + 1))
+      history.may_leave_unsent(
+        state,
+        key,
+        index + 1,
+        current.step_count,
+        :aborted(:critical_step(index + 1)),
+      )
     }
 
-    abort_unsent(edit state, key, index + 1, current.step_count, :critical_step(index + 1))
+    leave_unsent(
+      edit state,
+      key,
+      index + 1,
+      current.step_count,
+      :aborted(:critical_step(index + 1)),
+    )
   }
 
   current.started_at = current.started_at else now
@@ -248,12 +260,18 @@ fn end_if_nothing_is_left_to_send(edit state: State, key: Key, now: Moment, morn
   number = last_step_to_reach(state, key, controller, current.step_count) else return
 
   proof history.goes_on_from(state, key, controller)
-  go_past_unsent(edit state, key, controller, number)
+  leave_unsent(edit state, key, controller.next_step, number, :passed_over(controller))
   prove if is_sound(old state) {
-    history.may_abort(state, key, number, current.step_count, :critical_step(number))
+    history.may_leave_unsent(
+      state,
+      key,
+      number,
+      current.step_count,
+      :aborted(:critical_step(number)),
+    )
   }
 
-  abort_unsent(edit state, key, number, current.step_count, :critical_step(number))
+  leave_unsent(edit state, key, number, current.step_count, :aborted(:critical_step(number)))
   current.phase = :ended(ending(state, key, now, morning))
   state.runs.put(key, current)
   proof history.stays_sound(old state, state, key)
@@ -300,24 +318,6 @@ fn last_step_to_reach(state: State, key: Key, controller: Controller, step_count
   if skips_all { step_count } else { none }
 }
 
-// Gives their results to the steps from the controller's next up to `end`, none of which is sent.
-fn go_past_unsent(edit state: State, key: Key, controller: Controller, end: Int) {
-  claim history.has_gone_past(old state, state, key, controller, end)
-  claim if history.may_go_past(old state, key, controller, end) {
-    history.is_lawful_until(state, key, end)
-  }
-
-  for index in controller.next_step..end {
-    invariant history.has_gone_past(old state, state, key, controller, index)
-      and identical(state.runs, old state.runs)
-
-    row = state.steps.get((key.0, key.1, index)) else panic("a run has all of its steps")
-    record(edit state, key, index, controller.unsent_result(row.address))
-  }
-
-  proof history.more_are_gone_past(old state, state, key, controller, end)
-}
-
 // Ends a run at once, and aborts every step that hasn't ended. Does nothing if the run had ended.
 pub fn abort(edit state: State, key: Key, cause: AbortCause, now: Moment, morning: Morning) {
   proved require cause is :engineer | :server_fault
@@ -346,10 +346,16 @@ pub fn abort(edit state: State, key: Key, cause: AbortCause, now: Moment, mornin
   proof history.goes_on_from(state, key, controller)
   record(edit state, key, controller.next_step, controller.cut_short(cause, now))
   prove if can_abort(old state, key, cause, now) {
-    history.may_abort(state, key, controller.next_step + 1, current.step_count, cause)
+    history.may_leave_unsent(
+      state,
+      key,
+      controller.next_step + 1,
+      current.step_count,
+      :aborted(cause),
+    )
   }
 
-  abort_unsent(edit state, key, controller.next_step + 1, current.step_count, cause)
+  leave_unsent(edit state, key, controller.next_step + 1, current.step_count, :aborted(cause))
 
   current.phase = :ended(ending(state, key, now, morning))
   state.runs.put(key, current)
@@ -358,21 +364,33 @@ pub fn abort(edit state: State, key: Key, cause: AbortCause, now: Moment, mornin
   }
 }
 
-// Aborts the steps whose indexes are in `first..end`, none of which has been sent.
-fn abort_unsent(edit state: State, key: Key, first: Int, end: Int, cause: AbortCause) {
-  claim history.has_aborted(old state, state, key, first, end, cause)
-  claim if history.may_abort(old state, key, first, end, cause) {
+// Why some steps aren't sent. Either the run's controller would go past each of them, as it's to be
+// skipped or its instrument has timed out, or the run ends before them.
+pub type Unsent = passed_over(Controller) | aborted(AbortCause)
+
+pub fn Unsent.result_on(self, address: Address) -> StepResult {
+  match self {
+    :passed_over(controller) => controller.unsent_result(address)
+    :aborted(cause) => StepResult { outcome: :aborted(cause) }
+  }
+}
+
+// Gives their results to the steps whose indexes are in `first..end`, none of which is sent.
+fn leave_unsent(edit state: State, key: Key, first: Int, end: Int, why: Unsent) {
+  claim history.has_left_unsent(old state, state, key, first, end, why)
+  claim if history.may_leave_unsent(old state, key, first, end, why) {
     history.is_lawful_until(state, key, end)
   }
 
   for index in first..end {
-    invariant history.has_aborted(old state, state, key, first, index, cause)
+    invariant history.has_left_unsent(old state, state, key, first, index, why)
       and identical(state.runs, old state.runs)
 
-    record(edit state, key, index, StepResult { outcome: :aborted(cause) })
+    row = state.steps.get((key.0, key.1, index)) else panic("a run has all of its steps")
+    record(edit state, key, index, why.result_on(row.address))
   }
 
-  proof history.more_are_aborted(old state, state, key, first, end, cause)
+  proof history.more_are_unsent(old state, state, key, first, end, why)
 }
 
 // An engineer's abort mustn't take the place of a result that's already due.
