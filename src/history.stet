@@ -13,9 +13,11 @@ import ./sequence { Step }
 import ./state { Key, State, StepKey }
 
 pub spec fn is_sound(state: State) -> Bool {
-  every key: Key {
-    if state.runs.row(key) is some(run) { is_sound_run(run, steps_in(state, key)) }
-  }
+  every key: Key { is_sound_at(state, key) }
+}
+
+pub spec fn is_sound_at(state: State, key: Key) -> Bool {
+  if state.runs.row(key) is some(run) { is_sound_run(run, steps_in(state, key)) }
 }
 
 pub proof fn a_new_store_is_sound() { claim is_sound(State {}) }
@@ -216,16 +218,16 @@ spec fn is_lawful(earlier: [RunStep], row: RunStep) -> Bool {
 spec fn may_go_unsent(earlier: [RunStep], address: Address, cause: AbortCause) -> Bool {
   match cause {
     :earlier_timeout => goes_on(earlier) and is_cut_off(earlier, address)
-    :engineer | :server_fault => every row in earlier { not stops_run(row) }
+    :engineer | :server_fault => every row in earlier { not is_critical_failure(row) }
     :critical_step(number) => {
       1 <= number <= earlier.size
-        and every i, row in earlier { stops_run(row) == (i + 1 == number) }
+        and every i, row in earlier { is_critical_failure(row) == (i + 1 == number) }
     }
   }
 }
 
 // Whether it's a critical step that failed, timed out, or was aborted after a timeout.
-pub spec fn stops_run(row: RunStep) -> Bool {
+spec fn is_critical_failure(row: RunStep) -> Bool {
   row.step.critical
     and row.result?.outcome
       is some(:failed(_) | :out_of_limits(_) | :timed_out | :aborted(:earlier_timeout))
@@ -233,7 +235,9 @@ pub spec fn stops_run(row: RunStep) -> Bool {
 
 // Whether none of these steps ended the run, or was aborted by its end.
 spec fn goes_on(steps: [RunStep]) -> Bool {
-  every row in steps { not stops_run(row) and not was_aborted_with_run(row) }
+  every row in steps {
+    not is_critical_failure(row) and not was_aborted_with_run(row)
+  }
 }
 
 spec fn was_aborted_with_run(row: RunStep) -> Bool {

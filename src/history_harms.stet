@@ -163,7 +163,9 @@ pub proof fn no_run_outlasts_a_critical_step(run: Run, steps: [RunStep], critica
 
 // A run that a critical step ended isn't put down to an abort, and the later steps name that step.
 pub proof fn no_hidden_critical_step(run: Run, steps: [RunStep], critical: Size) {
-  require is_sound_run(run, steps) and critical < steps.size and stops_run(steps[critical])
+  require is_sound_run(run, steps)
+    and critical < steps.size
+    and is_critical_failure(steps[critical])
   claim run.ending()?.verdict is some(:failed | :timed_out)
   claim every i in critical + 1..steps.size {
     steps[i].result?.outcome is some(:aborted(:critical_step(number))) and number == critical + 1

@@ -14,10 +14,7 @@ pub spec fn differs_only_in(before: State, after: State, key: Key) -> Bool {
 // A change to one run only has to leave that one sound.
 pub proof fn stays_sound(before: State, after: State, key: Key) {
   require differs_only_in(before, after, key)
-  require if is_sound(before) and after.runs.row(key) is some(run) {
-    is_sound_run(run, steps_in(after, key))
-  }
-
+  require if is_sound(before) { is_sound_at(after, key) }
   claim if is_sound(before) { is_sound(after) }
 }
 
@@ -70,7 +67,7 @@ pub proof fn goes_on_after(
   }
 
   claim if is_sound(before) {
-    if stops_run(steps_in(after, key)[index]) {
+    if is_critical_failure(steps_in(after, key)[index]) {
       is_lawful_until(after, key, index + 1) and goes_on(steps_in(after, key)[..index])
     } else {
       is_as_far_as(after, key, controller)
@@ -188,6 +185,17 @@ pub proof fn more_are_unsent(
 
     prove every i in first..end { is_lawful(now[..i], now[i]) }
   }
+}
+
+// Whether the run has lawful results up to the step at `index`, and either that's its last step or
+// its result ends the run.
+pub spec fn may_end_at(state: State, key: Key, index: Int) -> Bool {
+  steps = steps_in(state, key)
+  0 <= index < steps.size <= sequence.max_steps
+    and is_lawful_until(state, key, index + 1)
+    and (index + 1 == steps.size
+      or is_critical_failure(steps[index])
+      or was_aborted_with_run(steps[index]))
 }
 
 // After a skipped wait for an operation, its instrument gets nothing until another wait covers it.

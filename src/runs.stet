@@ -1,12 +1,12 @@
 // The changes that take a stored run from the queue to its end.
-import ./channel { AbortCause, StepResult }
+import ./channel { AbortCause, Outcome, StepResult }
 import ./command { Command }
 import ./controller { Controller, Turn }
 import ./history { is_sound }
 import ./instrument { Address }
 import ./morning { Morning }
 import ./run { Ending, Run, RunStep }
-import ./sequence { Role, Sequence }
+import ./sequence { Role, Sequence, Step }
 import ./state { Key, State, StepKey }
 
 pub fn enqueue(
@@ -126,40 +126,17 @@ pub fn advance(edit state: State, key: Key, now: Moment, morning: Morning) -> Ex
   proof history.goes_on_after(old state, state, key, index, controller, turn.ended)
 
   // The run ends in the change that saves a critical step's result, so no restart can come between.
-  stops =
-    row.step.critical and turn.ended is some(ended) and ended.outcome is not :passed(_) | :skipped
-  prove if is_sound(old state) {
-    stops == history.stops_run(history.steps_in(state, key)[index])
-  }
-
-  if stops {
-    prove if is_sound(old state) {
-      history.may_leave_unsent(
-        state,
-        key,
-        index + 1,
-        current.step_count,
-        :aborted(:critical_step(index + 1)),
-      )
-    }
-
-    leave_unsent(
-      edit state,
-      key,
-      index + 1,
-      current.step_count,
-      :aborted(:critical_step(index + 1)),
-    )
-  }
-
+  is_last = controller.next_step >= current.step_count
   current.started_at = current.started_at else now
-  current.phase = if not stops and controller.next_step < current.step_count {
-    :running(controller)
+  if turn.ended is some(ended)
+      and (is_last or cause_for_rest(row.step, index, ended.outcome) is not none) {
+    prove if is_sound(old state) { history.may_end_at(state, key, index) }
+    end_at(edit state, key, current, index, now, morning)
   } else {
-    :ended(ending(state, key, now, morning))
+    current.phase = :running(controller)
+    state.runs.put(key, current)
   }
 
-  state.runs.put(key, current)
   proof history.stays_sound(old state, state, key)
   Exchange { step_number: index + 1, address: row.address, command: row.step.command, turn }
 }
@@ -255,25 +232,14 @@ fn end_if_nothing_is_left_to_send(edit state: State, key: Key, now: Moment, morn
     is_to_be_skipped(old state, at) or state.steps.row(at) == (old state).steps.row(at)
   }
 
-  var current = state.runs.get(key) else return
+  current = state.runs.get(key) else return
   :running(controller) = current.phase else return
   number = last_step_to_reach(state, key, controller, current.step_count) else return
 
   proof history.goes_on_from(state, key, controller)
   leave_unsent(edit state, key, controller.next_step, number, :passed_over(controller))
-  prove if is_sound(old state) {
-    history.may_leave_unsent(
-      state,
-      key,
-      number,
-      current.step_count,
-      :aborted(:critical_step(number)),
-    )
-  }
-
-  leave_unsent(edit state, key, number, current.step_count, :aborted(:critical_step(number)))
-  current.phase = :ended(ending(state, key, now, morning))
-  state.runs.put(key, current)
+  prove if is_sound(old state) { history.may_end_at(state, key, number - 1) }
+  end_at(edit state, key, current, number - 1, now, morning)
   proof history.stays_sound(old state, state, key)
 }
 
@@ -336,7 +302,7 @@ pub fn abort(edit state: State, key: Key, cause: AbortCause, now: Moment, mornin
   claim history.differs_only_in(old state, state, key)
   claim is_over(state, key)
 
-  var current = state.runs.get(key) else return
+  current = state.runs.get(key) else return
   controller = match current.phase {
     :queued => Controller(now)
     :running(controller) => controller
@@ -346,19 +312,10 @@ pub fn abort(edit state: State, key: Key, cause: AbortCause, now: Moment, mornin
   proof history.goes_on_from(state, key, controller)
   record(edit state, key, controller.next_step, controller.cut_short(cause, now))
   prove if can_abort(old state, key, cause, now) {
-    history.may_leave_unsent(
-      state,
-      key,
-      controller.next_step + 1,
-      current.step_count,
-      :aborted(cause),
-    )
+    history.may_end_at(state, key, controller.next_step)
   }
 
-  leave_unsent(edit state, key, controller.next_step + 1, current.step_count, :aborted(cause))
-
-  current.phase = :ended(ending(state, key, now, morning))
-  state.runs.put(key, current)
+  end_at(edit state, key, current, controller.next_step, now, morning)
   prove if can_abort(old state, key, cause, now) { is_sound(state) } by {
     history.stays_sound(old state, state, key)
   }
@@ -424,6 +381,40 @@ fn record(edit state: State, key: Key, index: Int, ended: StepResult) {
   row.result = ended
   state.steps.put((key.0, key.1, index), row)
   proof history.one_more_has_ended(old state, state, key, index, ended)
+}
+
+// Ends a run at the step at `index`, which is the last to have a result, and saves it.
+fn end_at(
+  edit state: State,
+  key: Key,
+  take current: Run,
+  index: Int,
+  now: Moment,
+  morning: Morning,
+) {
+  proved require state.runs.row(key)?.step_count == current.step_count
+  claim if history.may_end_at(old state, key, index) { history.is_sound_at(state, key) }
+
+  row = state.steps.get((key.0, key.1, index)) else panic("a run has all of its steps")
+  if cause_for_rest(row.step, index, row.outcome()) is some(cause) {
+    prove if history.may_end_at(state, key, index) {
+      history.may_leave_unsent(state, key, index + 1, current.step_count, :aborted(cause))
+    }
+
+    leave_unsent(edit state, key, index + 1, current.step_count, :aborted(cause))
+  }
+
+  state.runs.put(key, Run { ..current, phase: :ended(ending(state, key, now, morning)) })
+}
+
+// Why the rest of a run is aborted, once the step at `index` has had this outcome. Returns none if
+// the run can go on.
+fn cause_for_rest(step: Step, index: Int, outcome: Outcome) -> AbortCause? {
+  match outcome {
+    :passed(_) | :skipped => none
+    :aborted(cause) if cause is not :earlier_timeout => cause
+    else => if step.critical { :critical_step(index + 1) } else { none }
+  }
 }
 
 // A run ends by the machine's clock, even if its steps have later times.

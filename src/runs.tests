@@ -1,5 +1,4 @@
 import sim
-import ./sequence { Step }
 
 const start = Moment.epoch()
 
