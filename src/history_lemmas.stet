@@ -1,7 +1,7 @@
 // How each change to a run keeps its history sound.
 part of history
 
-pub spec fn differs_only_in(before: State, after: State, key: Key) -> Bool {
+spec fn differs_only_in(before: State, after: State, key: Key) -> Bool {
   same_runs = every other: Key {
     other == key or identical(after.runs.row(other), before.runs.row(other))
   }
@@ -9,6 +9,18 @@ pub spec fn differs_only_in(before: State, after: State, key: Key) -> Bool {
   same_runs and every other: StepKey {
     (other.0, other.1) == key or identical(after.steps.row(other), before.steps.row(other))
   }
+}
+
+// Whether a change touched only this run, didn't add or remove it, and did nothing to its steps but
+// give results to some that had none.
+pub spec fn only_adds_results(before: State, after: State, key: Key) -> Bool {
+  differs_only_in(before, after, key)
+    and (after.runs.row(key) is none) == (before.runs.row(key) is none)
+    and every at: StepKey {
+      after.steps.row(at) == before.steps.row(at)
+        or (after.steps.row(at) is some(row)
+          and before.steps.row(at) == RunStep { ..row, result: none })
+    }
 }
 
 // A change to one run only has to leave that one sound.

@@ -1,4 +1,5 @@
 import server/scenarios { checkpoint, set_disk_fault, stored_rows, wait }
+import ./aborts
 import ./morning { Morning }
 import ./runs
 import ./scenes { post_sequence, queue_run, sign_up, start_run, upload, with_server }
@@ -34,7 +35,7 @@ test "the lab has 2,600 steps for each MiB past 24, and a sequence or a run coun
   expect fits(state, memory) == is_within and fits(state, none)
 
   // An abort makes no room, and takes none. Deleting either kind makes room.
-  runs.abort(edit state, key, :engineer, Moment.epoch(), Morning {})
+  _ = aborts.by_engineer(edit state, key, Moment.epoch(), Morning {})
   expect fits(state, memory) == is_within
   if each(false, true) { runs.remove(edit state, key) } else { state.sequences.remove(("bo", "2")) }
   expect fits(state, memory)
@@ -49,7 +50,7 @@ test "whatever else is in memory, room is kept for each step that has no result 
   _ = runs.advance(edit state, key, Moment.epoch(), Morning {})
   expect fits(state, memory) and not fits(state, Memory { ..memory, in_use: memory.in_use + 1 })
 
-  runs.abort(edit state, key, :engineer, Moment.epoch(), Morning {})
+  _ = aborts.by_engineer(edit state, key, Moment.epoch(), Morning {})
   expect fits(state, Memory { ..memory, in_use: 46 << 20 })
 }
 

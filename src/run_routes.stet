@@ -4,6 +4,7 @@ import json { Json }
 import settings
 import server/http { Accepted, Reply, Request, Response, SignedIn }
 import server/verbs { Verbs }
+import ./aborts
 import ./bus_log
 import ./instrument { Address }
 import ./morning { Morning }
@@ -93,7 +94,7 @@ fn abort(caller: SignedIn<Text>, request: Request, id: Str) -> Response {
       fail error.conflict("the run has already ended", code: "ended")
     }
 
-    if runs.stop(edit state, key, tx.now, morning) is some(exchange) {
+    if aborts.by_engineer(edit state, key, tx.now, morning) is some(exchange) {
       bus_log.write_once_saved(edit tx, id, exchange)
     }
 

@@ -8,6 +8,7 @@ import settings
 import tasks
 import server/rules
 import server/work_queue
+import ./aborts
 import ./bus_log
 import ./morning { Morning }
 import ./runs
@@ -82,7 +83,7 @@ fn abort_on_panic(key: Key, turn: concurrent fn() fails error.Error) {
     logging.error("a run is aborted by a fault", [("run", "{key.1}"), ("fault", "{report}")])
     morning = settings.Given<Morning>.get()
     database.change(rules.no_caller(), (state, tx) => {
-      runs.abort(edit state, key, :server_fault, tx.now, morning)
+      aborts.after_fault(edit state, key, tx.now, morning)
     })
   }
 }
