@@ -53,13 +53,12 @@ pub fn one_at_a_time(write: fn() -> Response fails error.Error) -> Response {
   }
 }
 
-// Returns none if the memory has no limit. A change can't call this, so call it just before the
-// change, and inside `one_at_a_time` so that nothing is added in between.
+// Returns none if the memory has no limit.
 pub fn measure() -> Memory? {
   Memory { limit: try runtime.read(:memory_limit), in_use: try runtime.read(:memory_long_lived) }
 }
 
-// Call this in a change that has added a sequence or a run. It fails if there's no room for that.
+// Fails if there's no room for the sequence or the run that a change has just added.
 pub fn check(state: State, measured: Memory?) {
   memory = measured else return
   if not is_within_limit(state, memory) or not has_room_for_results(state, memory) {

@@ -87,22 +87,8 @@ pub fn verdict(outcomes: [Outcome]) -> Verdict {
   if outcomes.all(it => it is :passed(_) | :skipped) { :passed } else { :failed }
 }
 
-// Gives each step its instrument, and marks those whose numbers are in `skip`. Fails unless each
-// role has an instrument to itself.
-pub fn plan_steps(
-  sequence: Sequence,
-  instruments: Map<Role, Address>,
-  skip: Set<Int>,
-) -> List<RunStep> {
-  claim if succeeds {
-    result.size == sequence.steps.size and every i, row in result {
-      row.step == sequence.steps[i]
-        and instruments.get(row.step.role) == row.address
-        and row.result is none
-        and row.skip == skip.has(i + 1)
-    }
-  }
-
+// Fails unless each role has an instrument to itself.
+pub fn check_instruments(sequence: Sequence, instruments: Map<Role, Address>) {
   roles = Set.of(sequence.steps.map(step => step.role))
   error.check(
     instruments.size == roles.size and roles.all(role => instruments.has(role)),
@@ -114,6 +100,20 @@ pub fn plan_steps(
     "two roles can't share an instrument",
     code: "shared_instrument",
   )
+}
+
+// Gives each step its role's instrument, and marks those whose numbers are in `skip`.
+pub fn plan_steps(
+  sequence: Sequence,
+  instruments: Map<Role, Address>,
+  skip: Set<Int>,
+) -> List<RunStep> {
+  claim result.size == sequence.steps.size and every i, row in result {
+    row.step == sequence.steps[i]
+      and instruments.get(row.step.role) == row.address
+      and row.result is none
+      and row.skip == skip.has(i + 1)
+  }
 
   List.filled_by(sequence.steps.size, i => {
     step = sequence.steps[i]

@@ -5,12 +5,14 @@ import settings
 import server/http { Accepted, Reply, Request, Response, SignedIn }
 import server/verbs { Verbs }
 import ./aborts
+import ./admission
 import ./bus_log
 import ./instrument { Address }
 import ./morning { Morning }
 import ./paging
 import ./report
 import ./room
+import ./run
 import ./run_views { RunView }
 import ./runs
 import ./sequence { Role }
@@ -37,29 +39,25 @@ pub fn add_routes(edit router: http.Router<Text>) {
 
 data NewRun is Json { sequence_id: Text, instruments: Map<Role, Address>, skip: List<Int> = [] }
 
+// A run gets the first refusal that applies, in the order of these lines.
 fn enqueue(caller: SignedIn<Text>, request: Request, body: http.Later<NewRun>) -> Response {
-  room.one_at_a_time(() => save(caller, request, body.read()))
-}
-
-fn save(caller: SignedIn<Text>, request: Request, new: NewRun) -> Response {
-  memory = room.measure()
-  database.write(request, caller, (state, tx) => {
+  admission.write(request, caller, body, (state, tx, new) => {
     sequence = state.sequences.get((tx.user_id, new.sequence_id))
       else fail error.not_found("sequence_id isn't the id of one of your sequences")
     skip = skips.numbers_of(new.skip, sequence.steps.size)
+    run.check_instruments(sequence, new.instruments)
+
     id = tx.new_id()
-    queued = runs.enqueue(edit state, (tx.user_id, id), sequence, new.instruments, tx.now, skip)
-    steps = runs.steps_of(state, (tx.user_id, id))
+    key: Key = (tx.user_id, id)
+    queued = runs.enqueue(edit state, key, sequence, new.instruments, tx.now, skip)
+    steps = runs.steps_of(state, key)
     skips.check_critical_steps(steps)
     skips.check_fetches(steps)
-
-    // The sequence may be older than the rule on waits, or its waits may be skipped. Every other
-    // refusal comes first, and the store only gives a full quota's as the change ends.
-    if state.fits_run_quota(tx.user_id) {
+    admission.after_quotas(state, tx, () => {
+      // The sequence may be older than the rule on waits, or its waits may be skipped.
       waits.check(sequence.steps, skip)
       skips.check_waits(steps)
-      room.check(state, memory)
-    }
+    })
 
     Accepted(run_views.summary(id, queued)).respond()
   })

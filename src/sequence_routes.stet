@@ -3,6 +3,7 @@ import error
 import json { Json }
 import server/http { Created, Reply, Request, Response, SignedIn }
 import server/verbs { Verbs }
+import ./admission
 import ./command { Command, Seconds, Volts }
 import ./paging
 import ./room
@@ -29,23 +30,13 @@ fn summary(id: Str, sequence: Sequence) -> Summary {
 data Upload is Json { name: Name, steps: Steps }
 
 fn upload(caller: SignedIn<Text>, request: Request, body: http.Later<Upload>) -> Response {
-  room.one_at_a_time(() => save(caller, request, body.read()))
-}
-
-fn save(caller: SignedIn<Text>, request: Request, take sent: Upload) -> Response {
-  sequence = Sequence { name: sent.name, steps: sent.steps }
-  memory = room.measure()
-  database.write(request, caller, (state, tx) => {
+  admission.write(request, caller, body, (state, tx, sent) => {
     id = tx.new_id()
+    sequence = Sequence { name: sent.name, steps: sent.steps }
+    shown = summary(id, sequence)
     state.sequences.insert((tx.user_id, id), sequence)
-
-    // A full quota's refusal comes first, and the store only gives that as the change ends.
-    if state.fits_sequence_quota(tx.user_id) {
-      waits.check(sequence.steps)
-      room.check(state, memory)
-    }
-
-    Created(summary(id, sequence)).respond()
+    admission.after_quotas(state, tx, () => waits.check(sent.steps))
+    Created(shown).respond()
   })
 }
 

@@ -174,11 +174,14 @@ pub State is saved_state.Stored {
     proved require kept_until_reported
 
     // These are about all of a run's steps together, so they're only proved, and never run. A
-    // change that's over the quota is refused below.
+    // change that's over a quota is refused below.
+    fits_sequence_quota = after.fits_sequence_quota(tx.user_id)
     fits_run_quota = after.fits_run_quota(tx.user_id)
     if not tx.skips_proof {
       proved require if history.is_sound(before) { history.is_sound(after) }
-      proved require if fits_run_quota { history.new_runs_are_safe(before, after) }
+      proved require if fits_sequence_quota and fits_run_quota {
+        history.new_runs_are_safe(before, after)
+      }
     }
 
     // The index `in_use` misses a run that starts and ends in one turn.
@@ -196,7 +199,7 @@ pub State is saved_state.Stored {
 
     tx.guard_rule(
       "an engineer has at most 200 sequences",
-      after.fits_sequence_quota(tx.user_id),
+      fits_sequence_quota,
       message: "You can keep 200 sequences. Delete one first.",
     )
 
