@@ -55,8 +55,8 @@ fn enqueue(caller: SignedIn<Text>, request: Request, body: http.Later<NewRun>) -
     skips.check_fetches(steps)
     admission.after_quotas(state, tx, () => {
       // The sequence may be older than the rule on waits, or its waits may be skipped.
-      waits.check(sequence.steps, skip)
-      skips.check_waits(steps)
+      waits.check(steps)
+      skips.check_overtaking(steps)
     })
 
     Accepted(run_views.summary(id, queued)).respond()

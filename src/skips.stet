@@ -68,7 +68,7 @@ pub fn check_fetches(steps: [RunStep]) {
 }
 
 // Skipping a wait mustn't let a command reach an instrument that's still busy.
-pub fn check_waits(steps: [RunStep]) {
+pub fn check_overtaking(steps: [RunStep]) {
   claim succeeds == history.skips_no_needed_wait(steps)
 
   // For each instrument that's left busy by a skipped wait, `owed` has that wait's number.

@@ -3,37 +3,53 @@
 import error
 import json
 import server/http
+import ./run { RunStep }
 import ./sequence { Role, Step }
 
-// Whether the step is a settle or a sweep, with no later *WAI, *OPC? or *RST on its role. The steps
-// whose numbers are in `skip` don't count.
-pub spec fn is_unwaited(steps: [Step], skip: Set<Int>, index: Int) -> Bool {
-  0 <= index < steps.size
-    and not skip.has(index + 1)
-    and steps[index].command is :settle(_, _) | :sweep(_)
-    and not is_covered_from(steps, skip, index + 1, steps[index].role)
+// A step of an upload, or of a run, which may be one to skip.
+pub trait Planned {
+  planned(self) -> read Step
+  is_skipped(self) -> Bool
 }
 
-spec fn is_covered_from(steps: [Step], skip: Set<Int>, first: Int, role: Role) -> Bool {
-  any i, step in steps {
+pub Step is Planned {
+  fn planned(self) -> read Step { self }
+  fn is_skipped(self) -> Bool { false }
+}
+
+pub RunStep is Planned {
+  fn planned(self) -> read Step { @step }
+  fn is_skipped(self) -> Bool { @skip }
+}
+
+// Whether the step is a settle or a sweep, with no later *WAI, *OPC? or *RST on its role. Steps
+// that are to be skipped don't count.
+pub spec fn is_unwaited<T: Planned>(steps: [T], index: Int) -> Bool {
+  0 <= index < steps.size
+    and not steps[index].is_skipped()
+    and steps[index].planned().command is :settle(_, _) | :sweep(_)
+    and not is_covered_from(steps, index + 1, steps[index].planned().role)
+}
+
+spec fn is_covered_from<T: Planned>(steps: [T], first: Int, role: Role) -> Bool {
+  any i, row in steps {
     i >= first
-      and not skip.has(i + 1)
-      and step.role == role
-      and step.command is :wait_to_continue | :ask_if_complete | :reset
+      and not row.is_skipped()
+      and row.planned().role == role
+      and row.planned().command is :wait_to_continue | :ask_if_complete | :reset
   }
 }
 
-fn first_unwaited(steps: [Step], skip: Set<Int>) -> Size? {
-  claim if result is some(found) { is_unwaited(steps, skip, found) }
-  claim every i in 0..(result else steps.size) { not is_unwaited(steps, skip, i) }
+fn first_unwaited<T: Planned>(steps: [T]) -> Size? {
+  claim if result is some(found) { is_unwaited(steps, found) }
+  claim every i in 0..(result else steps.size) { not is_unwaited(steps, i) }
 
   var covered = Set<Role>(), first: Size? = none
-  for index, step in reverse steps {
-    invariant every role: Role {
-      covered.has(role) == is_covered_from(steps, skip, index, role)
-    }
+  for index, row in reverse steps {
+    invariant every role: Role { covered.has(role) == is_covered_from(steps, index, role) }
 
-    if skip.has(index + 1) { continue }
+    if row.is_skipped() { continue }
+    step = row.planned()
     match step.command {
       :wait_to_continue | :ask_if_complete | :reset => covered.add(step.role)
       :settle(_, _) | :sweep(_) => if not covered.has(step.role) { first = index }
@@ -45,20 +61,20 @@ fn first_unwaited(steps: [Step], skip: Set<Int>) -> Size? {
 }
 
 // Refuses steps that leave an operation with nothing to wait for it.
-pub fn check(steps: [Step], skip: Set<Int> = Set()) {
-  claim fails == any i in 0..steps.size { is_unwaited(steps, skip, i) }
+pub fn check<T: Planned>(steps: [T]) {
+  claim fails == any i in 0..steps.size { is_unwaited(steps, i) }
 
-  index = first_unwaited(steps, skip) else return
-  sentence: Literal = if skip.is_empty() {
-    `nothing waits for step {step}, on the role {role}: add *WAI or *OPC? for that role after it, or *RST to stop it`
-  } else {
+  index = first_unwaited(steps) else return
+  sentence: Literal = if steps.any(row => row.is_skipped()) {
     `nothing waits for step {step}, on the role {role}: skip it too, or leave in a later *WAI, *OPC? or *RST for that role`
+  } else {
+    `nothing waits for step {step}, on the role {role}: add *WAI or *OPC? for that role after it, or *RST to stop it`
   }
 
   // An error's own message is logged, so the engineer's words go beside it, for `explain`.
   fail error.with_sentence(error.bad_request(code: "no_wait"), sentence, [
     ("step", "{index + 1}"),
-    ("role", steps[index].role),
+    ("role", steps[index].planned().role),
   ])
 }
 

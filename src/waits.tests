@@ -236,5 +236,7 @@ test "the step that's found is the first with no later wait or reset on its role
       and not ["*WAI", "*OPC?", "*RST"].any(word => later.has(word))
   })
 
-  expect first_unwaited(steps, skip) == found.map(at => kept[at])
+  rows = indexes.map(i => RunStep { step: steps[i], address: 1, skip: skip.has(i + 1) })
+  expect first_unwaited(rows) == found.map(at => kept[at])
+  if not skips_some { expect first_unwaited(steps) == found }
 }
