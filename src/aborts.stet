@@ -1,10 +1,10 @@
 // Ends a run early, for its engineer or after a fault in the server.
-import ./channel { AbortCause, Outcome }
 import ./controller { Controller }
 import ./history { is_sound }
 import ./morning { Morning }
 import ./runs { Exchange, ends_just_once, is_over, is_up_to_date }
 import ./state { Key, State, StepKey }
+import ./step_result { AbortCause, Outcome }
 
 // Aborts a run for its engineer. The server may be late in looking at the run, so it first gets as
 // far as it would have without sending anything, and may end by itself. That may take one last

@@ -1,12 +1,13 @@
 // Takes a run through its steps, one at a time and in order. It never waits: the caller asks when
 // it's due, and advances it then.
 import server/store
-import ./channel { AbortCause, Channel, Phase, StepResult, Timing }
-import ./instrument { Address, Instrument, is_a_wait }
+import ./channel { Channel, Phase }
 import ./history
+import ./instrument { Address, Instrument, is_a_wait }
 import ./limits
 import ./run { RunStep }
 import ./sequence { Step }
+import ./step_result { AbortCause, StepResult, Timing }
 
 pub type Controller {
   channels: Map<Address, Channel> = Map(),

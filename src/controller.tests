@@ -1,5 +1,5 @@
-import ./channel { Outcome }
 import ./command { Command, Number, Seconds }
+import ./step_result { Outcome }
 
 // Few instruments and short times, so that operations overlap and often end just at a deadline.
 type FewSeconds = Int where 1 <= it <= 6

@@ -3,7 +3,6 @@
 part history_harms, history_lemmas
 
 import server/store
-import ./channel { AbortCause, StepResult }
 import ./controller { Controller }
 import ./instrument { Address, is_a_wait }
 import ./limits
@@ -11,6 +10,7 @@ import ./run { Run, RunStep, Verdict }
 import ./runs { Unsent }
 import ./sequence { Step }
 import ./state { Key, State, StepKey }
+import ./step_result { AbortCause, StepResult }
 
 pub spec fn is_sound(state: State) -> Bool {
   every key: Key { is_sound_at(state, key) }

@@ -1,7 +1,7 @@
 // Judges a step's reading against its limits.
-import ./channel { Outcome }
 import ./command { Number }
 import ./sequence { Step }
+import ./step_result { Outcome }
 
 // Whether a step with limits passed only with a reply that's all within them, and a step is out of
 // limits only with a number that isn't.

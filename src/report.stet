@@ -1,10 +1,10 @@
 // The words of a run's completion report.
 import zone { Zone }
-import ./channel { Outcome }
 import ./run { Ending, Run, RunStep, Verdict }
 import ./runs
 import ./sequence { Step }
 import ./state { Key, State }
+import ./step_result { Outcome }
 
 pub data Report { subject: Text, text: Text }
 

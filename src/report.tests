@@ -1,5 +1,5 @@
-import ./channel { StepResult, Timing }
 import ./command { Command }
+import ./step_result { StepResult, Timing }
 
 const start = Moment.from_seconds(1_803_938_400)  // 2027-03-01 22:00 UTC
 

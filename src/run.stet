@@ -1,9 +1,9 @@
 // A run: one sequence, on the instruments that an engineer chose for it.
 import error
-import ./channel { Outcome, StepResult }
 import ./controller { Controller }
 import ./instrument { Address }
 import ./sequence { Name, Role, Sequence, Step }
+import ./step_result { Outcome, StepResult }
 
 pub type Verdict = passed | failed | timed_out | aborted
 

@@ -1,10 +1,10 @@
 // What the API shows of a run.
 import json { Json }
-import ./channel { Outcome }
 import ./command { Command, Seconds, Volts }
 import ./instrument { Address }
 import ./run { Delivery, Run, RunStep }
 import ./sequence { Role }
+import ./step_result { Outcome }
 
 pub data RunView is Json {
   id: Text,

@@ -1,5 +1,4 @@
 // The changes that take a stored run from the queue to its end. Aborts are in aborts.stet.
-import ./channel { AbortCause, Outcome, StepResult }
 import ./command { Command }
 import ./controller { Controller, Turn }
 import ./history { is_sound }
@@ -8,6 +7,7 @@ import ./morning { Morning }
 import ./run { Ending, Run, RunStep }
 import ./sequence { Role, Sequence, Step }
 import ./state { Key, State, StepKey }
+import ./step_result { AbortCause, Outcome, StepResult }
 
 pub fn enqueue(
   edit state: State,

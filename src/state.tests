@@ -1,9 +1,9 @@
 // These tests break each rule in `State.rules` on purpose. The routes never do, so nothing else
 // would notice if a rule were weakened or removed.
-import ./channel { AbortCause, Outcome, StepResult }
 import ./controller { Controller }
 import ./run { Phase, Verdict }
 import ./sequence { Step }
+import ./step_result { AbortCause, Outcome, StepResult }
 
 fn is_allowed(before: State, user_id: Str, make_edit: fn(edit State)) -> Bool {
   var after = copy before, tx = saved_state.fake_tx(user_id, Moment.epoch())
