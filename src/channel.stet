@@ -7,6 +7,7 @@ import ./step_result { Outcome, StepResult, Timing }
 
 pub data Sent { command: Command, at: Moment, deadline: Moment }
 
+// An instrument that has timed out is `dropped`: its run sends it nothing more.
 pub type Phase = ready | waiting(Sent) | dropped
 
 pub type Channel { pub readonly instrument: Instrument, pub readonly phase: Phase = :ready }

@@ -11,6 +11,9 @@ import ./step_result { AbortCause, StepResult, Timing }
 
 pub type Controller {
   channels: Map<Address, Channel> = Map(),
+
+  // The index of the step that it's at. That counts from 0, so it's one less than the step's
+  // number.
   pub readonly next_step: Size = 0,
 
   // The latest time that it has seen. If the machine's clock is set back, this one stands still, so
@@ -22,7 +25,8 @@ pub Controller is store.Row
 
 pub fn Controller.new(now: Moment) -> Controller { Controller { clock: now } }
 
-// What one call of `advance` did. A step that takes no time is both sent and ended in one turn.
+// What one call of `advance` or `skip` did. A step that takes no time is both sent and ended in one
+// turn.
 pub data Turn { was_sent: Bool = false, ended: StepResult? = none }
 
 // An instrument that the run hasn't used yet is found reset.
@@ -72,7 +76,7 @@ pub spec fn Controller.is_up_to_date(self, now: Moment) -> Bool {
   }
 }
 
-// Does what can be done by now for `step`, which is the one numbered `next_step`.
+// Does what can be done by now for `step`, which is the one at the index `next_step`.
 pub fn Controller.advance(edit self, step: Step, address: Address, now: Moment) -> Turn {
   claim result.was_sent == ((old self).phase_of(address) is :ready)
   claim @next_step == old @next_step + if result.ended is none { 0 } else { 1 }
@@ -148,7 +152,7 @@ pub fn Controller.advance(edit self, step: Step, address: Address, now: Moment) 
   Turn { was_sent, ended }
 }
 
-// Goes past the step numbered `next_step`, which the engineer asked to skip.
+// Goes past the step at the index `next_step`, which the engineer asked to skip.
 pub fn Controller.skip(edit self, address: Address, now: Moment) -> Turn {
   claim not result.was_sent and identical(@channels, old @channels)
 
@@ -172,7 +176,7 @@ pub fn Controller.unsent_result(self, address: Address) -> StepResult {
   StepResult { outcome: if @has_dropped(address) { :aborted(:earlier_timeout) } else { :skipped } }
 }
 
-// The result of the step numbered `next_step`, if the run is aborted now.
+// The result of the step at the index `next_step`, if the run is aborted now.
 pub fn Controller.cut_short(self, cause: AbortCause, now: Moment) -> StepResult {
   claim result.outcome == :aborted(cause)
   claim if result.timing is some(timing) {
@@ -191,7 +195,7 @@ pub fn Controller.cut_short(self, cause: AbortCause, now: Moment) -> StepResult 
   StepResult { outcome: :aborted(cause) }
 }
 
-// Whether the instrument has timed out, so that its steps are aborted as they're reached.
+// Whether a timeout has dropped the instrument, so that its steps are aborted as they're reached.
 pub fn Controller.has_dropped(self, address: Address) -> Bool {
   @channels.get(address)?.phase is some(:dropped)
 }

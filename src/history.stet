@@ -29,7 +29,7 @@ pub spec fn new_runs_are_safe(before: State, after: State) -> Bool {
     if before.runs.row(key) is none and after.runs.row(key) is not none {
       steps = steps_in(after, key)
       waits_for_all(steps)
-        and skips_no_guard(steps)
+        and skips_no_needed_critical_step(steps)
         and skips_no_needed_wait(steps)
         and skips_no_needed_sweep(steps)
     }
@@ -52,7 +52,7 @@ spec fn waits_for_all(steps: [RunStep]) -> Bool {
 }
 
 // Whether every step after a critical one that's to be skipped is to be skipped too.
-pub spec fn skips_no_guard(steps: [RunStep]) -> Bool {
+pub spec fn skips_no_needed_critical_step(steps: [RunStep]) -> Bool {
   every i, row in steps {
     if row.skip and row.step.critical {
       every j in i..steps.size { steps[j].skip }
@@ -184,12 +184,12 @@ spec fn is_lawful(earlier: [RunStep], row: RunStep) -> Bool {
   result = row.result else return false
   timing = result.timing else return match result.outcome {
     :aborted(cause) => may_go_unsent(earlier, row.address, cause)
-    :skipped => row.skip and goes_on(earlier) and not is_cut_off(earlier, row.address)
+    :skipped => row.skip and goes_on(earlier) and not is_dropped(earlier, row.address)
     else => false
   }
 
   if row.skip or result.outcome is :skipped or not goes_on(earlier) { return false }
-  if is_cut_off(earlier, row.address) or not ended_by(earlier, timing.sent_at) { return false }
+  if is_dropped(earlier, row.address) or not ended_by(earlier, timing.sent_at) { return false }
   if timing.ended_at < timing.sent_at { return false }
 
   // A fault may keep the server from learning how a step ended. An engineer can only cut short a
@@ -217,7 +217,7 @@ spec fn is_lawful(earlier: [RunStep], row: RunStep) -> Bool {
 // Whether a step for this instrument could be aborted for that cause, after the steps before it.
 spec fn may_go_unsent(earlier: [RunStep], address: Address, cause: AbortCause) -> Bool {
   match cause {
-    :earlier_timeout => goes_on(earlier) and is_cut_off(earlier, address)
+    :earlier_timeout => goes_on(earlier) and is_dropped(earlier, address)
     :engineer | :server_fault => every row in earlier { not is_critical_failure(row) }
     :critical_step(number) => {
       1 <= number <= earlier.size
@@ -249,8 +249,8 @@ spec fn is_under_way(earlier: [RunStep], row: RunStep, sent_at: Moment, at: Mome
   at < done_at_after(earlier, row, sent_at) and at < row.step.deadline(sent_at)
 }
 
-// Whether one of these steps timed out on the instrument, or was aborted there.
-spec fn is_cut_off(steps: [RunStep], address: Address) -> Bool {
+// Whether the instrument is dropped: one of these steps timed out on it, or was aborted there.
+spec fn is_dropped(steps: [RunStep], address: Address) -> Bool {
   any row in steps {
     row.address == address and row.result?.outcome is some(:timed_out | :aborted(_))
   }
@@ -305,7 +305,7 @@ spec fn is_left_by(controller: Controller, done: [RunStep]) -> Bool {
   every address: Address {
     since = controller.time_at(address)
     ended_by(done, since)
-      and (controller.phase_of(address) is :dropped) == is_cut_off(done, address)
+      and (controller.phase_of(address) is :dropped) == is_dropped(done, address)
       and controller.idle_from(address) == max(since, busy_until(done, address) else since)
   }
 }

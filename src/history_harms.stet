@@ -139,7 +139,9 @@ pub proof fn no_false_alarm(steps: [RunStep], index: Size) {
 
 // Once a critical step has ended without passing, no later step is sent to any instrument.
 pub proof fn nothing_follows_a_critical_step(steps: [RunStep], critical: Size, later: Size) {
-  require all_are_lawful(steps) and skips_no_guard(steps) and critical < later < steps.size
+  require all_are_lawful(steps)
+    and skips_no_needed_critical_step(steps)
+    and critical < later < steps.size
   require steps[critical].step.critical
     and steps[critical].result is some(first)
     and first.outcome is not :passed(_)
@@ -153,7 +155,7 @@ pub proof fn nothing_follows_a_critical_step(steps: [RunStep], critical: Size, l
 // Nor is its run left running, where a command could be out or a restart could take it up again.
 // If it was skipped, the run only has steps to skip.
 pub proof fn no_run_outlasts_a_critical_step(run: Run, steps: [RunStep], critical: Size) {
-  require is_sound_run(run, steps) and skips_no_guard(steps)
+  require is_sound_run(run, steps) and skips_no_needed_critical_step(steps)
   require critical < steps.size and steps[critical].step.critical
   claim if steps[critical].result is some(ended) and ended.outcome is not :passed(_) {
     run.phase is :ended(_)

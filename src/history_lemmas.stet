@@ -190,7 +190,7 @@ pub proof fn more_are_unsent(
       :passed_over(controller) => {
         prove every i in first..end { goes_on(now[..i]) }
         prove every i in first..end {
-          is_cut_off(now[..i], now[i].address) == (controller.phase_of(now[i].address) is :dropped)
+          is_dropped(now[..i], now[i].address) == (controller.phase_of(now[i].address) is :dropped)
         }
       }
     }

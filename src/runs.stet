@@ -180,7 +180,7 @@ spec fn has_just_ended(state: State, key: Key, now: Moment) -> Bool {
 }
 
 // Why some steps aren't sent. Either the run's controller would go past each of them, as it's to be
-// skipped or its instrument has timed out, or the run ends before them.
+// skipped or its instrument is dropped, or the run ends before them.
 pub type Unsent = passed_over(Controller) | aborted(AbortCause)
 
 pub fn Unsent.result_on(self, address: Address) -> StepResult {

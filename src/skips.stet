@@ -28,7 +28,7 @@ pub fn numbers_of(sent: [Int], step_count: Size) -> Set<Int> {
 
 // A critical step that's skipped hasn't passed, so no command may follow it.
 pub fn check_critical_steps(steps: [RunStep]) {
-  claim succeeds == history.skips_no_guard(steps)
+  claim succeeds == history.skips_no_needed_critical_step(steps)
 
   index = steps.find_where(row => row.skip and row.step.critical) else return
   if steps[index..].all(row => row.skip) { return }

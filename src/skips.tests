@@ -174,7 +174,7 @@ test "whatever fails, a step that I skip is never sent" {
   })
 }
 
-test "a critical step can be skipped only along with all that it guards" {
+test "a critical step can be skipped only along with every later step" {
   with_server(() => {
     ann = sign_up("ann")
     lines: List<Str> = ["a *IDN?", "a MEAS? min 1 critical", "b SETTLE 40,1", "b *WAI", "a *RST"]

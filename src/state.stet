@@ -23,12 +23,17 @@ pub SequenceIndexes is store.Indexes<Key, Sequence> {
   }
 }
 
-// `line` has the runs that haven't ended, for each instrument, oldest first. `in_use` makes the
-// store refuse a change that would leave two runs on one instrument.
 pub data RunIndexes {
+  // The runs that haven't ended, for each instrument, oldest first.
   line: store.Index<(Int, Text)>,
+
+  // The instruments of the running runs. The store refuses a change that puts two runs on one.
   in_use: store.Index<Int>,
+
+  // When each report that's still to be queued is due.
   report_due: store.Due,
+
+  // How many steps in the whole lab have no result yet, so that room is kept for their results.
   steps_left: store.Index<Int>,
 }
 

@@ -52,7 +52,7 @@ try:
     assert report_of(run).count("| ABORTED after critical step 1 | not sent") == STEPS - 1
     assert [each["critical"] for each in call("GET", f"/runs/{run}")["steps"]] == [True] * STEPS
 
-    # A timeout cuts off all but the last step, while an older run has the only worker.
+    # A timeout drops the instrument of all but the last step, while an older run has the only worker.
     start_run([step("SWEEP 3000"), step("*WAI")], first_address=30)
     steps = [step("*RST", on=i) for i in range(29)] + [step("SWEEP 600"), step("*WAI", timeout_seconds=5)]
     steps += [step("*RST")] * (STEPS - len(steps) - 2) + [step("*RST", critical=True), step("*RST", on=1)]

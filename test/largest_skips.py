@@ -49,12 +49,12 @@ try:
 
     # Each of these is refused only for its last numbers.
     sweep = upload(["SWEEP 3000"] + ["*WAI"] * (STEPS - 2) + ["*RST"])
-    guarded = upload([{"command": "*IDN?", "critical": True}] * STEPS)
+    all_critical = upload([{"command": "*IDN?", "critical": True}] * STEPS)
     fetches = upload(["SWEEP 1", "*WAI"] + ["FETCH?"] * (STEPS - 2))
     for sequence, skip, error, reason in [
         (queries, [1] * 70_000 + [STEPS + 1], "bad_request", "which are 1 to 10000"),
         (queries, range(1, STEPS + 1), "bad_request", "at least one step"),
-        (guarded, range(1, STEPS), "bad_request", "step 1 is critical"),
+        (all_critical, range(1, STEPS), "bad_request", "step 1 is critical"),
         (fetches, range(1, STEPS), "bad_request", "step 10000 fetches the data of the sweep at step 1:"),
         (sweep, range(2, STEPS), "bad_request", "step 10000 could reach"),
         (sweep, range(2, STEPS + 1), "no_wait", "nothing waits for step 1,"),
