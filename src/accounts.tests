@@ -1,5 +1,5 @@
 import server/scenarios { anonymous, as_user, checkpoint, last_as_reply, wait }
-import ./scenes { join_with_code, mailed_code, sign_up, start_run, with_server }
+import ./scenes { join_with_code, mailed_code, mails, sign_up, start_run, with_server }
 
 with scenarios
 
@@ -57,7 +57,7 @@ test "however an address is spelled, all of its mail goes to the mailbox that wa
     asking = json.object().put("email", spell(address, when_asking))
     _ = anonymous().post("/join-code", asking.finish())
     wait(5s)
-    code = last_as_reply(since.outgoing_calls("MAIL")).body.words().last() else panic("it's empty")
+    code = last_as_reply(mails(since)).body.words().last() else panic("it's empty")
 
     joining = json.object().put("email", spell(address, when_joining)).put("code", code)
     joined = anonymous().post("/join", joining.put("password", "a long password").finish())

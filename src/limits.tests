@@ -1,6 +1,8 @@
 import server/scenarios { checkpoint, wait }
 import ./command { Volts }
-import ./scenes { reported_results, results_of, sign_up, start_run, status_of, with_server }
+import ./scenes {
+  mails, reported_results, results_of, sign_up, start_run, status_of, two_roles, with_server,
+}
 
 with scenarios
 
@@ -35,7 +37,7 @@ test "a measurement that's out of limits fails, keeps its reply, and the sequenc
       "FAILED, reply 5.000, at most 4.999",
     ]
 
-    [email] = since.outgoing_calls("MAIL") else panic("there isn't just one email")
+    [email] = mails(since) else panic("there isn't just one email")
     expect email.header("subject") == "Run failed: soak"
     expect email.body.lines()[3..5]
       == ["Totals: 5 passed, 2 failed, 0 timed out, 0 aborted", "Look at steps: 5, 6"]
@@ -70,7 +72,7 @@ test "a step with no reading ends and reads as one without limits does" {
       "a *IDN?",
       "b MEAS? max 1",
     ]
-    run = start_run(ann, lines, `{"a":1,"b":2}`)
+    run = start_run(ann, lines, two_roles)
     wait(1s)
 
     expect reported_results(ann, run) == [

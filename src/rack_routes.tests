@@ -1,11 +1,11 @@
 import server/scenarios { anonymous, wait }
-import ./scenes { sign_up, start_run, with_server }
+import ./scenes { sign_up, start_run, two_roles, with_server }
 
 test "the rack shows which instruments are in use, and how many runs wait for each" with scenarios {
   with_server(() => {
     (ann, bo) = (sign_up("ann"), sign_up("bo"))
     _ = start_run(ann, ["a SWEEP 10", "a *WAI"])
-    _ = start_run(ann, ["a *RST", "b *RST"], `{"a":1,"b":2}`)
+    _ = start_run(ann, ["a *RST", "b *RST"], two_roles)
     wait(1s)
 
     rack = bo.get("/instruments")

@@ -1,19 +1,18 @@
 import sim { FaultKind }
 import tasks
 import server/scenarios {
-  Checkpoint, OutgoingCall, TestClient, becomes_true, checkpoint, day, kill, last_as_reply,
-  listen_at, move_clock, power_loss, send_sigterm, set_disk_fault, set_peer, start, wait, write,
+  Checkpoint, TestClient, becomes_true, checkpoint, day, kill, last_as_reply, listen_at, move_clock,
+  power_loss, send_sigterm, set_disk_fault, set_peer, start, wait, write,
 }
 import ./scenes {
-  log_in, queue_run, results_of, sign_up, start_run, status_of, time_at, upload, with_server,
+  log_in, mails, mails_to, path_of, queue_run, restart_count, results_of, sign_up, start_run,
+  status_of, subjects, time_at, upload, with_server,
 }
 
 with scenarios
 
 // A scene starts just after 09:00 UTC, so with this setting the morning is two hours away.
 const at_eleven: List<Text> = ["MORNING_HOUR=11"]
-
-fn mails(since: Checkpoint) -> List<OutgoingCall> { since.outgoing_calls("MAIL") }
 
 test "an evening's run is reported once, the next morning, with each step once" {
   with_server(() => {
@@ -27,7 +26,7 @@ test "an evening's run is reported once, the next morning, with each step once" 
     expect ann.get(run).text_at("report.status") == "scheduled"
 
     wait(2m)
-    email = last_as_reply(since.outgoing_calls("MAIL ann@example.com"))
+    email = last_as_reply(mails_to(since, "ann"))
     expect email.header("subject") == "Run timed out: soak"
     expect email.body.lines() == ann.get("{run}/report").body.lines()
     for number in 1..=3 { expect email.body.count("Step {number} ") == 1 }
@@ -60,8 +59,7 @@ test "an aborted run is reported too, even if it never started" {
     wait(119m)
     expect mails(since).is_empty()
     wait(2m)
-    expect mails(since).map(it => it.header("subject"))
-      == ["Run aborted: soak", "Run aborted: soak"]
+    expect subjects(mails(since)) == ["Run aborted: soak", "Run aborted: soak"]
     expect mails(since).count(it => it.contains("Started: never")) == 1
   })
 }
@@ -140,7 +138,7 @@ test "whatever fails, a run keeps its waits and timeouts, and has one report" {
     })
 
     // A client that got no reply can't tell if its run was queued, so it asks again.
-    run = "/runs/{queue_run(retrying, sequence, `{"a":1}`).text_at("id")}"
+    run = path_of(queue_run(retrying, sequence, `{"a":1}`))
     expect ann.get("/runs").int_at("runs.size") == 1
     expect becomes_true(30m, () => ann.get(run).contains(`"status":"sent"`))
     expect results_of(ann, run) == ["passed", "passed", "passed", "timed_out", "aborted"]
@@ -151,7 +149,7 @@ test "whatever fails, a run keeps its waits and timeouts, and has one report" {
     expect copies.first() is some(first) and copies.all(it => it == first)
 
     // Each extra copy takes a restart, or a try that was cut off from the relay's answer.
-    restarts = since.output().count("ready")
+    restarts = restart_count(since)
     unanswered = since.log_lines().count(line => has_lost_an_answer(line))
     expect copies.size <= 1 + restarts + unanswered
   })
@@ -301,7 +299,7 @@ test "runs that end together get exactly one email each" {
     })
 
     for name in ["ann", "bo"] {
-      received = since.outgoing_calls("MAIL {name}@example.com")
+      received = mails_to(since, name)
       expect received.size == 2 and received[0].body != received[1].body
     }
   })

@@ -1,7 +1,7 @@
 import server/scenarios { checkpoint, kill, move_clock, start, stored_rows, wait }
 import ./scenes {
-  queue_run, reported_results, results_of, sign_up, start_run, status_of, time_at, upload,
-  with_server,
+  bus_lines, path_of, queue_run, reported_results, results_of, sign_up, start_run, status_of,
+  time_at, two_roles, upload, with_server,
 }
 
 with scenarios
@@ -14,7 +14,7 @@ test "a run has its sequence's steps on the chosen instruments, even once that's
     expect queued.status() == 202 and queued.text_at("status") == "queued"
     expect ann.delete("/sequences/{sequence}").status() == 204
 
-    run = ann.get("/runs/{queued.text_at("id")}")
+    run = ann.get(path_of(queued))
     expect run.int_at("steps.size") == 3
     expect run.int_at("steps.0.instrument") == 30 and run.int_at("steps.1.instrument") == 7
     expect run.text_at("steps.0.command") == "SETTLE 5,30"
@@ -174,7 +174,7 @@ test "an abort doesn't hide a timeout or a reply that no worker has seen yet" {
     wait(2m)
     expect results_of(ann, run) == ["passed", result, "aborted"]
 
-    lines = since.log_lines().filter(line => line.contains(" step="))
+    lines = bus_lines(since)
     expect lines.size == 1 and lines[0].contains(logged) and lines[0].contains("step=2")
     expect lines[0].contains(ann.get(run).text_at("id"))
   })
@@ -195,7 +195,7 @@ test "an abort changes a run's verdict only if it comes before its critical step
   (delay, verdict, cause) = each((1m, "aborted", "engineer"), (1h, "timed_out", "critical_step"))
   with_server(() => {
     ann = sign_up("ann")
-    run = start_run(ann, ["a SWEEP 3000", "a *WAI within 600 critical", "b *IDN?"], `{"a":1,"b":2}`)
+    run = start_run(ann, ["a SWEEP 3000", "a *WAI within 600 critical", "b *IDN?"], two_roles)
     wait(1s)
     move_clock(delay)
     expect ann.post("{run}/abort", "").text_at("status") == verdict
@@ -220,7 +220,7 @@ test "a late abort doesn't hide that a timeout had already cut off a critical st
   with_server(() => {
     ann = sign_up("ann")
     lines: List<Str> = ["a SWEEP 3000", "a *WAI within 600", third, fourth, "b *IDN?"]
-    run = start_run(ann, lines, `{"a":1,"b":2}`)
+    run = start_run(ann, lines, two_roles)
     wait(1s)
     since = checkpoint()
     move_clock(1h)

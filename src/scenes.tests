@@ -2,8 +2,8 @@
 import json
 import time
 import server/scenarios {
-  Reply, TestClient, anonymous, as_user, becomes_true, checkpoint, last_as_reply,
-  mail_relay_address,
+  Checkpoint, OutgoingCall, Reply, TestClient, anonymous, as_user, becomes_true, checkpoint,
+  last_as_reply, mail_relay_address,
 }
 import ./main
 
@@ -18,9 +18,8 @@ pub fn mail_settings() -> List<Text> {
 pub fn mailed_code(name: Str) -> Text {
   since = checkpoint()
   _ = anonymous().post("/join-code", json.object().put("email", "{name}@example.com").finish())
-  mails = "MAIL {name}@example.com"
-  expect becomes_true(20s, () => not since.outgoing_calls(mails).is_empty())
-  last_as_reply(since.outgoing_calls(mails)).body.words().last() else panic("the mail is empty")
+  expect becomes_true(20s, () => not mails_to(since, name).is_empty())
+  last_as_reply(mails_to(since, name)).body.words().last() else panic("the mail is empty")
 }
 
 pub fn join_with_code(name: Str, code: Str) -> Reply {
@@ -80,6 +79,12 @@ pub fn queue_run(
   engineer.post("/runs", "\{{fields}}")
 }
 
+// The path of the run that a reply shows.
+pub fn path_of(run: Reply) -> Text { "/runs/{run.text_at("id")}" }
+
+// The instruments for a sequence with the roles a and b.
+pub const two_roles = `{"a":1,"b":2}`
+
 // Queues a run of these lines, and returns its path.
 pub fn start_run(
   engineer: TestClient,
@@ -87,7 +92,7 @@ pub fn start_run(
   instruments: Str = `{"a":1}`,
   skip: Str? = none,
 ) -> Text {
-  "/runs/{queue_run(engineer, upload(engineer, lines), instruments, skip).text_at("id")}"
+  path_of(queue_run(engineer, upload(engineer, lines), instruments, skip))
 }
 
 pub fn status_of(engineer: TestClient, run: Str) -> Text { engineer.get(run).text_at("status") }
@@ -101,8 +106,27 @@ pub fn time_at(reply: Reply, path: Str) -> Moment {
   time.parse(reply.text_at(path)) else panic("that isn't a time")
 }
 
+pub fn report_lines(engineer: TestClient, run: Str) -> List<Text> {
+  engineer.get("{run}/report").body.lines().map(line => "{line}")
+}
+
 // What the run's report says became of each step, as in "passed, reply 1".
 pub fn reported_results(engineer: TestClient, run: Str) -> List<Text> {
-  lines = engineer.get("{run}/report").body.lines().filter(line => line.starts_with("Step "))
+  lines = report_lines(engineer, run).filter(line => line.starts_with("Step "))
   lines.map(line => "{line.split_text(" | ").get(3) else panic("a line has five parts")}")
 }
+
+pub fn mails(since: Checkpoint) -> List<OutgoingCall> { since.outgoing_calls("MAIL") }
+
+pub fn mails_to(since: Checkpoint, name: Str) -> List<OutgoingCall> {
+  since.outgoing_calls("MAIL {name}@example.com")
+}
+
+pub fn subjects(sent: [OutgoingCall]) -> List<Text> { sent.map(it => it.header("subject")) }
+
+// The log's lines on commands, replies and timeouts.
+pub fn bus_lines(since: Checkpoint) -> List<Text> {
+  since.log_lines().filter(line => line.contains(" step="))
+}
+
+pub fn restart_count(since: Checkpoint) -> Int { since.output().count("ready") }

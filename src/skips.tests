@@ -1,13 +1,14 @@
-import server/scenarios {
-  TestClient, becomes_true, checkpoint, kill, move_clock, start, stored_rows, wait,
-}
+import server/scenarios { becomes_true, checkpoint, kill, move_clock, start, stored_rows, wait }
 import ./scenes {
-  queue_run, reported_results, results_of, sign_up, start_run, status_of, upload, with_server,
+  mails, path_of, queue_run, report_lines, reported_results, results_of, sign_up, start_run,
+  status_of, subjects, two_roles, upload, with_server,
 }
 
 with scenarios
 
-const usual: List<Str> = [
+// It settles, waits and measures three times. The second point takes ten minutes, and is out of
+// limits.
+const three_points: List<Str> = [
   "src SETTLE 1,0.1",
   "src *WAI",
   "src MEAS? min 0.9 max 1.1",
@@ -21,15 +22,11 @@ const usual: List<Str> = [
 
 const source = `{"src":1}`
 
-fn report_lines(engineer: TestClient, run: Str) -> List<Text> {
-  engineer.get("{run}/report").body.lines().map(line => "{line}")
-}
-
 test "a run goes past the steps that I name, which keep their numbers" {
   with_server(() => {
     ann = sign_up("ann")
     since = checkpoint()
-    run = start_run(ann, usual, source, skip: "[6,4,5,4]")
+    run = start_run(ann, three_points, source, skip: "[6,4,5,4]")
     wait(1s)
 
     shown = ann.get(run)
@@ -48,14 +45,14 @@ test "a run goes past the steps that I name, which keep their numbers" {
     wait(25h)
     expect since.log_lines().count(line => line.contains("info: command")) == 6
     for number in 4..=6 { expect not since.was_logged("step={number}") }
-    expect since.outgoing_calls("MAIL").map(it => it.header("subject")) == ["Run passed: soak"]
+    expect subjects(mails(since)) == ["Run passed: soak"]
   })
 }
 
 test "the steps that I keep are judged as ever" {
   with_server(() => {
     ann = sign_up("ann")
-    run = start_run(ann, usual, source, skip: "[4,7]")
+    run = start_run(ann, three_points, source, skip: "[4,7]")
     wait(1s)
 
     shown = ann.get(run)
@@ -70,11 +67,11 @@ test "the steps that I keep are judged as ever" {
 test "what I skip in one run is left in the sequence, and in its other runs" {
   with_server(() => {
     ann = sign_up("ann")
-    sequence = upload(ann, usual)
+    sequence = upload(ann, three_points)
     before = ann.get("/sequences/{sequence}").body
     _ = queue_run(ann, sequence, source, skip: "[6,4,5,4]")
     _ = queue_run(ann, sequence, source, skip: "[4,7]")
-    run = "/runs/{queue_run(ann, sequence, source, skip: "[]").text_at("id")}"
+    run = path_of(queue_run(ann, sequence, source, skip: "[]"))
     wait(10s)
     expect ann.post("{run}/abort", "").status() == 200
 
@@ -89,7 +86,7 @@ test "a skip that isn't a list of the sequence's step numbers, or leaves none, i
   out_of_range = "must have only this sequence's step numbers, which are 1 to 9"
   with_server(() => {
     ann = sign_up("ann")
-    sequence = upload(ann, usual)
+    sequence = upload(ann, three_points)
     refusals: List<(Str, Str)> = [
       ("[0]", out_of_range),
       ("[10]", out_of_range),
@@ -121,14 +118,14 @@ test "a role needs its instrument even if all of its steps are skipped" {
     expect queue_run(ann, sequence, `{"a":1}`, skip: "[2]").text_at("error") == "wrong_roles"
 
     // Repeats don't add up to every step.
-    expect queue_run(ann, sequence, `{"a":1,"b":2}`, skip: "[2,2]").status() == 202
+    expect queue_run(ann, sequence, two_roles, skip: "[2,2]").status() == 202
   })
 }
 
 test "an abort takes the steps that the run hadn't come to, even those it was to skip" {
   with_server(() => {
     ann = sign_up("ann")
-    run = start_run(ann, usual, source, skip: "[1,9]")
+    run = start_run(ann, three_points, source, skip: "[1,9]")
     wait(10s)
     expect results_of(ann, run)[8] == "pending"
     expect ann.post("{run}/abort", "").text_at("status") == "aborted"
@@ -146,7 +143,7 @@ test "a step that I skip on an instrument that has timed out is aborted" {
   with_server(() => {
     ann = sign_up("ann")
     lines: List<Str> = ["a SWEEP 600", "a *WAI within 0.1", "a MEAS?", "b *IDN?", "b MEAS?"]
-    run = start_run(ann, lines, `{"a":1,"b":2}`, skip: "[3,4]")
+    run = start_run(ann, lines, two_roles, skip: "[3,4]")
     wait(1s)
     expect status_of(ann, run) == "timed_out"
     expect reported_results(ann, run)[2..]
@@ -181,7 +178,7 @@ test "a critical step can be skipped only along with every later step" {
     sequence = upload(ann, lines)
     refused: List<Str> = ["[2]", "[2,3,4]", "[2,5]", "[1,2,4,5]"]
     for skip in refused {
-      refusal = queue_run(ann, sequence, `{"a":1,"b":2}`, skip)
+      refusal = queue_run(ann, sequence, two_roles, skip)
       expect refusal.status() == 400 and refusal.text_at("error") == "bad_request"
       expect refusal.text_at("field") == "skip"
       expect refusal.text_at("message")
@@ -190,7 +187,7 @@ test "a critical step can be skipped only along with every later step" {
     }
 
     expect stored_rows("runs").is_empty() and stored_rows("steps").is_empty()
-    run = start_run(ann, lines, `{"a":1,"b":2}`, skip: "[2,3,4,5]")
+    run = start_run(ann, lines, two_roles, skip: "[2,3,4,5]")
     wait(1s)
     expect status_of(ann, run) == "passed"
     expect results_of(ann, run) == ["passed", "skipped", "skipped", "skipped", "skipped"]
@@ -214,8 +211,8 @@ test "a critical step that ends the run aborts the steps that it was still to sk
 
 test "a wait can't be skipped if the next command would find its instrument busy" {
   (lines, skip, wait_at, later): (List<Str>, Str, Int, Int) = each(
-    (usual, "[2]", 2, 3),
-    (usual, "[5,6]", 5, 7),
+    (three_points, "[2]", 2, 3),
+    (three_points, "[5,6]", 5, 7),
     (["src SWEEP 600", "src *OPC?", "src *RST"], "[2]", 2, 3),
     (["src SWEEP 600", "src *RST", "src *WAI", "src *IDN?", "src *WAI"], "[2,3]", 3, 4),
   )
@@ -241,7 +238,7 @@ test "a wait can be skipped if it has nothing to wait for, or another takes its 
 
   with_server(() => {
     ann = sign_up("ann")
-    run = start_run(ann, lines, `{"a":1,"b":2}`, skip: "[3]")
+    run = start_run(ann, lines, two_roles, skip: "[3]")
     wait(2s)
     expect status_of(ann, run) == "passed" and results_of(ann, run)[2] == "skipped"
   })
@@ -260,7 +257,7 @@ test "a late abort leaves the verdict alone if all that the run had left was to 
   with_server(() => {
     ann = sign_up("ann")
     lines: List<Str> = ["a SWEEP 3000", "a *WAI within {timeout}", "a *IDN?", "b *IDN?"]
-    run = start_run(ann, lines, `{"a":1,"b":2}`, skip)
+    run = start_run(ann, lines, two_roles, skip)
     wait(1s)
     since = checkpoint()
     move_clock(delay)
@@ -277,7 +274,7 @@ test "nor does a skipped step let a late abort hide that a critical step was cut
     lines: List<Str> = [
       "a SWEEP 3000", "a *WAI within 600", "b *RST", "a MEAS? critical", "b *IDN?",
     ]
-    run = start_run(ann, lines, `{"a":1,"b":2}`, skip: each("[3]", "[3,5]", "[3,4,5]"))
+    run = start_run(ann, lines, two_roles, skip: each("[3]", "[3,5]", "[3,4,5]"))
     wait(1s)
     move_clock(1h)
     expect ann.post("{run}/abort", "").text_at("status") == "timed_out"
@@ -339,7 +336,7 @@ test "a fetch doesn't need another role's sweep, and may have none" {
   with_server(() => {
     ann = sign_up("ann")
     lines: List<Str> = ["a SWEEP 0.1", "b SWEEP 0.1", "a *WAI", "b *WAI", "a FETCH?"]
-    run = start_run(ann, lines, `{"a":1,"b":2}`, skip: "[2,4]")
+    run = start_run(ann, lines, two_roles, skip: "[2,4]")
     sweepless = start_run(ann, ["a *IDN?", "a FETCH?"], skip: "[1]")
     wait(1s)
     expect status_of(ann, run) == "passed"

@@ -10,8 +10,8 @@ import ./instrument { Address }
 import ./main
 import ./runs
 import ./scenes {
-  mail_settings, post_sequence, queue_run, results_of, sign_up, start_run, status_of, upload,
-  with_server,
+  mail_settings, mails, path_of, post_sequence, queue_run, results_of, sign_up, start_run,
+  status_of, subjects, two_roles, upload, with_server,
 }
 import ./sequence { Name, Sequence, Steps }
 import ./state { database }
@@ -108,7 +108,7 @@ test "a run is refused if it skips all that waits for an operation, and isn't qu
   with_server(() => {
     ann = sign_up("ann")
     sequence = upload(ann, ["b *IDN?", "a SWEEP 600", "a *WAI", "a *OPC?", "a *RST", "b *WAI"])
-    refusal = queue_run(ann, sequence, `{"a":1,"b":2}`, skip: "[1,3,4,5]")
+    refusal = queue_run(ann, sequence, two_roles, skip: "[1,3,4,5]")
     expect refusal.status() == 400 and refusal.text_at("error") == "no_wait"
     expect refusal.text_at("message")
       == "nothing waits for step 2, on the role a: "
@@ -117,7 +117,7 @@ test "a run is refused if it skips all that waits for an operation, and isn't qu
 
     accepted: List<Str> = ["[2,3,4,5]", "[3,5]", "[4,5]"]
     for skip in accepted {
-      expect queue_run(ann, sequence, `{"a":1,"b":2}`, skip).status() == 202
+      expect queue_run(ann, sequence, two_roles, skip).status() == 202
     }
   })
 }
@@ -187,7 +187,7 @@ test "an old sequence that breaks the rule can be listed, read and deleted, but 
 test "it can be run without the operation that nothing waits for" {
   with_old_data((ann, id) => {
     expect queue_run(ann, id, `{"src":1}`, skip: "[1]").text_at("error") == "no_wait"
-    run = "/runs/{queue_run(ann, id, `{"src":1}`, skip: "[3]").text_at("id")}"
+    run = path_of(queue_run(ann, id, `{"src":1}`, skip: "[3]"))
     wait(1m)
     expect results_of(ann, run) == ["passed", "passed", "skipped"]
   })
@@ -199,7 +199,7 @@ test "its run that was already queued goes on, passes and is reported once" {
     expect status_of(ann, "/runs/{id}") != "passed"
     wait(1h)
     expect results_of(ann, "/runs/{id}") == ["passed", "passed", "passed"]
-    expect since.outgoing_calls("MAIL").map(it => it.header("subject")) == ["Run passed: soak"]
+    expect subjects(mails(since)) == ["Run passed: soak"]
   })
 }
 

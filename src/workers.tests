@@ -7,7 +7,8 @@ import server/scenarios {
 import ./accounts
 import ./main
 import ./scenes {
-  mail_settings, reported_results, results_of, sign_up, start_run, status_of, time_at, with_server,
+  bus_lines, mail_settings, mails, mails_to, report_lines, reported_results, restart_count,
+  results_of, sign_up, start_run, status_of, subjects, time_at, two_roles, with_server,
 }
 
 with scenarios
@@ -26,7 +27,7 @@ test "a measurement after a wait sees the settled output, and the bus is logged"
     expect shown.text_at("steps.1.reply") == "0.010" and shown.text_at("steps.3.reply") == "10.000"
     expect time_at(shown, "steps.2.ended_at") - time_at(shown, "steps.0.sent_at") == 100s
 
-    lines = since.log_lines().filter(line => line.contains(" step="))
+    lines = bus_lines(since)
     expect lines.size == 8 and lines.all(line => line.contains(shown.text_at("id")))
     expect lines[6].contains(`command text="*OPC?"`) and lines[6].contains("step=5")
     expect lines[7].contains(`reply text="1"`) and lines[7].contains("step=5")
@@ -38,7 +39,7 @@ test "a timeout aborts the rest on one instrument, and nothing more is sent to i
     ann = sign_up("ann")
     since = checkpoint()
     lines: List<Str> = ["a SWEEP 60", "a *WAI within 30", "a FETCH?", "b *IDN?", "a *RST"]
-    run = start_run(ann, lines, `{"a":1,"b":2}`)
+    run = start_run(ann, lines, two_roles)
     wait(31s)
     expect results_of(ann, run) == ["passed", "timed_out", "aborted", "passed", "aborted"]
     expect status_of(ann, run) == "timed_out"
@@ -54,7 +55,7 @@ test "a second settle or sweep fails while the first is running, and its error i
     wait(1s)
 
     expect status_of(ann, run) == "failed"
-    expect ann.get("{run}/report").body.lines()[3..5]
+    expect report_lines(ann, run)[3..5]
       == ["Totals: 3 passed, 2 failed, 0 timed out, 0 aborted", "Look at steps: 2, 4"]
     results = reported_results(ann, run)
     expect results[1] == `FAILED, error -221,"Settings conflict"`
@@ -68,8 +69,6 @@ test "a second settle or sweep fails while the first is running, and its error i
     }
   })
 }
-
-const two_roles = `{"a":1,"b":2}`
 
 fn overvoltage_check(measurement: Str) -> List<Str> {
   ["a SETTLE 40,0.1", "b SWEEP 600", "a *WAI", measurement, "b *WAI", "a *IDN?"]
@@ -85,7 +84,7 @@ test "a critical step that fails ends the run, frees its instruments and is repo
 
     shown = ann.get(run)
     expect shown.text_at("status") == "failed" and status_of(bo, next) == "passed"
-    report = ann.get("{run}/report").body.lines().map(line => "{line}")
+    report = report_lines(ann, run)
     expect report.has("Look at steps: 4")
     expect report.has("Step 5 | b | *WAI | ABORTED after critical step 4 | not sent")
     expect report.has("Step 6 | a | *IDN? | ABORTED after critical step 4 | not sent")
@@ -94,10 +93,9 @@ test "a critical step that fails ends the run, frees its instruments and is repo
     }
 
     wait(1h)
-    expect since.outgoing_calls("MAIL").is_empty()
+    expect mails(since).is_empty()
     wait(24h)
-    mails = since.outgoing_calls("MAIL ann@example.com")
-    expect mails.map(it => it.header("subject")) == ["Run failed: soak"]
+    expect subjects(mails_to(since, "ann")) == ["Run failed: soak"]
     expect not since.was_logged("step=5") and not since.was_logged("step=6")
   })
 }
@@ -136,7 +134,7 @@ test "a critical step ends the run if it times out, or its instrument already ha
     wait(1s)
     expect status_of(ann, run) == "timed_out"
     expect reported_results(ann, run) == ["passed", "TIMED OUT"] + rest
-    expect ann.get("{run}/report").body.lines().has("Look at steps: 2")
+    expect report_lines(ann, run).has("Look at steps: 2")
   })
 }
 
@@ -266,8 +264,8 @@ test "whatever fails, no line is logged twice, and only a crash or a stopped tur
     simulate(() => wait(2s))
     expect becomes_true(30m, () => status_of(ann, run) == "passed")
 
-    lines = since.log_lines().filter(line => line.contains(" step="))
-    restarts = since.output().count("ready")
+    lines = bus_lines(since)
+    restarts = restart_count(since)
     stops = since.log_lines().count(line => line.contains("its turn was stopped"))
     expect Set.of(lines).size == lines.size
     expect 5 - 2 * (restarts + stops) <= lines.size <= 5
@@ -285,7 +283,7 @@ test "with several runs under way, each crash or stopped turn loses at most two 
     simulate(() => wait(2s))
     expect becomes_true(30m, () => paths.all(run => status_of(ann, run) == "passed"))
 
-    restarts = since.output().count("ready")
+    restarts = restart_count(since)
     for run in paths {
       id = run.trim_prefix("/runs/")
       logged = since.log_lines().filter(line => line.contains(id))
@@ -331,10 +329,10 @@ test "a run whose worker panics is aborted and reported, and the next run gets i
     expect ann.get(run).text_at("steps.3.aborted_by") == "server_fault"
     expect status_of(bo, next) == "passed"
 
-    mails = since.outgoing_calls("MAIL ann@example.com")
-    expect mails.size == 1 and mails[0].header("subject") == "Run aborted: soak"
-    for number in 1..=5 { expect mails[0].body.count("Step {number} ") == 1 }
-    expect mails[0].body.count("ABORTED by a fault in the server") == 2
+    received = mails_to(since, "ann")
+    expect received.size == 1 and received[0].header("subject") == "Run aborted: soak"
+    for number in 1..=5 { expect received[0].body.count("Step {number} ") == 1 }
+    expect received[0].body.count("ABORTED by a fault in the server") == 2
   })
 }
 
@@ -381,9 +379,7 @@ test "wherever a worker panics, every run ends, frees its instrument and has one
     }
 
     wait(1h)
-    for name in ["ann", "bo"] {
-      expect since.outgoing_calls("MAIL {name}@example.com").size == 1
-    }
+    for name in ["ann", "bo"] { expect mails_to(since, name).size == 1 }
 
     expect bo.get("/instruments").json_at("instruments.0")
       == `{"address":1,"in_use":false,"runs_waiting":0}`
@@ -425,7 +421,8 @@ test "a turn that panics in its change saves nothing, and its run is aborted and
     wait(1m)
 
     expect sim.panic_count() == 1 and results_of(ann, run) == ["passed", "aborted", "aborted"]
-    mails = since.outgoing_calls("MAIL ann@example.com")
-    expect mails.size == 1 and mails[0].contains("*WAI | ABORTED by a fault in the server | sent")
+    received = mails_to(since, "ann")
+    expect received.size == 1
+      and received[0].contains("*WAI | ABORTED by a fault in the server | sent")
   })
 }
