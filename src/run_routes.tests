@@ -1,8 +1,5 @@
-import server/scenarios { checkpoint, kill, move_clock, start, stored_rows, wait }
-import ./scenes {
-  bus_lines, path_of, queue_run, reported_results, results_of, sign_up, start_run, status_of,
-  time_at, two_roles, upload, with_server,
-}
+import server/scenarios { move_clock, stored_rows, wait }
+import ./scenes { path_of, queue_run, sign_up, start_run, status_of, upload, with_server }
 
 with scenarios
 
@@ -128,133 +125,6 @@ test "runs are listed newest first, 50 to a page unless I ask for 1 to 200" {
 
 fn listed_ids(page: scenarios.Reply) -> List<Text> {
   List.filled_by(page.int_at("runs.size"), i => page.text_at("runs.{i}.id"))
-}
-
-test "an abort keeps the results so far, and frees the worker and the instrument at once" {
-  with_server(settings: ["WORKERS=1"], () => {
-    (ann, bo) = (sign_up("ann"), sign_up("bo"))
-    run = start_run(ann, ["a SETTLE 9,600", "a *WAI", "a *IDN?"])
-    next = start_run(bo, ["a *OPC? within 0.001", "a MEAS?"])
-    wait(10s)
-    since = checkpoint()
-    expect bo.post("{run}/abort", "").status() == 404
-    expect ann.post("{run}/abort", "").text_at("status") == "aborted"
-    expect ann.post("{run}/abort", "").status() == 409
-    wait(1s)
-
-    shown = ann.get(run)
-    expect results_of(ann, run) == ["passed", "aborted", "aborted"]
-    expect shown.text_at("steps.1.aborted_by") == "engineer"
-    expect time_at(shown, "steps.1.ended_at") == time_at(shown, "ended_at")
-    expect not since.was_logged("*IDN?")
-
-    // Ann's settle isn't left running under Bo's steps.
-    expect status_of(bo, next) == "passed" and bo.get(next).text_at("steps.1.reply") == "0.000"
-  })
-}
-
-test "an abort doesn't hide a timeout or a reply that no worker has seen yet" {
-  (timeout, result, logged) =
-    each((600, "timed_out", "timeout"), (3_000, "passed", `reply text="1"`))
-  with_server(() => {
-    ann = sign_up("ann")
-    _ = start_run(ann, ["a SWEEP 9000", "a *WAI within 9000"], `{"a":2}`)
-    run = start_run(ann, ["a SWEEP 3000", "a *OPC? within {timeout}", "a FETCH?"])
-    wait(1s)
-    since = checkpoint()
-    if each("the date jumps", "the run loses its worker") == "the date jumps" {
-      move_clock(1h)
-    } else {
-      kill()
-      start(["WORKERS=1"])
-      wait(1h)
-    }
-
-    expect ann.post("{run}/abort", "").text_at("status") == "aborted"
-    wait(2m)
-    expect results_of(ann, run) == ["passed", result, "aborted"]
-
-    lines = bus_lines(since)
-    expect lines.size == 1 and lines[0].contains(logged) and lines[0].contains("step=2")
-    expect lines[0].contains(ann.get(run).text_at("id"))
-  })
-}
-
-test "a run whose last step had ended before the abort keeps its own verdict" {
-  (timeout, verdict) = each((600, "timed_out"), (3_000, "passed"))
-  with_server(() => {
-    ann = sign_up("ann")
-    run = start_run(ann, ["a SWEEP 3000", "a *WAI within {timeout}"])
-    wait(1s)
-    move_clock(1h)
-    expect ann.post("{run}/abort", "").text_at("status") == verdict
-  })
-}
-
-test "an abort changes a run's verdict only if it comes before its critical step has ended" {
-  (delay, verdict, cause) = each((1m, "aborted", "engineer"), (1h, "timed_out", "critical_step"))
-  with_server(() => {
-    ann = sign_up("ann")
-    run = start_run(ann, ["a SWEEP 3000", "a *WAI within 600 critical", "b *IDN?"], two_roles)
-    wait(1s)
-    move_clock(delay)
-    expect ann.post("{run}/abort", "").text_at("status") == verdict
-    expect ann.get(run).text_at("steps.2.aborted_by") == cause
-  })
-}
-
-test "a late abort doesn't hide that a timeout had already cut off a critical step" {
-  (cut_off, by_engineer) = ("ABORTED after a timeout on this instrument", "ABORTED by the engineer")
-  (third, fourth, verdict, rest): (Str, Str, Str, List<Text>) = each(
-    (
-      "a *RST",
-      "a MEAS? critical",
-      "timed_out",
-      [cut_off, cut_off, "ABORTED after critical step 4"],
-    ),
-    ("a *RST", "a MEAS?", "aborted", [by_engineer, by_engineer, by_engineer]),
-    ("b *RST", "a MEAS? critical", "aborted", [by_engineer, by_engineer, by_engineer]),
-    ("a *RST", "b MEAS? critical", "aborted", [by_engineer, by_engineer, by_engineer]),
-  )
-
-  with_server(() => {
-    ann = sign_up("ann")
-    lines: List<Str> = ["a SWEEP 3000", "a *WAI within 600", third, fourth, "b *IDN?"]
-    run = start_run(ann, lines, two_roles)
-    wait(1s)
-    since = checkpoint()
-    move_clock(1h)
-    expect ann.post("{run}/abort", "").text_at("status") == verdict
-    wait(2m)
-    expect reported_results(ann, run) == ["passed", "TIMED OUT"] + rest
-    expect not since.was_logged("command text=")
-  })
-}
-
-test "a run that's aborted in the queue sends nothing" {
-  with_server(settings: ["WORKERS=1"], () => {
-    ann = sign_up("ann")
-    since = checkpoint()
-    _ = start_run(ann, ["a SWEEP 5", "a *WAI"])
-    run = start_run(ann, ["a *IDN?"], each(`{"a":1}`, `{"a":2}`))
-    expect ann.post("{run}/abort", "").status() == 200
-    wait(10s)
-    expect results_of(ann, run) == ["aborted"] and not since.was_logged("*IDN?")
-  })
-}
-
-test "an abort that races a run's last steps either ends it or is refused" {
-  with_server(() => {
-    ann = sign_up("ann")
-    (run, status) = simulate(only: [], () => {
-      queued = start_run(ann, ["a *RST", "a *RST"])
-      (queued, ann.post("{queued}/abort", "").status())
-    })
-
-    wait(1s)
-    expect (status, status_of(ann, run)) is (200, "aborted") | (409, "passed")
-    expect results_of(ann, run)[1] == status_of(ann, run)
-  })
 }
 
 test "a run's report can be read once it has ended, in the lab's time" {

@@ -82,6 +82,20 @@ pub fn queue_run(
 // The path of the run that a reply shows.
 pub fn path_of(run: Reply) -> Text { "/runs/{run.text_at("id")}" }
 
+// It settles, waits and measures three times. The second point takes ten minutes, and is out of
+// limits.
+pub const three_points: List<Str> = [
+  "src SETTLE 1,0.1",
+  "src *WAI",
+  "src MEAS? min 0.9 max 1.1",
+  "src SETTLE 40,600",
+  "src *WAI",
+  "src MEAS? max 5",
+  "src SETTLE 3,0.1",
+  "src *WAI",
+  "src MEAS? min 2.9 max 3.1",
+]
+
 // The instruments for a sequence with the roles a and b.
 pub const two_roles = `{"a":1,"b":2}`
 

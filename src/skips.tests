@@ -1,24 +1,10 @@
-import server/scenarios { becomes_true, checkpoint, kill, move_clock, start, stored_rows, wait }
+import server/scenarios { becomes_true, checkpoint, kill, start, stored_rows, wait }
 import ./scenes {
   mails, path_of, queue_run, report_lines, reported_results, results_of, sign_up, start_run,
-  status_of, subjects, two_roles, upload, with_server,
+  status_of, subjects, three_points, two_roles, upload, with_server,
 }
 
 with scenarios
-
-// It settles, waits and measures three times. The second point takes ten minutes, and is out of
-// limits.
-const three_points: List<Str> = [
-  "src SETTLE 1,0.1",
-  "src *WAI",
-  "src MEAS? min 0.9 max 1.1",
-  "src SETTLE 40,600",
-  "src *WAI",
-  "src MEAS? max 5",
-  "src SETTLE 3,0.1",
-  "src *WAI",
-  "src MEAS? min 2.9 max 3.1",
-]
 
 const source = `{"src":1}`
 
@@ -119,23 +105,6 @@ test "a role needs its instrument even if all of its steps are skipped" {
 
     // Repeats don't add up to every step.
     expect queue_run(ann, sequence, two_roles, skip: "[2,2]").status() == 202
-  })
-}
-
-test "an abort takes the steps that the run hadn't come to, even those it was to skip" {
-  with_server(() => {
-    ann = sign_up("ann")
-    run = start_run(ann, three_points, source, skip: "[1,9]")
-    wait(10s)
-    expect results_of(ann, run)[8] == "pending"
-    expect ann.post("{run}/abort", "").text_at("status") == "aborted"
-
-    results = reported_results(ann, run)
-    expect results[0] == "SKIPPED" and results[2].starts_with("FAILED, reply 0.000")
-    expect results[4..].all(it => it == "ABORTED by the engineer")
-    expect report_lines(ann, run)
-      .has("Totals: 2 passed, 1 failed, 0 timed out, 5 aborted, 1 skipped")
-    expect ann.get(run).json_at("skip") == "[1,9]"
   })
 }
 
@@ -241,45 +210,6 @@ test "a wait can be skipped if it has nothing to wait for, or another takes its 
     run = start_run(ann, lines, two_roles, skip: "[3]")
     wait(2s)
     expect status_of(ann, run) == "passed" and results_of(ann, run)[2] == "skipped"
-  })
-}
-
-test "a late abort leaves the verdict alone if all that the run had left was to be skipped" {
-  (cut_off, by_engineer) = ("ABORTED after a timeout on this instrument", "ABORTED by the engineer")
-  (timeout, skip, delay, verdict, results): (Int, Str, Duration, Str, List<Text>) = each(
-    (3_000, "[3,4]", 1h, "passed", ["passed", "SKIPPED", "SKIPPED"]),
-    (600, "[3,4]", 1h, "timed_out", ["TIMED OUT", cut_off, "SKIPPED"]),
-    (3_000, "[3,4]", 1m, "aborted", [by_engineer, by_engineer, by_engineer]),
-    (3_000, "[3]", 1h, "aborted", ["passed", by_engineer, by_engineer]),
-    (600, "[4]", 1h, "aborted", ["TIMED OUT", by_engineer, by_engineer]),
-  )
-
-  with_server(() => {
-    ann = sign_up("ann")
-    lines: List<Str> = ["a SWEEP 3000", "a *WAI within {timeout}", "a *IDN?", "b *IDN?"]
-    run = start_run(ann, lines, two_roles, skip)
-    wait(1s)
-    since = checkpoint()
-    move_clock(delay)
-    expect ann.post("{run}/abort", "").text_at("status") == verdict
-    wait(2m)
-    expect reported_results(ann, run)[1..] == results
-    expect not since.was_logged("command text=")
-  })
-}
-
-test "nor does a skipped step let a late abort hide that a critical step was cut off" {
-  with_server(() => {
-    ann = sign_up("ann")
-    lines: List<Str> = [
-      "a SWEEP 3000", "a *WAI within 600", "b *RST", "a MEAS? critical", "b *IDN?",
-    ]
-    run = start_run(ann, lines, two_roles, skip: each("[3]", "[3,5]", "[3,4,5]"))
-    wait(1s)
-    move_clock(1h)
-    expect ann.post("{run}/abort", "").text_at("status") == "timed_out"
-    expect reported_results(ann, run)[2..]
-      == ["SKIPPED", "ABORTED after a timeout on this instrument", "ABORTED after critical step 4"]
   })
 }
 
