@@ -34,7 +34,7 @@ test "a wait that's a millisecond too short times out, even if it's polled after
   expect channel.phase is :dropped
 }
 
-test "a measurement can time out too" {
+test "a measurement times out if it's given less than its 100 ms" {
   var channel = Channel(5)
   channel.send(:measure, 99ms, second(0))
   expect channel.poll(second(1))?.outcome == :timed_out

@@ -2,14 +2,14 @@ test "a command reads back from its text" (command: Command) {
   expect Command.read("{command}") == command
 }
 
-test "case and spaces don't matter" {
+test "a command's case and spaces don't matter" {
   expect Command.read(" *wai ") == :wait_to_continue
   expect Command.read("*Opc?") == :ask_if_complete
   expect Command.read("settle  -2.5 , 30") == :settle(-2.5, 30)
   expect "{Command.settle(-2.5, 30)}" == "SETTLE -2.5,30"
 }
 
-test "anything else is refused" {
+test "text that isn't one valid command is refused" {
   text = each(
     "",
     "*OPC",

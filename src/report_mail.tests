@@ -106,7 +106,7 @@ test "a report that the relay refuses for good is shown as undelivered" {
   })
 }
 
-test "so is one that couldn't be sent for 30 days" {
+test "a report that couldn't be sent for 30 days is shown as undelivered" {
   with_server(() => {
     ann = sign_up("ann")
     set_peer("smtp", :down)

@@ -35,7 +35,7 @@ test "a run goes past the steps that I name, which keep their numbers" {
   })
 }
 
-test "the steps that I keep are judged as ever" {
+test "the steps that I don't skip are still judged by their limits" {
   with_server(() => {
     ann = sign_up("ann")
     run = start_run(ann, three_points, source, skip: "[4,7]")

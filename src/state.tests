@@ -235,7 +235,7 @@ test "two runs can't be running on one instrument" {
   expect state.runs.has_conflict(("ann", "1"), running)
 }
 
-test "nor can a run start and end in one turn on an instrument that's in use" {
+test "a run can't start and end in one turn on an instrument that's in use" {
   var before = State {}
   add_runs(edit before, 2)
   is_in_use = each(false, true)

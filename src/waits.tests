@@ -72,7 +72,7 @@ test "a bad command is refused before a missing wait" {
   })
 }
 
-test "so is an upload that's over the quota" {
+test "an upload that's over the quota is refused for that, before a missing wait" {
   with_server(() => {
     ann = sign_up("ann")
     for _ in 0..199 { _ = upload(ann, ["a *RST"]) }
@@ -169,7 +169,7 @@ fn with_old_data(scene: fn(TestClient, Str)) {
   })
 }
 
-test "an old sequence that breaks the rule can be listed, read and deleted, but not run" {
+test "an old sequence that lacks a wait can be listed, read and deleted, but not run" {
   with_old_data((ann, id) => {
     expect ann.get("/sequences").text_at("sequences.0.id") == id
     expect ann.get("/sequences/{id}").text_at("steps.2.command") == "SWEEP 3600"
@@ -184,7 +184,7 @@ test "an old sequence that breaks the rule can be listed, read and deleted, but 
   })
 }
 
-test "it can be run without the operation that nothing waits for" {
+test "an old sequence that lacks a wait can be run without the operation that needs it" {
   with_old_data((ann, id) => {
     expect queue_run(ann, id, `{"src":1}`, skip: "[1]").text_at("error") == "no_wait"
     run = path_of(queue_run(ann, id, `{"src":1}`, skip: "[3]"))
@@ -193,7 +193,7 @@ test "it can be run without the operation that nothing waits for" {
   })
 }
 
-test "its run that was already queued goes on, passes and is reported once" {
+test "an old run that lacks a wait goes on, passes and is reported once" {
   with_old_data((ann, id) => {
     since = checkpoint()
     expect status_of(ann, "/runs/{id}") != "passed"
