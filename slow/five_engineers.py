@@ -9,14 +9,10 @@ import tempfile
 from pathlib import Path
 
 sys.path.append(str(Path(__file__).resolve().parent.parent / "test"))
-from built_server import start
+from built_server import Server
 from full_lab import serve_five
 
 for memory, accepted in [("128M", [25, 0, 0, 0, 0]), ("1G", [25] * 5)]:
     os.chdir(tempfile.mkdtemp(dir="."))
-    server = start(STET_MEMORY=memory)
-    try:
+    with Server(STET_MEMORY=memory):
         assert serve_five(seconds=20) == accepted
-    finally:
-        server.kill()
-        server.wait()

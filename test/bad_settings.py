@@ -3,7 +3,7 @@
 import os
 import subprocess
 
-GOOD = {"SMTP": "log", "MAIL_FROM": "rack@example.com"}
+from built_server import MAIL_SETTINGS
 
 for name, value in [
     ("WORKERS", "0"),
@@ -12,7 +12,7 @@ for name, value in [
     ("TIME_ZONE", "Mars/Base"),
     ("MAIL_FROM", None),
 ]:
-    settings = {key: it for key, it in (os.environ | GOOD | {name: value}).items() if it is not None}
+    settings = {key: it for key, it in (os.environ | MAIL_SETTINGS | {name: value}).items() if it is not None}
     server = subprocess.run([os.environ["PROGRAM"]], env=settings, capture_output=True, text=True, timeout=30)
     assert server.returncode == 2 and name in server.stderr, (name, server)
     assert not os.path.exists("data"), name

@@ -10,32 +10,32 @@ import os
 import tempfile
 from concurrent.futures import ThreadPoolExecutor
 
-from built_server import call, join, start
-from full_lab import RACK, add, holding_the_rack, listed, reported_runs, widest
+from built_server import RACK, Server, join
+from full_lab import holding_the_rack, reported_runs, try_run, try_upload, widest
 
 
 def runs_of(step_count):
     def fill(engineer):
-        sequence = add(engineer, "/sequences", widest(step_count))
-        while sequence and add(engineer, "/runs", {"sequence_id": sequence, "instruments": RACK}):
+        sequence = try_upload(engineer, widest(step_count))
+        while sequence and try_run(engineer, sequence, RACK):
             pass
 
     return fill
 
 
 def sequences(engineer):
-    while add(engineer, "/sequences", widest(2_000)):
+    while try_upload(engineer, widest(2_000)):
         pass
 
 
 def idempotency_keys(engineer):
     """A key and its reply outlast the sequence. A long sequence first leaves less for them to fill."""
-    add(engineer, "/sequences", widest(10_000))
+    try_upload(engineer, widest(10_000))
     for i in itertools.count():
-        sequence = add(engineer, "/sequences", widest(1), {"Idempotency-Key": f"upload-{i}"})
+        sequence = try_upload(engineer, widest(1), {"Idempotency-Key": f"upload-{i}"})
         if not sequence:
             return
-        call("DELETE", f"/sequences/{sequence}", by=engineer, headers={"Idempotency-Key": f"delete-{i}"})
+        engineer.call("DELETE", f"/sequences/{sequence}", headers={"Idempotency-Key": f"delete-{i}"})
 
 
 FILLS = [runs_of(5_000), runs_of(30), sequences, idempotency_keys]
@@ -45,28 +45,25 @@ def try_fill(index):
     fill, port = FILLS[index], int(os.environ["PORT"]) + index
     os.environ.update(PORT=str(port), URL=f"http://127.0.0.1:{port}")
     os.chdir(tempfile.mkdtemp(dir="."))
-    server = start(STET_MEMORY="64M")
-    try:
+    with Server(STET_MEMORY="64M"):
         ann, *others = engineers = [join(f"engineer-{i}@example.com") for i in range(5)]
         holding, waiting = [
-            add(ann, "/runs", {"sequence_id": add(ann, "/sequences", steps), "instruments": RACK})
+            try_run(ann, try_upload(ann, steps), RACK)
             for steps in [holding_the_rack(), widest(10_000)]
         ]
 
         with ThreadPoolExecutor() as pool:
             list(pool.map(fill, others))
 
-        assert call("POST", f"/runs/{holding}/abort", by=ann)["status"] == "aborted"
+        assert ann.abort(holding) == "aborted"
         assert reported_runs(ann) == {holding: "aborted", waiting: "failed"}
         for engineer in others:
             assert set(reported_runs(engineer).values()) <= {"failed"}
 
         for engineer, kind in itertools.product(engineers, ["runs", "sequences"]):
-            for each in listed(engineer, kind):
-                call("DELETE", f"/{kind}/{each['id']}", by=engineer)
-        assert add(ann, "/sequences", widest(100))
-    finally:
-        server.kill()
+            for each in engineer.listed(kind):
+                engineer.call("DELETE", f"/{kind}/{each['id']}")
+        assert try_upload(ann, widest(100))
 
 
 # Each kind has its own process, folder and server.

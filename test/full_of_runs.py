@@ -3,12 +3,9 @@
 
 slow/five_engineers.py does this with more memory.
 """
-from built_server import start
+from built_server import Server
 from full_lab import serve_five
 
-server = start(STET_MEMORY="80M")
-try:
+with Server(STET_MEMORY="80M"):
     # The lab has room for 14 of the longest, and the sequence is one of them.
     assert serve_five(seconds=2) == [13, 0, 0, 0, 0]
-finally:
-    server.kill()

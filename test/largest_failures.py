@@ -1,68 +1,48 @@
 #!/usr/bin/env python3
 """Takes the longest sequences with limits and critical steps through the built server."""
-import re
 import time
 
-from built_server import call, join, log, start, wait_for
+from built_server import LONG_ROLES, MOST_STEPS, RACK, WIDEST_FIELDS, Server, join, long_role, step, steps_reported
 
-STEPS = 10_000
-
-
-def role(index):
-    return f"instrument-with-a-long-name-{index:04}"
+FIRST = LONG_ROLES[0]
 
 
-def step(command, on=0, **fields):
-    return {"role": role(on), "command": command} | fields
-
-
-def start_run(steps, first_address=1):
-    sequence = call("POST", "/sequences", {"name": "check", "steps": steps})["id"]
-    shown = call("GET", f"/sequences/{sequence}")["steps"]
+def upload_and_read_back(engineer, steps):
+    sequence = engineer.upload(steps)
+    shown = engineer.call("GET", f"/sequences/{sequence}")["steps"]
     assert shown == [{"timeout_seconds": 3600} | each for each in steps]
-
-    roles = sorted({each["role"] for each in steps})
-    instruments = {name: first_address + i for i, name in enumerate(roles)}
-    return call("POST", "/runs", {"sequence_id": sequence, "instruments": instruments})["id"]
+    return sequence
 
 
-def report_of(run):
-    def is_sent():
-        (found,) = [each for each in call("GET", "/runs")["runs"] if each["id"] == run]
-        return found.get("report", {}).get("status") == "sent"
-
-    wait_for(is_sent)
-    report = call("GET", f"/runs/{run}/report")
-    assert re.findall(r"^Step (\d+) ", report, re.M) == [str(i + 1) for i in range(STEPS)]
+def whole_report(engineer, run):
+    report = engineer.report(run)
+    assert steps_reported(report) == list(range(1, MOST_STEPS + 1))
     return report
 
 
-server = start()
-try:
-    join()
+with Server() as server:
+    ann = join()
 
     # Every reading is out of limits.
-    run = start_run([step("SWEEP 0.01"), step("*WAI")] + [step("FETCH?", min_volts=1)] * (STEPS - 2))
+    steps = [step("SWEEP 0.01", FIRST), step("*WAI", FIRST)] + [step("FETCH?", FIRST, min_volts=1)] * (MOST_STEPS - 2)
+    run = ann.start_run(upload_and_read_back(ann, steps), {FIRST: 1})
     first_20 = ", ".join(str(number) for number in range(3, 23))
-    assert f"\nLook at steps: {first_20} and 9978 more\n" in report_of(run)
+    assert f"\nLook at steps: {first_20} and 9978 more\n" in whole_report(ann, run)
 
     # The first step is critical and fails. Every field is as long as it can be.
-    widest = {"timeout_seconds": 604799.999, "min_volts": -999.999, "max_volts": -999.999, "critical": True}
-    run = start_run([step("FETCH?", on=i % 30, **widest) for i in range(STEPS)])
-    assert report_of(run).count("| ABORTED after critical step 1 | not sent") == STEPS - 1
-    assert [each["critical"] for each in call("GET", f"/runs/{run}")["steps"]] == [True] * STEPS
+    steps = [step("FETCH?", long_role(i), critical=True, **WIDEST_FIELDS) for i in range(MOST_STEPS)]
+    run = ann.start_run(upload_and_read_back(ann, steps), RACK)
+    assert whole_report(ann, run).count("| ABORTED after critical step 1 | not sent") == MOST_STEPS - 1
+    assert [each["critical"] for each in ann.ended(run)["steps"]] == [True] * MOST_STEPS
 
     # A timeout drops the instrument of all but the last step, while an older run has the only worker.
-    start_run([step("SWEEP 3000"), step("*WAI")], first_address=30)
-    steps = [step("*RST", on=i) for i in range(29)] + [step("SWEEP 600"), step("*WAI", timeout_seconds=5)]
-    steps += [step("*RST")] * (STEPS - len(steps) - 2) + [step("*RST", critical=True), step("*RST", on=1)]
-    run = start_run(steps)
-    wait_for(lambda: f'command text="*WAI" run="{run}"' in log())
-    server.kill()
-    server.wait()
-    server = start(WORKERS="1")
+    ann.start_run(upload_and_read_back(ann, [step("SWEEP 3000", FIRST), step("*WAI", FIRST)]), {FIRST: 30})
+    roles = LONG_ROLES[:29]
+    steps = [step("*RST", role) for role in roles] + [step("SWEEP 600", FIRST), step("*WAI", FIRST, timeout_seconds=5)]
+    steps += [step("*RST", FIRST)] * (MOST_STEPS - len(steps) - 2)
+    steps += [step("*RST", FIRST, critical=True), step("*RST", roles[1])]
+    run = ann.start_run(upload_and_read_back(ann, steps), {role: RACK[role] for role in roles})
+    server.crash_during_wait(run, WORKERS="1")
     time.sleep(5)
-    assert call("POST", f"/runs/{run}/abort")["status"] == "timed_out"
-    assert report_of(run).count("| ABORTED after critical step 9999 | not sent") == 1
-finally:
-    server.kill()
+    assert ann.abort(run) == "timed_out"
+    assert whole_report(ann, run).count("| ABORTED after critical step 9999 | not sent") == 1

@@ -9,8 +9,8 @@ import subprocess
 import threading
 import time
 
-from built_server import call, join, log, start, wait_for
-from full_lab import ROLES, add, listed, long, queue, widest
+from built_server import LONG_ROLES, Server, join, log, wait_for
+from full_lab import long, try_run, try_upload, widest
 
 subprocess.run(
     "openssl req -x509 -newkey rsa:2048 -nodes -keyout key.pem -out cert.pem -days 1 -subj /CN=relay"
@@ -51,25 +51,22 @@ relay.daemon_threads = True
 threading.Thread(target=relay.serve_forever, daemon=True).start()
 
 smtp = f"127.0.0.1:{relay.server_address[1]}"
-server = start(STET_MEMORY="80M", SMTP=smtp, SSL_CERT_FILE=os.path.abspath("cert.pem"))
-try:
+with Server(STET_MEMORY="80M", SMTP=smtp, SSL_CERT_FILE=os.path.abspath("cert.pem")):
     ann = join()
-    sequence = add(ann, "/sequences", long(3000))
-    waiting = queue(ann, sequence, 30)
-    call("DELETE", f"/sequences/{sequence}")
+    sequence = try_upload(ann, long(3000))
+    waiting = try_run(ann, sequence, {"a": 30})
+    ann.call("DELETE", f"/sequences/{sequence}")
 
-    on_one_role = [step | {"role": ROLES[0]} for step in widest(10_000)["steps"]]
-    sequence = add(ann, "/sequences", {"name": "wide", "steps": on_one_role})
-    orders = ({"sequence_id": sequence, "instruments": {ROLES[0]: i}} for i in itertools.count(1))
-    runs = list(itertools.takewhile(bool, (add(ann, "/runs", order) for order in orders)))
+    on_one_role = [step | {"role": LONG_ROLES[0]} for step in widest(10_000)["steps"]]
+    sequence = try_upload(ann, {"name": "wide", "steps": on_one_role})
+    tries = (try_run(ann, sequence, {LONG_ROLES[0]: address}) for address in itertools.count(1))
+    runs = list(itertools.takewhile(bool, tries))
     assert len(runs) >= 8
 
-    wait_for(lambda: sum("ended_at" in each for each in listed(ann, "runs")) == len(runs))
+    wait_for(lambda: sum("ended_at" in each for each in ann.listed("runs")) == len(runs))
     time.sleep(2)
-    assert reported and call("POST", f"/runs/{waiting}/abort")["status"] == "aborted"
+    assert reported and ann.abort(waiting) == "aborted"
 
     may_answer.set()
-    wait_for(lambda: all(each["report"]["status"] == "sent" for each in listed(ann, "runs")))
+    ann.wait_for_every_email()
     assert sorted(reported) == sorted(runs + [waiting]) and "ran out of memory" not in log()
-finally:
-    server.kill()
