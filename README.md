@@ -1,13 +1,78 @@
 # Overnight instrument sequence runner
 
-An HTTP service that runs long test sequences on a rack of 30 simulated bus instruments. You upload a sequence, choose its instruments and go home. It runs in the background, goes on after a restart, and emails you a report in the morning with each step's result and timing.
-
-## Running it
+This is an HTTP service for test engineers who leave long measurements running overnight. You upload a sequence of commands, choose its instruments from a rack of 30 simulated ones, and go home. The server runs the sequence in the background, and goes on with it after a restart. In the morning it emails you a report with each step's result and timing.
 
 **This server belongs on the lab's own network. Don't put it on the internet.** Anyone who can reach it and confirm an email address is an engineer, and there are no admins to remove them or abort their runs. One account can hold every instrument for weeks, and take up all of the lab's room, so that everyone's uploads and new runs are refused.
 
-    stet build
-    SMTP=log MAIL_FROM=rack@example.com tmp/main
+## A first run
+
+Run these commands in one shell, from the top of the project. They need `curl`.
+
+First, build the server and start it. `SMTP=log` makes it write its mail to its log, so you don't need a mail relay.
+
+```sh
+stet build
+SMTP=log MAIL_FROM=rack@example.com tmp/main 2> rack.log &
+URL=http://127.0.0.1:8080
+until curl -sf $URL/healthz > /dev/null; do sleep 1; done
+```
+
+Next, join. The server mails you a code, which you send back with a password, and its reply has a token that signs you in. The function `field` picks one field out of a reply.
+
+```sh
+field() { sed "s/.*\"$1\":\"\([^\"]*\)\".*/\1/"; }
+
+curl -s $URL/join-code --json '{"email": "ann@example.com"}'
+until grep -q 'within an hour' rack.log; do sleep 1; done
+CODE=$(sed -n 's/.*within an hour: \([a-z0-9-]*\).*/\1/p' rack.log)
+TOKEN=$(curl -s $URL/join --json '{"email": "ann@example.com", "password": "a long password", "code": "'$CODE'"}' | field token)
+```
+
+Now upload a sequence. This one settles at 5 V and checks the output, and then does the same at 40 V. Each step names a role, which is the sequence's own name for an instrument. The reply has the sequence's id.
+
+```sh
+SEQUENCE=$(curl -s $URL/sequences -H "Authorization: Bearer $TOKEN" --json '{"name": "soak", "steps": [
+  {"role": "source", "command": "SETTLE 5,2"},
+  {"role": "source", "command": "*WAI", "timeout_seconds": 10},
+  {"role": "source", "command": "MEAS?", "min_volts": 4.9, "max_volts": 5.1, "critical": true},
+  {"role": "source", "command": "SETTLE 40,600"},
+  {"role": "source", "command": "*WAI"},
+  {"role": "source", "command": "MEAS?", "min_volts": 39.9},
+  {"role": "source", "command": "*RST"}]}' | field id)
+```
+
+Run it with instrument 5 as the source. Steps 4 to 6 would take ten minutes, so this run skips them. The reply has the run's id, and you can read the report as soon as the run has ended.
+
+```sh
+RUN=$(curl -s $URL/runs -H "Authorization: Bearer $TOKEN" --json '{"sequence_id": "'$SEQUENCE'", "instruments": {"source": 5}, "skip": [4, 5, 6]}' | field id)
+until curl -sf $URL/runs/$RUN/report -H "Authorization: Bearer $TOKEN"; do sleep 1; done
+```
+
+The report looks like this, with your own id and times. The same text is emailed to you in the morning.
+
+```text
+Sequence: soak
+Run: 066481f1d09b383a02b62a27c4b011e9
+Result: passed
+Totals: 4 passed, 0 failed, 0 timed out, 0 aborted, 3 skipped
+Instruments: source at address 5
+Started: 2027-01-07 21:58:50 UTC
+Ended: 2027-01-07 21:58:52 UTC
+
+Step 1 | source | SETTLE 5,2 | passed | sent 2027-01-07 21:58:50 UTC, took 0s
+Step 2 | source | *WAI | passed | sent 2027-01-07 21:58:50 UTC, took 2s
+Step 3 | source | MEAS? | passed, reply 5.000, limits 4.900 to 5.100 | sent 2027-01-07 21:58:52 UTC, took 100ms
+Step 4 | source | SETTLE 40,600 | SKIPPED | not sent
+Step 5 | source | *WAI | SKIPPED | not sent
+Step 6 | source | MEAS? | SKIPPED | not sent
+Step 7 | source | *RST | passed | sent 2027-01-07 21:58:52 UTC, took 0s
+```
+
+Stop the server with `kill $!`. Your account and the run are saved in the folder `data`, so remove that before you try this example again.
+
+## Settings and routes
+
+The server reads its settings from environment variables.
 
 | Setting | Meaning | Default |
 |-|-|-|
@@ -20,18 +85,7 @@ An HTTP service that runs long test sequences on a rack of 30 simulated bus inst
 | `STET_MEMORY` | The server's memory limit, such as `1G`, which sets the lab's room | the container's, or the machine's |
 | `HOST`, `PORT`, `DATA` | Where it listens, and its data folder | 127.0.0.1, 8080, `data` |
 
-Join with the CODE that's mailed to you, which gives you a TOKEN. Then upload a sequence, and run it by its id:
-
-    curl 127.0.0.1:8080/join-code --json '{"email": "ann@example.com"}'
-    curl 127.0.0.1:8080/join --json '{"email": "ann@example.com", "password": "a long password", "code": "CODE"}'
-
-    curl 127.0.0.1:8080/sequences -H 'Authorization: Bearer TOKEN' --json '{"name": "soak", "steps": [
-      {"role": "source", "command": "SETTLE 5,2"},
-      {"role": "source", "command": "*WAI", "timeout_seconds": 10},
-      {"role": "source", "command": "MEAS?", "min_volts": 4.9, "max_volts": 5.1, "critical": true},
-      {"role": "source", "command": "*RST"}]}'
-    curl 127.0.0.1:8080/runs -H 'Authorization: Bearer TOKEN' --json '{"sequence_id": "SEQUENCE", "instruments": {"source": 5}}'
-    curl 127.0.0.1:8080/runs/RUN/report -H 'Authorization: Bearer TOKEN'
+Every route but those for joining, logging in and `/healthz` needs your token.
 
 | Route | Does |
 |-|-|
@@ -49,7 +103,7 @@ Lists are newest first, and take `limit`, and `from` with the `next` of the page
 
 ## Commands
 
-Steps go one at a time, in order. Each has `timeout_seconds`, which is an hour unless you set it.
+A sequence's steps go one at a time, in order. Each has `timeout_seconds`, which is an hour unless you set it.
 
 | Command | What the instrument does |
 |-|-|
@@ -62,13 +116,13 @@ Steps go one at a time, in order. Each has `timeout_seconds`, which is an hour u
 | `*RST` | Stops its operations, and goes back to 0 V |
 | `*IDN?` | Replies with its name and address |
 
-An overlapped step passes as soon as it has started its operation, so put the time limit on the wait that follows it.
+An overlapped command starts an operation, which goes on while the instrument takes further commands. Such a step passes as soon as it has started its operation, so put the time limit on the wait that follows it.
 
 Every `SETTLE` and `SWEEP` needs a later `*WAI`, `*OPC?` or `*RST` on the same role, or the run could end and throw the operation away. One such step covers all of its role's earlier operations. An upload without it gets 400 and the error `no_wait`, whose message names the step and its role. So does starting a run of such a sequence that was saved before this rule.
 
 ## Limits and critical steps
 
-A `MEAS?` or `FETCH?` step may have `min_volts`, `max_volts` or both, as in the example above. Every number in its reply must be within them, and one that equals a limit is. Otherwise the step is `failed`, with its `reply` and the `error` "out of limits", and the sequence goes on. The report gives the limits after the reading:
+A `MEAS?` or `FETCH?` step may have `min_volts`, `max_volts` or both, as in the first run. Every number in its reply must be within them, and one that equals a limit is. Otherwise the step is `failed`, with its `reply` and the `error` "out of limits", and the sequence goes on. The report gives the limits after the reading:
 
     passed, reply 5.000, limits 4.900 to 5.100
     FAILED, reply 5.000, at least 5.001
@@ -80,14 +134,9 @@ If any step failed or timed out, the report's heading says which, as in "Look at
 
 ## Skipping steps
 
-To leave some steps out of one run, give their numbers, counted from 1, as `skip`. Order and repeats don't matter. This runs a longer sequence without the settle, the wait and the measurement that are its steps 4 to 6:
+To leave some steps out of one run, give their numbers, counted from 1, as `skip`. Order and repeats don't matter. The first run, above, skips its steps 4 to 6 in that way.
 
-    curl 127.0.0.1:8080/runs -H 'Authorization: Bearer TOKEN' --json '{"sequence_id": "SEQUENCE", "instruments": {"source": 5}, "skip": [4, 5, 6]}'
-
-Every step keeps its number. A skipped step isn't sent or logged, has the result `skipped`, and doesn't count against the run. One that would have been aborted unsent anyway is aborted. `GET /runs/:id` shows `skip`, and the report has lines such as these:
-
-    Totals: 6 passed, 0 failed, 0 timed out, 0 aborted, 3 skipped
-    Step 4 | source | SETTLE 40,600 | SKIPPED | not sent
+Every step keeps its number. A skipped step isn't sent or logged, has the result `skipped`, and doesn't count against the run. One that would have been aborted unsent anyway is aborted. `GET /runs/:id` shows `skip`, and the report lists each skipped step and counts them in its totals.
 
 Every role still needs its instrument, and skipped steps count toward your quota. The run gets 400, with a message that says why, and isn't queued, if `skip`:
 
@@ -101,7 +150,7 @@ Every role still needs its instrument, and skipped steps count toward your quota
 
 ## The lab's room
 
-Everything is kept in memory, so the whole lab has one limit: **2,600 steps for each MiB of `STET_MEMORY` past the first 24.** It counts the steps of every saved sequence and run, whether or not the run has ended, and 100 more for each sequence and each run.
+Everything is kept in memory, so the whole lab has one limit: **2,600 steps for each MiB of `STET_MEMORY` past the first 24.** It counts the steps of every saved sequence and run, whether or not the run has ended, and 100 more for each sequence and each run. Accounts and sign-ins don't count toward the limit, though they take memory.
 
 | `STET_MEMORY` | Steps | Sequences and runs of 10,000 steps |
 |-|-|-|
@@ -110,7 +159,7 @@ Everything is kept in memory, so the whole lab has one limit: **2,600 steps for 
 
 An upload or a new run that would go over it gets 507, and saves nothing. That leaves room for every accepted run to end and be emailed, and for aborts and deletes. Deleting a sequence or a reported run makes room again.
 
-The refusal may come sooner if other things have taken the memory, such as a day's worth of `Idempotency-Key` replies, or if there's less than `128M` of it. That's once the memory in use, with what the accepted runs' results will add and 24 MiB to work in, would be over 70% of `STET_MEMORY`. So give it at least `64M`.
+The refusal may come sooner if other things have taken the memory, such as accounts, sign-ins or a day's worth of `Idempotency-Key` replies, or if there's less than `128M` of it. That's once the memory in use, with what the accepted runs' results will add and 24 MiB to work in, would be over 70% of `STET_MEMORY`. So give it at least `64M`.
 
 Work that's under way is kept within that room too. Uploads, and the starting, aborting and deleting of runs, go one at a time. One report is sent at once for each 64 MiB, from one to eight. Large bodies and replies share a sixteenth of the memory, past which an upload waits, and a read gets 503 and can be tried again.
 
@@ -126,57 +175,30 @@ Simulated time is the machine's clock, so setting that forward ends operations s
 
 ## What's proved, and what's tested
 
-Here a "wait" is a `*WAI` or an `*OPC?`, and an "operation" is a settle or a sweep.
+What's proved holds for every input, and `stet prove --thorough` checks that. What's only tested has been tried on some inputs, by `stet test --thorough --scripts`. Here a "wait" is a `*WAI` or an `*OPC?`, and an "operation" is a settle or a sweep.
 
-### Proved of every saved run
+### The rules that must always hold
 
-These hold whichever route or job changes the run (src/history.stet and src/state.stet).
+The rules are numbered as in NOTES.md, which gives them in full. What's proved of a run holds whichever route or job changes it (src/history.stet and src/state.stet). What's proved of a check, a reply or a report is about the function that does that work. The limits under "Where the proofs stop" apply to every row.
 
-Waits:
-- A step is sent only after the one before it has ended.
-- A wait passes only once each operation that the run started on that instrument has had its full time, or been stopped by `*RST`. Nothing after the wait reaches the instrument sooner.
-- `*OPC?` replies only at such a time, and the reply is 1.
-- A run is queued only if each operation that it keeps has a later wait or `*RST` that it keeps too. If that run passes, each of those operations had its full time, or was stopped by the run's own `*RST`.
-
-Timeouts and aborts:
-- A step times out just when its instrument isn't done within the step's timeout, counted from when it's sent, unless the run is aborted first.
-- After a timeout, every later step on that instrument is aborted without being sent.
-- Your abort never hides that a step had finished or timed out, however late the server is in looking. An abort after a fault in the server may.
-
-Limits and critical steps:
-- A step with limits passes only if it has a reply whose every number is within them. It's out of limits only if one isn't.
-- Once a critical step has ended without passing, no later step is sent to any instrument.
-- If a critical step fails, times out or is aborted after a timeout, its run ends there as `failed` or `timed_out`. Every later step is aborted in its name, and no step is aborted in the name of any other.
-
-Skipped steps:
-- A step that a run is to skip is never sent, has no times, and ends only as skipped or aborted.
-- No other step is skipped, and what a run is to skip never changes once it's queued.
-- Skipping a wait lets nothing but another wait reach the instrument before its operations have had their full time.
-- A `FETCH?` is sent only if the nearest earlier `SWEEP` on its instrument was, where there is one.
-
-Results and reports:
-- A run's steps are never added to or rewritten, and are removed only with the run. Each is for one of the run's own instruments.
-- A run that has ended has a result for every step, and the verdict that those results call for. It's `passed` only if every step passed or was skipped.
-- A saved result or verdict never changes.
-- A run doesn't end later than the time of the change that ends it.
-- A report is queued at most once, after its run has ended and not before it's due. The run can't be deleted until the report has gone or been given up.
-
-Other engineers:
-- Only you can queue, abort or delete your runs, and no other engineer can change your runs or sequences. The server itself may advance any run, or abort it after a fault.
-
-### Proved of the functions that do the work
-
-- The check for `no_wait` refuses just when an operation has no later wait or `*RST` on its role, and finds the first such step. For a run, skipped steps don't count.
-- Given a list of whole numbers, the other checks on `skip` refuse just what the table under "Skipping steps" says.
-- A run gets its sequence's steps in order, and is to skip just those whose numbers it was given. An instrument is sent each step's own command.
-- An abort ends the run, sends no further command and keeps the results so far. A step that hadn't been sent ends as aborted, or as skipped if it was to be.
-- The end that's worked out for a run is that change's time, or the machine's clock if that's earlier. Its report's due time is worked out from that end.
-- `GET /runs/:id` shows each step's own limits and reply, and which steps the run is to skip. A step that's out of limits is shown as `failed`, with the error "out of limits".
-- The API shows a run or a step as `passed` only if it passed, and a step as `skipped` only if it was. A report's subject begins "Run passed" only if the run did.
-- A report ends with one line for each step, in order. The line has the step's number, role and command, and then its result: "passed", "FAILED", "TIMED OUT", "ABORTED" or "SKIPPED".
-- Logging what a worker has just done with a step takes at most two lines.
-- Each try at sending a report hands over at most one mail, which is that run's report. It's saved as sent just when the mail code says that the relay took it.
-- What you're shown of one sequence, run or report, or the refusal that you get, doesn't depend on anyone else's data.
+| Rule | What's proved | What's only checked as it runs, or tested |
+|-|-|-|
+| 1. Nothing overtakes a wait. | A step is sent only after the one before it has ended. A wait passes only once each operation that the run started on that instrument has had its full time, or been stopped by `*RST`. Nothing after the wait reaches the instrument sooner. If the wait is skipped, nothing but another wait does. | |
+| 2. `*OPC?` answers 1 only when nothing is pending. | It replies only when a wait could pass, and the reply is 1. | |
+| 3. A timeout never passes, and aborts the rest on its instrument. | A step times out just when its instrument isn't done within the step's timeout, counted from when it's sent, unless the run is aborted first. Every later step on that instrument is aborted without being sent. The API and the report show a step as passed only if it passed. | |
+| 4. Each run has one email, in the morning. | A report is queued at most once, after its run has ended and not before it's due. Each try hands over at most one mail, which is that run's report, and it's saved as sent just when the mail code says that the relay took it. The run can't be deleted until the report has gone or been given up. | It's only tested that the report is due in the morning, goes out then, and arrives once, for its engineer alone. It can come again, with the same Message-ID, if the relay's answer is lost with the connection or before the server has saved it. |
+| 5. The email lists every step once. | A report ends with one line for each step, in order. The line has the step's number, role and command, and then its result: "passed", "FAILED", "TIMED OUT", "ABORTED" or "SKIPPED". | The rest of the report is only tested: its heading, totals, steps to look at, replies, limits and times, and why it says that a step was aborted. |
+| 6. Nobody else's run uses my instruments. | Each of a run's steps is for one of its own instruments. | It's checked on every change that a run starts only on free instruments, and that two runs are never running on one. |
+| 7. Only I can see or change my sequences and runs. | Only you can queue, abort or delete your runs, and no other engineer can change your runs or sequences. The server itself may advance any run, or abort it after a fault. What you're shown of one sequence, run or report, or the refusal that you get, doesn't depend on anyone else's data. | It's only tested that signing in works, and that no other reply, such as a list, tells you anything of another engineer's sequences and runs. `GET /instruments` and a run's wait in line do show how busy each instrument is. |
+| 8. A run that passed threw no operation away. | A run is queued only if each operation that it keeps has a later wait or `*RST` that it keeps too. If that run passes, each of those operations had its full time, or was stopped by the run's own `*RST`. | |
+| 9. `no_wait` is given only for a missing wait. | The check refuses just when an operation has no later wait or `*RST` on its role, and finds the first such step. For a run, skipped steps don't count. | It's only tested that an upload gets this check, and which refusals come before it. |
+| 10. A step with limits passes only within them. | It passes only if it has a reply whose every number is within them, and is out of limits only if one isn't. `GET /runs/:id` shows each step's own limits and reply, and shows one that's out of limits as `failed`, with the error "out of limits". | It's checked on every reading that's judged that its numbers are written to three places. |
+| 11. Nothing is sent after a critical step that didn't pass. | No later step is sent to any instrument. If the step fails, times out or is aborted after a timeout, its run ends there as `failed` or `timed_out`. Every later step is aborted in its name, and no step is aborted in the name of any other. | |
+| 12. A step that I skip is never sent or passed. | It's never sent, has no times, and ends only as skipped or aborted. | |
+| 13. Only the steps that I named are skipped. | A run is to skip just the steps whose numbers it was given, that never changes once it's queued, and no other step is skipped. `GET /runs/:id` shows which they are, and shows a step as `skipped` only if it was. | It's only tested that a run is given the `skip` that you sent, and that `skip` is shown in order. |
+| 14. No `FETCH?` is sent without its sweep. | A `FETCH?` is sent only if the nearest earlier `SWEEP` on its instrument was, where there is one. | |
+| 15. A run never ends in the future. | A run doesn't end later than the time of the change that ends it. The end that's worked out is that time, or the machine's clock if that's earlier, and the report's due time is worked out from it. | It's only tested that `ended_at`, however the run ends, is the end that was worked out from the machine's clock. |
+| 16. A full memory can't jam an accepted run. | Nothing is. | It's checked on every upload and new run that the lab has room. That this leaves enough memory is only tested. It rests on measured sizes, and is tried on the built server with the widest rows, a burst of uploads and a slow relay. |
 
 ### Where the proofs stop
 
@@ -185,28 +207,25 @@ Other engineers:
 - They don't say that a run gets anywhere, or that the server never panics. A change that panics saves nothing.
 - The rules on waits, timeouts, limits, critical steps, skips and verdicts assume a data folder that this build started empty. Nothing checks that an older build's runs kept them, and if one didn't, the proof doesn't cover new runs in that folder either. A run that an older build queued may lack a wait, or a fetch's sweep.
 
-### Checked each time
+### What else is proved
 
-- On every change: a run starts only on instruments that are free, two runs are never running on one instrument, and the quotas hold.
-- On every upload and new run: the lab has room for it.
-- On every reading that's judged against limits: its numbers are written to three places.
+- A run gets its sequence's steps in order, and an instrument is sent each step's own command. A run's steps are never added to or rewritten, and are removed only with the run.
+- Given a list of whole numbers, the checks on `skip` refuse just what the table under "Skipping steps" says.
+- A run that has ended has a result for every step, and the verdict that those results call for. It's `passed` only if every step passed or was skipped. A saved result or verdict never changes.
+- The API shows a run as `passed`, and its report's subject begins "Run passed", only if it passed.
+- An abort ends the run, sends no further command and keeps the results so far. A step that hadn't been sent ends as aborted, or as skipped if it was to be.
+- Your abort never hides that a step had finished or timed out, however late the server is in looking. An abort after a fault in the server may.
+- Logging what a worker has just done with a step takes at most two lines.
 
-### Only tested
+### What else is checked or tested
 
-- That an upload's commands, timeouts, limits and `critical` are saved and shown as they were meant, and that bad ones are refused.
-- That an upload gets the check for `no_wait`, and that other refusals come before it.
-- That a run is given the `skip` that you sent, that one which isn't a list of whole numbers is refused, and that `skip` is shown in order.
-- What each refusal says.
-- The instruments' readings and errors, and that an error fails its step.
-- That a late abort leaves the verdict alone if only steps to skip were left, or if a timeout had already cut off a critical step.
-- That data from before there were limits, or skips, still opens, and reads as it did.
-- That a run's `ended_at`, however it ends, is the end that was worked out from the machine's clock.
-- That a report is due in the morning, and that the email goes out then, to its engineer alone.
-- That the email arrives once. It can come again, with the same Message-ID, if the relay's answer is lost with the connection or before the server has saved it (see NOTES.md).
-- The rest of the report: its heading, totals, steps to look at, replies, limits and times, and why it says a step was aborted.
-- That runs go on after a crash, a power failure or a full disk, and take their turns for workers and instruments.
-- That the lab's limit leaves enough memory for accepted runs to end and be emailed, aborted and deleted. It rests on measured sizes, and is tried on the built server with the widest rows, a burst of uploads and a slow relay.
-- That a run is aborted and reported if the server panics over one of its steps, and frees its worker and instruments. If its worker is stopped anywhere else, the run is queued for another within a minute.
-- That no other reply, such as a list, tells you anything of another engineer's sequences and runs. `GET /instruments` and a run's wait in line do show how busy each instrument is.
-- That the log has each command and reply once, and nothing for a skipped step. A crash loses at most two lines of each run that's under way.
-- Signing in.
+The quotas are checked on every change. The rest of this list is only tested.
+
+- An upload's commands, timeouts, limits and `critical` are saved and shown as they were meant, and bad ones are refused. So is a `skip` that isn't a list of whole numbers.
+- Each refusal says what it should, and they come in the order that NOTES.md gives.
+- The instruments give the right readings and errors, and an error fails its step.
+- A late abort leaves the verdict alone if only steps to skip were left, or if nothing was left to send before a critical step on an instrument that had timed out.
+- Data from before there were limits, or skips, still opens, and reads as it did.
+- Runs go on after a crash, a power failure or a full disk, and take their turns for workers and instruments.
+- If the server panics over one of a run's steps, the run is aborted and reported, and frees its worker and instruments. If its worker is stopped anywhere else, the run is queued for another within a minute.
+- The log has each command and reply once, and nothing for a skipped step. A crash loses at most two lines of each run that's under way.
