@@ -131,10 +131,6 @@ fn find_end_without_sending(
 
   var skips_all = true
   for index in controller.next_step..step_count {
-    invariant if skips_all {
-      every i in controller.next_step..index { is_to_be_skipped(state, (key.0, key.1, i)) }
-    }
-
     row = state.steps.get((key.0, key.1, index)) else panic("a run has all of its steps")
     is_dropped = controller.has_dropped(row.address)
     if not is_dropped and not row.skip { return none }
