@@ -180,7 +180,8 @@ fn abort_unfinished_steps(
 
   index = controller.next_step
   proof history.goes_on_from(state, key, controller)
-  runs.record(edit state, key, index, controller.cut_short(cause, now))
+  row = state.steps.get((key.0, key.1, index)) else panic("a run that hasn't ended has a next step")
+  runs.record(edit state, key, index, row, controller.cut_short(cause, now))
   prove if hides_nothing { history.may_end_at(state, key, index) }
   runs.end_at(edit state, key, current, index, now, morning)
   prove if hides_nothing { is_sound(state) } by { history.stays_sound(old state, state, key) }

@@ -135,7 +135,7 @@ pub fn advance(edit state: State, key: Key, now: Moment, morning: Morning) -> Ex
 
   // So its turn fits those steps.
   prove if is_sound(state) { history.is_sound_turn(controller, done, next, turn.ended) }
-  if turn.ended is some(result) { record(edit state, key, index, result) }
+  if turn.ended is some(result) { record(edit state, key, index, row, result) }
   proof history.goes_on_after(old state, state, key, index, controller, turn.ended)
 
   // The run ends in the change that saves a critical step's result, so no restart can come between.
@@ -202,20 +202,20 @@ pub fn leave_unsent(edit state: State, key: Key, first: Int, end: Int, why: Unse
       and identical(state.runs, old state.runs)
 
     row = state.steps.get((key.0, key.1, index)) else panic("a run has all of its steps")
-    record(edit state, key, index, why.result_on(row.address))
+    ended = why.result_on(row.address)
+    record(edit state, key, index, row, ended)
   }
 
   proof history.more_are_unsent(old state, state, key, first, end, why)
 }
 
-// Saves a step's result.
-pub fn record(edit state: State, key: Key, index: Int, ended: StepResult) {
+// Saves the result of the step at `index`. The caller passes its row, so that it's read only once.
+pub fn record(edit state: State, key: Key, index: Int, take row: RunStep, ended: StepResult) {
+  proved require state.steps.row((key.0, key.1, index)) == some(row)
   claim history.has_recorded(old state, state, key, index, ended)
 
-  var row = state.steps.get((key.0, key.1, index)) else panic("a run has all of its steps")
   if row.result is not none { panic("a step ends only once") }
-  row.result = ended
-  state.steps.put((key.0, key.1, index), row)
+  state.steps.put((key.0, key.1, index), RunStep { ..row, result: ended })
   proof history.one_more_has_ended(old state, state, key, index, ended)
 }
 
